@@ -1,0 +1,121 @@
+// The Modbus TCP wire format. It knows nothing about the furnace.
+must not panic
+
+pub const header_size = 7
+
+// These limits come from the Modbus application protocol, version 1.1b3.
+const max_body_size = 253
+const max_registers_read = 125
+const max_registers_written = 123
+
+pub table Exception     | code: u8 {
+  illegal_function      | 1
+  illegal_data_address  | 2
+  illegal_data_value    | 3
+  server_device_failure | 4
+}
+
+// A body is a function code and its data, which the standard calls a PDU.
+pub type BodySize = Int where 1 <= it <= max_body_size
+pub data Header { transaction: u16, unit: u8, body_size: BodySize }
+
+// A run of addresses.
+pub data Span { first: u16, count: u16 }
+
+pub type Read = holding_registers(Span)
+pub type Write = registers(first: u16, values: List<u16>)
+pub type Request = read(Read) | write(Write)
+
+// Returns none if the bytes aren't a Modbus header.
+pub fn parse_header(bytes: [u8]) -> Header? {
+  protocol = try bytes.be16(2)
+  if protocol != 0 { return none }
+
+  // The length counts the unit's byte too.
+  body_size = try BodySize.of(Int(try bytes.be16(4)) - 1)
+  Header { transaction: try bytes.be16(0), unit: try bytes.get(6), body_size }
+}
+
+pub fn parse_request(function: u8, fields: [u8]) -> Request {
+  request: Request? = match function {
+    3 => parse_read(fields, max_registers_read).map(span => Request.read(:holding_registers(span)))
+    6 => parse_register(fields)
+    16 => parse_registers(fields)
+    else => fail Exception.illegal_function
+  }
+
+  request else fail Exception.illegal_data_value
+}
+
+fn parse_span(fields: [u8], max_count: Int) -> Span? {
+  span = Span { first: try fields.be16(0), count: try fields.be16(2) }
+  if 1 <= span.count <= max_count { span } else { none }
+}
+
+fn parse_read(fields: [u8], max_count: Int) -> Span? {
+  if fields.size == 4 { parse_span(fields, max_count) } else { none }
+}
+
+fn parse_register(fields: [u8]) -> Request? {
+  if fields.size != 4 { return none }
+  :write(:registers(try fields.be16(0), [try fields.be16(2)]))
+}
+
+fn parse_registers(fields: [u8]) -> Request? {
+  span = try parse_span(fields, max_registers_written)
+  bytes = try payload(fields, 2 * Int(span.count))
+  var values = List<u16>()
+  for at in 0..bytes.size by 2 { values.push(try bytes.be16(at)) }
+
+  :write(:registers(span.first, values))
+}
+
+// Returns the values of a multiple write, if both they and their byte count have this size.
+fn payload(fields: [u8], size: Int) -> [u8]? {
+  byte_count = try fields.get(4)
+  if byte_count == size and fields.size - 5 == size { fields[5..] } else { none }
+}
+
+// Returns the value at each address, and fails if any of them has none.
+pub fn Span.collect<T: Plain>(self, value_at: fn(Int) -> T?) -> List<T> {
+  var values = List<T>()
+  for address in Int(@first)..Int(@first) + @count {
+    values.push(value_at(address) else fail Exception.illegal_data_address)
+  }
+
+  values
+}
+
+pub fn registers_reply(function: u8, values: [u16]) -> List<u8> {
+  require values.size <= max_registers_read
+
+  var body: List<u8> = [function, u8(2 * values.size)]
+  for value in values { body.put_be16(value) }
+
+  body
+}
+
+// Every write is confirmed by repeating its address, and its value or count.
+pub fn write_reply(function: u8, fields: [u8]) -> List<u8> {
+  concat([[function], fields.first_items(4)])
+}
+
+pub fn exception_reply(function: u8, exception: Exception) -> List<u8> {
+  [function | 0x80, exception.code]
+}
+
+pub fn frame(transaction: u16, unit: u8, body: [u8]) -> List<u8> {
+  require 1 <= body.size <= max_body_size
+
+  // A client can match the reply to its request, and find where the next one begins.
+  claim parse_header(result) == Header { transaction, unit, body_size: body.size }
+  claim result[header_size..] == body
+
+  var bytes = List<u8>()
+  bytes.put_be16(transaction)
+  bytes.put_be16(0)
+  bytes.put_be16(u16(body.size + 1))
+  bytes.push(unit)
+  bytes.extend(body)
+  bytes
+}

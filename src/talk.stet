@@ -1,0 +1,63 @@
+// Handles one connection. A write is confirmed only once it's on disk, and all that one reply shows
+// comes from the same moment.
+import error
+import net
+import server/listener
+import server/rules
+import ./controls
+import ./modbus { Exception }
+import ./state { database, State }
+
+pub const options: listener.Options = listener.Options {
+  files_per_connection: 0,
+  idle_timeout: 10m,
+  request_read_timeout: 30s,
+  shutdown_timeout: 4s,
+}
+
+pub fn handle_connection(edit connection: listener.Connection) {
+  loop {
+    connection.mark_idle()  // A shutdown doesn't wait for a connection that is between requests.
+
+    // After a bad header there's no way to find the next frame, so the connection is closed.
+    header = modbus.parse_header(connection.read_exact(modbus.header_size)) else return
+    body = connection.read_exact(header.body_size)
+    function = body[0]
+    reply = respond(function, body[1..]) catch exception {
+      modbus.exception_reply(function, exception)
+    }
+
+    connection.send(modbus.frame(header.transaction, header.unit, reply))
+  }
+}
+
+// Modbus has no message for the end of a connection.
+pub fn send_goodbye(_socket: net.Conn, _reason: listener.EndReason) {}
+
+fn respond(function: u8, fields: [u8]) -> List<u8> {
+  match modbus.parse_request(function, fields) {
+    :read(request) => read_reply(database.state(), function, request)
+    :write(request) => {
+      save(request)
+      modbus.write_reply(function, fields)
+    }
+  }
+}
+
+fn read_reply(state: State, function: u8, request: modbus.Read) -> List<u8> {
+  match request {
+    :holding_registers(span) => {
+      modbus.registers_reply(function, span.collect(at => controls.holding_register(state, at)))
+    }
+  }
+}
+
+fn save(write: modbus.Write) {
+  database.change(
+    rules.no_caller(),
+    (state, _) => controls.apply(edit state, write),
+  ) catch error.Error(failure) {
+    Log.line("can't save a write: {failure}")
+    fail Exception.server_device_failure
+  }
+}
