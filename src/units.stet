@@ -1,0 +1,14 @@
+// Time and temperature. The simulation's state is all integers, so a forecast and the real cycle
+// take exactly the same steps.
+
+// The simulation advances by ticks of this much furnace time.
+pub const tick_seconds = 10
+pub const ticks_per_minute = 60 / tick_seconds
+pub const ticks_per_hour = 60 * ticks_per_minute
+
+// Temperatures are in tenths of a degree Celsius.
+pub const degree = 10
+pub const room_temperature = 20 * degree
+pub const working_temperature = 925 * degree
+
+pub type Temperature = Int where room_temperature <= it <= working_temperature
