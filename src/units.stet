@@ -12,3 +12,10 @@ pub const room_temperature = 20 * degree
 pub const working_temperature = 925 * degree
 
 pub type Temperature = Int where room_temperature <= it <= working_temperature
+
+// One tick of Newton's law of cooling. The loss is rounded up, so that `floor` is reached.
+pub fn cooled(temperature: Temperature, floor: Temperature, time_constant: Int) -> Temperature {
+  require floor <= temperature and time_constant >= 1
+
+  temperature - (temperature - floor).ceil_div(time_constant)
+}
