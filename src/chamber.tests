@@ -1,13 +1,13 @@
 test "gas is admitted above the safe temperature, and not at it" {
   safe_celsius = each(750, 760, 924)
   excess = each(-1, 0, 1)
-  var chamber = Chamber { safe_celsius, temperature: safe_celsius * 10 + excess }
+  var chamber = Chamber { safe_celsius, temperature: safe_celsius * degree + excess }
   chamber.request_gas()
   expect (chamber.atmosphere is :process_gas) == (excess > 0)
 }
 
 test "after ten seconds without heat, gas stays off for fifteen minutes" {
-  var chamber = Chamber { temperature: 9_250, atmosphere: :process_gas }
+  var chamber = Chamber { temperature: 925 * degree, atmosphere: :process_gas }
   chamber.tick(is_heated: false)
   for _ in 0..90 {
     chamber.request_gas()
@@ -19,11 +19,11 @@ test "after ten seconds without heat, gas stays off for fifteen minutes" {
   expect chamber.atmosphere is :process_gas
 }
 
-test "the chamber heats up within three hours, and is cold after a day" {
+test "the chamber heats up within three hours, and is cold after two days" {
   var chamber = Chamber {}
   for _ in 0..3 * ticks_per_hour { chamber.tick(is_heated: true) }
-  expect chamber.temperature == 9_250
+  expect chamber.temperature == 925 * degree
 
-  for _ in 0..24 * ticks_per_hour { chamber.tick(is_heated: false) }
-  expect chamber.temperature == 200
+  for _ in 0..48 * ticks_per_hour { chamber.tick(is_heated: false) }
+  expect chamber.temperature == 20 * degree
 }

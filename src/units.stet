@@ -6,8 +6,8 @@ pub const tick_seconds = 10
 pub const ticks_per_minute = 60 / tick_seconds
 pub const ticks_per_hour = 60 * ticks_per_minute
 
-// Temperatures are in tenths of a degree Celsius.
-pub const degree = 10
+// Temperatures are in thousandths of a degree Celsius, so that rounding hardly speeds up cooling.
+pub const degree = 1_000
 pub const room_temperature = 20 * degree
 pub const working_temperature = 925 * degree
 
