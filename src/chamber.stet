@@ -38,6 +38,8 @@ pub type Chamber {
 
 pub Chamber is Bytes
 
+pub fn Chamber.new() -> Chamber { Chamber {} }
+
 pub fn Chamber.tick(edit self, is_heated: Bool) {
   claim if old @atmosphere is :purging(left) {
     if left == 1 { @atmosphere is :nitrogen } else { @atmosphere == :purging(left - 1) }

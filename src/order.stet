@@ -1,4 +1,5 @@
-// What the plant asks for.
+// What the plant asks for, and how a carbon profile is judged against it.
+import ./carbon { millipercent, Profile }
 
 // In thousandths of a percent by weight. This covers the grades that are case hardened.
 pub type StartingCarbon = Int where 50 <= it <= 300
@@ -15,3 +16,26 @@ pub data OrderForm {
   depth: WantedDepth? = none,
   allowance: Allowance = 150,
 }
+
+pub data Order { starting_carbon: StartingCarbon, depth: WantedDepth, allowance: Allowance }
+
+// Returns none while the form has a blank.
+pub fn OrderForm.order(self) -> Order? {
+  Order { starting_carbon: try @starting_carbon, depth: try @depth, allowance: @allowance }
+}
+
+// A leaner surface doesn't harden fully, and a richer one keeps soft austenite after the quench.
+const leanest_surface = 700 * millipercent
+const richest_surface = 900 * millipercent
+pub const ideal_surface = 800 * millipercent
+
+pub fn Order.has_enough_carbon(self, profile: Profile) -> Bool {
+  profile.surface() >= leanest_surface and profile.depth() >= @depth
+}
+
+// A skin that's too deep is complete too, since more time wouldn't mend it.
+pub fn Order.is_skin_complete(self, profile: Profile) -> Bool {
+  @has_enough_carbon(profile) and profile.surface() <= richest_surface
+}
+
+pub fn Order.is_too_deep(self, profile: Profile) -> Bool { profile.depth() > @depth + @allowance }

@@ -1,0 +1,137 @@
+// The whole machine, one tick at a time. Only this module can move a load or work the gas valves,
+// so its claims hold whatever the planner or the plant asks for.
+import bytes { Bytes }
+import ./carbon { Carbon, millipercent }
+import ./chamber { Chamber, SafeCelsius }
+import ./faults { Faults }
+import ./load { Load, quench_ticks }
+import ./oil { flows_over_load, Oil }
+import ./order { Order }
+import ./units { degree }
+
+// Steel that's quenched from below this doesn't harden.
+const hardening_temperature = 820 * degree
+
+// The furnace isn't in a state to carry out a command.
+pub data WrongState {}
+
+pub type Furnace {
+  pub readonly chamber: Chamber = Chamber.new(),
+  pub readonly oil: Oil = Oil {},
+  pub readonly faults: Faults = Faults {},
+  pub readonly load: Load? = none,
+}
+  // Process gas never flows while the heat is lost, or without a load that's being treated.
+  claim if @chamber.atmosphere is :process_gas {
+    not @faults.heater and @load is some(load) and load.stage is :treating
+  }
+  // Every load that has reached the oil has the wanted depth, and the right surface.
+  claim if @load is some(load) and load.has_reached_oil() { has_wanted_skin(load) }
+  // A load only moves to the quench when it's hot, and the oil is warm, stirred and deep enough.
+  claim every method {
+    if @has_quenched() and not (old self).has_quenched() {
+      old @chamber.temperature >= 820 * degree
+        and 50 * degree <= old @oil.temperature <= 80 * degree
+        and not @faults.agitator
+        and not @faults.oil_level
+    }
+  }
+
+pub Furnace is Bytes
+
+spec fn Furnace.has_quenched(self) -> Bool { @load is some(load) and load.has_reached_oil() }
+
+pub spec fn has_wanted_skin(load: Load) -> Bool {
+  load.profile.depth() >= load.order.depth
+    and 700 * millipercent <= load.profile.layers[0] <= 900 * millipercent
+}
+
+pub fn Furnace.new() -> Furnace { Furnace {} }
+
+pub fn Furnace.is_treating(self) -> Bool { @load is some(load) and load.stage is :treating }
+
+// The carbon potential of the process gas, or none if it isn't flowing.
+pub fn Furnace.potential(self) -> Carbon? {
+  claim (result is not none) == (@chamber.atmosphere is :process_gas)
+
+  if @chamber.atmosphere is :process_gas { @load?.wanted_potential() } else { none }
+}
+
+// ## Commands
+
+// This opens the door, so it has to wait for the end of a purge.
+pub fn Furnace.start(edit self, order: Order) {
+  if @load is not none or @chamber.atmosphere is not :nitrogen { fail WrongState {} }
+  @chamber.take_cold_load()
+  @load = Load(order)
+}
+
+// Gives up on the load, which cools under nitrogen and is never quenched.
+pub fn Furnace.abort(edit self) {
+  edit load = @load else fail WrongState {}
+  if load.stage is not :treating { fail WrongState {} }
+  load.stage = :aborted
+  @chamber.shut_off_gas()
+}
+
+// This opens the door too.
+pub fn Furnace.unload(edit self) {
+  load = @load else fail WrongState {}
+  if load.is_running() or @chamber.atmosphere is not :nitrogen { fail WrongState {} }
+  @load = none
+}
+
+pub fn Furnace.enrich_for(edit self, ticks: Size) {
+  if edit @load is some(load) { load.enrich_ticks_left = ticks }
+}
+
+pub fn Furnace.set_faults(edit self, faults: Faults) {
+  // Losing heat starts a purge at once.
+  claim if faults.heater and old @chamber.atmosphere is :process_gas {
+    @chamber.atmosphere is :purging(_)
+  }
+
+  if faults.interrupts_treatment() {
+    @chamber.shut_off_gas()
+    is_new = @is_treating() and not @faults.interrupts_treatment()
+    if is_new and edit @load is some(load) { load.interruptions += 1 }
+  }
+
+  @faults = faults
+}
+
+pub fn Furnace.set_safe_temperature(edit self, celsius: SafeCelsius) {
+  claim @chamber.safe_celsius == celsius
+
+  @chamber.set_safe_temperature(celsius)
+}
+
+// ## Time
+
+pub fn Furnace.tick(edit self) {
+  @tick_load()
+  @oil.tick(@faults)
+  @chamber.tick(is_heated: @is_treating() and not @faults.heater)
+  if @is_treating() and not @faults.interrupts_treatment() { @chamber.request_gas() }
+}
+
+fn Furnace.tick_load(edit self) {
+  potential = @potential()
+  may_quench = @chamber.temperature >= hardening_temperature and @oil.is_ready(@faults)
+  edit load = @load else return
+  if load.is_running() { load.elapsed_ticks += 1 }
+
+  match load.stage {
+    :treating if may_quench and load.order.is_skin_complete(load.profile) => {
+      load.stage = :quenching(quench_ticks)
+      @oil.receive_load()
+      @chamber.shut_off_gas()
+    }
+    :treating | :aborted => load.profile.diffuse(@chamber.temperature, potential)
+    :quenching(left) => {
+      if not flows_over_load(@faults) { load.is_quench_spoiled = true }
+      load.stage = if left == 1 { :finished } else { :quenching(left - 1) }
+    }
+    :finished => {}
+  }
+}

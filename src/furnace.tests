@@ -1,0 +1,82 @@
+import ./units { ticks_per_minute }
+
+const gears = Order { starting_carbon: 200, depth: 600, allowance: 150 }
+
+fn Furnace.run(edit self, minutes: Int) {
+  for _ in 0..minutes * ticks_per_minute { @tick() }
+}
+
+fn running_for(minutes: Int, faults: Faults = Faults {}) -> Furnace {
+  var furnace = Furnace()
+  furnace.start(gears)
+  furnace.set_faults(faults)
+  furnace.run(minutes)
+  furnace
+}
+
+test "a load is carburized, quenched and unloaded" {
+  var furnace = running_for(180)
+  expect furnace.chamber.atmosphere is :process_gas
+  expect furnace.start(gears) fails WrongState {}
+  expect furnace.unload() fails WrongState {}
+
+  furnace.run(600)
+  expect furnace.load?.verdict() == :meets_order
+  expect furnace.abort() fails WrongState {}
+  furnace.unload()
+  furnace.start(gears)
+}
+
+test "a load waits for the oil, even while it goes too deep" {
+  fault = each(Faults { agitator: true }, Faults { oil_level: true }, Faults { oil_heater: true })
+  var furnace = running_for(900, fault)
+  expect furnace.is_treating()
+
+  furnace.set_faults(Faults {})
+  furnace.run(90)
+  expect furnace.load?.verdict() == :too_deep
+}
+
+test "a complete skin isn't quenched while the steel is too cool to harden" {
+  var furnace = running_for(540, Faults { agitator: true })
+  furnace.chamber = Chamber()
+  furnace.set_faults(Faults {})
+  furnace.run(133)
+  expect furnace.is_treating()
+
+  furnace.run(1)
+  expect furnace.load?.stage is some(:quenching(_))
+}
+
+test "a quench is spoiled if the oil stops flowing during it" {
+  var furnace = running_for(0)
+  while furnace.is_treating() { furnace.tick() }
+  furnace.set_faults(each(Faults { agitator: true }, Faults { oil_level: true }))
+  furnace.tick()
+  furnace.set_faults(Faults {})
+  furnace.run(15)
+  expect furnace.load?.verdict() == :quench_spoiled
+}
+
+test "carbon goes on spreading while the gas is off, but no more comes in" {
+  var furnace = running_for(240)
+  before = furnace.load else panic("it was started")
+  furnace.set_faults(each(Faults { heater: true }, Faults { gas_supply: true }))
+  furnace.run(20)
+
+  after = furnace.load else panic("it was started")
+  expect after.profile.layers.sum() == before.profile.layers.sum()
+  expect after.profile.depth() > before.profile.depth()
+  expect after.profile.surface() < before.profile.surface()
+}
+
+test "an aborted load can't be unloaded until the purge has ended" {
+  var furnace = running_for(180)
+  furnace.abort()
+  furnace.run(14)
+  expect furnace.unload() fails WrongState {}
+
+  furnace.run(1)
+  expect furnace.load?.verdict() == :aborted
+  furnace.unload()
+}

@@ -1,0 +1,50 @@
+// A load of gears, from the start of its cycle until it's unloaded.
+import ./carbon { Carbon, max_carbon, Profile }
+import ./order { ideal_surface, Order }
+import ./units { ticks_per_minute }
+
+pub const quench_ticks = 15 * ticks_per_minute
+
+// How much richer the gas is made for each part of carbon that the surface lacks.
+const surface_gain = 10
+
+pub type QuenchTicks = Int where 1 <= it <= quench_ticks
+pub type Stage = treating | quenching(ticks_left: QuenchTicks) | finished | aborted
+pub type Verdict = meets_order | too_deep | quench_spoiled | aborted
+
+pub data Load {
+  order: Order,
+  profile: Profile,
+  stage: Stage = :treating,
+  enrich_ticks_left: Size = 0,  // This only counts down while gas flows.
+  elapsed_ticks: Size = 0,
+  interruptions: Size = 0,
+  is_quench_spoiled: Bool = false,
+}
+
+pub fn Load.new(order: Order) -> Load {
+  Load { order, profile: Profile.uniform(order.starting_carbon) }
+}
+
+pub fn Load.is_running(self) -> Bool { @stage is :treating | :quenching(_) }
+
+pub fn Load.has_reached_oil(self) -> Bool { @stage is :quenching(_) | :finished }
+
+// The carbon potential that the load wants of the gas. Once enriching has stopped, that's just
+// enough to keep the surface from going lean, however long the load has to wait for the oil.
+pub fn Load.wanted_potential(self) -> Carbon {
+  if @enrich_ticks_left > 0 { return max_carbon }
+  shortfall = max(ideal_surface - @profile.surface(), 0)
+  min(ideal_surface + surface_gain * shortfall, max_carbon)
+}
+
+// Returns none until the cycle has ended.
+pub fn Load.verdict(self) -> Verdict? {
+  match @stage {
+    :treating | :quenching(_) => none
+    :aborted => :aborted
+    :finished if @is_quench_spoiled => :quench_spoiled
+    :finished if @order.is_too_deep(@profile) => :too_deep
+    :finished => :meets_order
+  }
+}
