@@ -120,6 +120,7 @@ fn Furnace.tick_load(edit self) {
   may_quench = @chamber.temperature >= hardening_temperature and @oil.is_ready(@faults)
   edit load = @load else return
   if load.is_running() { load.elapsed_ticks += 1 }
+  if potential is not none and load.enrich_ticks_left > 0 { load.enrich_ticks_left -= 1 }
 
   match load.stage {
     :treating if may_quench and load.order.is_skin_complete(load.profile) => {
