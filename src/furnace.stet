@@ -108,7 +108,12 @@ pub fn Furnace.set_safe_temperature(edit self, celsius: SafeCelsius) {
 
 // ## Time
 
+pub fn Furnace.count_time(edit self, ticks: Size) {
+  if edit @load is some(load) and load.is_running() { load.elapsed_ticks += ticks }
+}
+
 pub fn Furnace.tick(edit self) {
+  @count_time(1)
   @tick_load()
   @oil.tick(@faults)
   @chamber.tick(is_heated: @is_treating() and not @faults.heater)
@@ -119,7 +124,6 @@ fn Furnace.tick_load(edit self) {
   potential = @potential()
   may_quench = @chamber.temperature >= hardening_temperature and @oil.is_ready(@faults)
   edit load = @load else return
-  if load.is_running() { load.elapsed_ticks += 1 }
   if potential is not none and load.enrich_ticks_left > 0 { load.enrich_ticks_left -= 1 }
 
   match load.stage {

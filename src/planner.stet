@@ -58,11 +58,12 @@ fn forecast(furnace: Furnace) -> Forecast {
   }
 }
 
-fn run_until(take furnace: Furnace, is_done: fn(Load) -> Bool) -> Load {
+fn run_until(furnace: Furnace, is_done: fn(Load) -> Bool) -> Load {
+  var ahead = copy furnace
   for _ in 0..horizon_ticks {
-    load = furnace.load else panic("only a furnace with a load is planned")
+    load = ahead.load else panic("only a furnace with a load is planned")
     if is_done(load) { return load }
-    furnace.tick()
+    ahead.tick()
   }
 
   panic("a furnace with no faults ends every cycle")

@@ -1,0 +1,73 @@
+// The furnace together with its plan. Every command and every tick goes through here, so that the
+// plan is made again whenever what it assumed has changed.
+import bytes { Bytes }
+import ./chamber { SafeCelsius }
+import ./faults { Faults }
+import ./furnace { Furnace }
+import ./order { Order }
+import ./planner { Forecast }
+
+pub type Controller {
+  pub readonly furnace: Furnace = Furnace.new(),
+  pub readonly forecast: Forecast? = none,
+  pub readonly ticks: Size = 0,  // the furnace's clock
+}
+
+pub Controller is Bytes
+
+pub fn Controller.new() -> Controller { Controller {} }
+
+pub fn Controller.start(edit self, order: Order) {
+  @furnace.start(order)
+  @replan()
+}
+
+pub fn Controller.abort(edit self) {
+  @furnace.abort()
+  @replan()
+}
+
+pub fn Controller.unload(edit self) {
+  @furnace.unload()
+  @replan()
+}
+
+pub fn Controller.set_faults(edit self, faults: Faults) {
+  // A PLC typically writes the same coils on every scan.
+  if faults == @furnace.faults { return }
+  @furnace.set_faults(faults)
+  @replan()
+}
+
+pub fn Controller.advance(edit self, ticks: Size) {
+  @pass_time(ticks)
+
+  // The plan assumed an immediate repair, so it's out of date if a fault has lasted.
+  if @furnace.faults != Faults {} { @replan() }
+}
+
+// Accounts for a power cut that has just ended, and takes up the new setting.
+pub fn Controller.power_on(edit self, ticks_off: Size, safe_celsius: SafeCelsius) {
+  faults = @furnace.faults
+  @furnace.set_faults(faults.without_power())
+  @pass_time(ticks_off)
+
+  @furnace.set_safe_temperature(safe_celsius)
+  @furnace.set_faults(faults)
+  @replan()
+}
+
+fn Controller.pass_time(edit self, ticks: Size) {
+  @ticks += ticks
+  for done in 1..=ticks {
+    var unchanged = copy @furnace
+    unchanged.count_time(1)
+    @furnace.tick()
+
+    // Once a tick has changed nothing but the time, neither will the rest. Skipping them keeps
+    // years of downtime from holding up a restart.
+    if @furnace == unchanged { return @furnace.count_time(ticks - done) }
+  }
+}
+
+fn Controller.replan(edit self) { @forecast = planner.plan(edit @furnace) }

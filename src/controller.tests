@@ -1,0 +1,94 @@
+import ./carbon { millipercent }
+import ./load { Load }
+import ./order { Allowance, StartingCarbon }
+import ./units { ticks_per_hour, ticks_per_minute }
+
+const gears = Order { starting_carbon: 200, depth: 1_000, allowance: 150 }
+
+// These keep each generated cycle short. The deepest order has a test of its own.
+type ShallowDepth = Int where 200 <= it <= 700
+type Minutes = Int where 0 <= it <= 240
+type Event = run(Minutes) | fault(Faults, Minutes) | power_cut(Minutes, SafeCelsius)
+
+fn Controller.load(self) -> Load { @furnace.load else panic("a load was started") }
+
+fn Controller.undergo(edit self, event: Event) {
+  match event {
+    :run(minutes) => @undergo(:fault(Faults {}, minutes))
+    :fault(faults, minutes) => {
+      @set_faults(faults)
+      @advance(minutes * ticks_per_minute)
+    }
+    :power_cut(minutes, safe_celsius) => @power_on(minutes * ticks_per_minute, safe_celsius)
+  }
+}
+
+fn running_for(hours: Size, order: Order = gears) -> Controller {
+  var controller = Controller()
+  controller.start(order)
+  controller.advance(hours * ticks_per_hour)
+  controller
+}
+
+// Repairs any faults, and checks that the cycle ends just as was forecast before the repair.
+fn expect_forecast_comes_true(take controller: Controller) {
+  forecast = controller.forecast else panic("a load has a forecast")
+  controller.set_faults(Faults {})
+  if controller.load().is_running() {
+    controller.advance(forecast.total_ticks - controller.load().elapsed_ticks - 1)
+    expect controller.load().is_running()
+    controller.advance(1)
+  }
+
+  load = controller.load()
+  expect load.verdict() == forecast.verdict and load.elapsed_ticks == forecast.total_ticks
+  expect load.profile.depth() == forecast.depth and load.profile.surface() == forecast.surface
+
+  is_good = load.order.depth <= forecast.depth <= load.order.depth + load.order.allowance
+    and 700 * millipercent <= forecast.surface <= 900 * millipercent
+    and not load.is_quench_spoiled
+  expect (forecast.verdict is :meets_order) == is_good
+}
+
+test "after any interruptions, the forecast comes true" (
+  starting_carbon: StartingCarbon,
+  depth: ShallowDepth,
+  allowance: Allowance,
+  events: [Event; 5],
+) {
+  set_time_limit(120s)
+  var controller = running_for(2, Order { starting_carbon, depth, allowance })
+  for event in events {
+    controller.undergo(event)
+    expect_forecast_comes_true(controller)
+  }
+}
+
+test "the slowest order still ends as forecast, after a fault that lasts a year" {
+  set_time_limit(120s)
+  var controller = running_for(each(3, 50), Order { ..gears, starting_carbon: 50, depth: 3_000 })
+  controller.set_faults(
+    each(Faults { heater: true }, Faults { gas_supply: true }, Faults { oil_heater: true })
+  )
+  controller.advance(365 * 24 * ticks_per_hour)
+  expect_forecast_comes_true(controller)
+}
+
+test "skipping the ticks that change nothing gives the same furnace" {
+  var controller = running_for(5)
+  controller.set_faults(each(Faults {}, Faults {}.without_power()))
+  var furnace = copy controller.furnace
+  for _ in 0..100 * ticks_per_hour { furnace.tick() }
+
+  controller.pass_time(100 * ticks_per_hour)
+  expect controller.furnace == furnace
+}
+
+test "a power cut is one interruption, and leaves other faults as they were" {
+  var controller = running_for(5)
+  controller.set_faults(Faults { oil_level: true })
+  controller.power_on(1_000_000_000_000, 800)
+  expect controller.load().interruptions == 1
+  expect controller.furnace.faults == Faults { oil_level: true }
+  expect controller.forecast?.verdict == :meets_order
+}
