@@ -1,5 +1,6 @@
 // These tests run the real main on a simulated network, disk and clock. They use the numbers in
 // README.md, and none of the server's own encoding.
+import tasks
 import server/scenarios { checkpoint, power_loss, send_sigterm, start, write_bytes }
 
 with scenarios
@@ -24,7 +25,8 @@ fn call(client: Str, function: u8, fields: [u8]) -> Reply {
   if reply.is_empty() { return :silence }
   if reply[7] == function + 0x80 { return :exception(reply[8]) }
   match function {
-    3 => :values(reply[9..].chunks(2).map(pair => Int(pair[0]) * 256 + pair[1]))
+    1 | 2 => :values(reply[9..].map(byte => Int(byte)))
+    3 | 4 => :values(reply[9..].chunks(2).map(pair => Int(pair[0]) * 256 + pair[1]))
     else => :done
   }
 }
@@ -33,6 +35,19 @@ fn holding(client: Str, first: Int, count: Int) -> Reply { call(client, 3, words
 
 fn write(client: Str, first: Int, values: [Int]) -> Reply {
   call(client, 16, concat([words([first, values.size]), [u8(2 * values.size)], words(values)]))
+}
+
+fn inputs(client: Str, first: Int, count: Int) -> List<Int> {
+  :values(values) = call(client, 4, words([first, count])) else panic("the read failed")
+  values
+}
+
+fn input(client: Str, address: Int) -> Int { inputs(client, address, 1)[0] }
+
+fn status_bits(client: Str) -> Reply { call(client, 2, words([0, 5])) }
+
+fn set_coil(client: Str, address: Int, is_on: Bool) -> Reply {
+  call(client, 5, words([address, if is_on { 0xFF00 } else { 0 }]))
 }
 
 test "clients share the order form, which survives a power failure" {
@@ -60,6 +75,12 @@ test "an unknown function or address gets an exception" {
   with_server(() => {
     expect call("a", 8, words([0, 0])) == :exception(1)
     expect holding("a", 65_535, 2) == :exception(2)
+    for function in [1, 2] {
+      expect call("a", u8(function), words([0, 6])) == :exception(2)
+    }
+
+    for address in [21, 99, 220] { expect call("a", 4, words([address, 1])) == :exception(2) }
+    expect set_coil("a", 5, true) == :exception(2)
   })
 }
 
@@ -87,5 +108,58 @@ test "a shutdown doesn't wait for an idle client" {
     send_sigterm()
     expect since.exit_codes() == [0]
     expect checkpoint().at - since.at < 1000
+  })
+}
+
+test "one write gives an order and starts it, and the registers show the load" {
+  with_server(() => {
+    expect inputs("a", 0, 21) == List.filled(16, 0) + [200, 7_600, 600, 0, 0]
+    expect write("a", 0, [180, 1_000, 100, 1]) == :done
+    expect inputs("a", 0, 2) == [1, 1]
+    expect inputs("a", 8, 8) == [0, 180, 1_000, 800, 0, 180, 1_000, 100]
+    expect inputs("a", 100, 120) == List.filled(120, 180)
+    expect status_bits("a") == :values([0b10001])
+
+    // The form is for the next load, and doesn't change this one's order.
+    expect write("a", 0, [250, 500]) == :done
+    expect inputs("a", 13, 2) == [180, 1_000]
+  })
+}
+
+test "a command needs a whole order and the right state" {
+  with_server(() => {
+    for command in [1, 4] { expect write("a", 3, [command]) == :exception(3) }
+    for command in [2, 3] { expect write("a", 3, [command]) == :exception(1) }
+    expect write("a", 0, [200, 1_000, 150, 1]) == :done
+    expect write("a", 3, [3]) == :exception(1)
+
+    expect write("a", 3, [2]) == :done
+    expect inputs("a", 0, 4) == [8, 4, 0, 0]
+    expect write("a", 3, [3]) == :done
+    expect inputs("a", 0, 16) == List.filled(16, 0)
+  })
+}
+
+test "when clients start loads at once, one succeeds, and the load has its order" {
+  with_server(() => {
+    replies = simulate(only: [], () => {
+      tasks.map_index(3, i => write("client-{i}", 0, [200 + i, 300 + i, 150, 1]))
+    })
+
+    winner = replies.find(:done) else panic("nobody started a load")
+    expect replies.count(reply => reply == :exception(1)) == 2
+    expect inputs("a", 13, 2) == [200 + winner, 300 + winner]
+    expect holding("a", 0, 2) == :values([200 + winner, 300 + winner])
+  })
+}
+
+test "coils set and clear faults" {
+  with_server(() => {
+    expect call("a", 15, [0, 1, 0, 3, 1, 0b101]) == :done
+    expect call("a", 1, words([0, 5])) == :values([0b01010])
+    expect status_bits("a") == :values([0])
+    expect set_coil("a", 3, false) == :done
+    expect call("a", 1, words([0, 5])) == :values([0b00010])
+    expect status_bits("a") == :values([0b10000])
   })
 }

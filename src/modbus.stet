@@ -5,6 +5,8 @@ pub const header_size = 7
 
 // These limits come from the Modbus application protocol, version 1.1b3.
 const max_body_size = 253
+const max_bits_read = 2_000
+const max_coils_written = 1_968
 const max_registers_read = 125
 const max_registers_written = 123
 
@@ -22,8 +24,13 @@ pub data Header { transaction: u16, unit: u8, body_size: BodySize }
 // A run of addresses.
 pub data Span { first: u16, count: u16 }
 
-pub type Read = holding_registers(Span)
-pub type Write = registers(first: u16, values: List<u16>)
+pub type Read =
+  | coils(Span)
+  | discrete_inputs(Span)
+  | holding_registers(Span)
+  | input_registers(Span)
+
+pub type Write = coils(first: u16, values: List<Bool>) | registers(first: u16, values: List<u16>)
 pub type Request = read(Read) | write(Write)
 
 // Returns none if the bytes aren't a Modbus header.
@@ -38,8 +45,13 @@ pub fn parse_header(bytes: [u8]) -> Header? {
 
 pub fn parse_request(function: u8, fields: [u8]) -> Request {
   request: Request? = match function {
+    1 => parse_read(fields, max_bits_read).map(span => Request.read(:coils(span)))
+    2 => parse_read(fields, max_bits_read).map(span => Request.read(:discrete_inputs(span)))
     3 => parse_read(fields, max_registers_read).map(span => Request.read(:holding_registers(span)))
+    4 => parse_read(fields, max_registers_read).map(span => Request.read(:input_registers(span)))
+    5 => parse_coil(fields)
     6 => parse_register(fields)
+    15 => parse_coils(fields)
     16 => parse_registers(fields)
     else => fail Exception.illegal_function
   }
@@ -54,6 +66,19 @@ fn parse_span(fields: [u8], max_count: Int) -> Span? {
 
 fn parse_read(fields: [u8], max_count: Int) -> Span? {
   if fields.size == 4 { parse_span(fields, max_count) } else { none }
+}
+
+fn parse_coil(fields: [u8]) -> Request? {
+  value = try fields.be16(2)
+  if fields.size != 4 or (value != 0 and value != 0xFF00) { return none }
+  :write(:coils(try fields.be16(0), [value != 0]))
+}
+
+fn parse_coils(fields: [u8]) -> Request? {
+  span = try parse_span(fields, max_coils_written)
+  count = Int(span.count)
+  bytes = try payload(fields, count.ceil_div(8))
+  :write(:coils(span.first, List.filled_by(count, at => ((bytes[at / 8] >> (at % 8)) & 1) == 1)))
 }
 
 fn parse_register(fields: [u8]) -> Request? {
@@ -76,14 +101,15 @@ fn payload(fields: [u8], size: Int) -> [u8]? {
   if byte_count == size and fields.size - 5 == size { fields[5..] } else { none }
 }
 
-// Returns the value at each address, and fails if any of them has none.
-pub fn Span.collect<T: Plain>(self, value_at: fn(Int) -> T?) -> List<T> {
-  var values = List<T>()
-  for address in Int(@first)..Int(@first) + @count {
-    values.push(value_at(address) else fail Exception.illegal_data_address)
+pub fn bits_reply(function: u8, bits: [Bool]) -> List<u8> {
+  require bits.size <= max_bits_read
+
+  var packed = List.filled(bits.size.ceil_div(8), u8(0))
+  for at, bit in bits {
+    if bit { packed[at / 8] |= 1 << (at % 8) }
   }
 
-  values
+  concat([[function, u8(packed.size)], packed])
 }
 
 pub fn registers_reply(function: u8, values: [u16]) -> List<u8> {

@@ -43,9 +43,10 @@ fn best_enrich_ticks(furnace: Furnace) -> Size {
 }
 
 // Returns the load as it would be when it first has enough carbon.
-fn trial(take furnace: Furnace, enrich_ticks: Size) -> Load {
-  furnace.enrich_for(enrich_ticks)
-  run_until(furnace, load => load.order.has_enough_carbon(load.profile))
+fn trial(furnace: Furnace, enrich_ticks: Size) -> Load {
+  var candidate = copy furnace
+  candidate.enrich_for(enrich_ticks)
+  run_until(candidate, load => load.order.has_enough_carbon(load.profile))
 }
 
 fn forecast(furnace: Furnace) -> Forecast {

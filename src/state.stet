@@ -1,13 +1,15 @@
 // All that the server saves. A change edits a draft of it, which is dropped if the change fails.
 import server/saved_state
 import server/store
+import ./controller { Controller }
 import ./order { OrderForm }
 
-pub type State { pub form: OrderForm = OrderForm {} }
+pub type State { pub form: OrderForm = OrderForm {}, pub controller: Controller = Controller.new() }
 
 pub State is store.Tables
 
 pub State is saved_state.Stored {
+  // The rules are claims on Furnace and Chamber, so there's nothing left to check here.
   fn rules(_before: State, _after: State, edit _tx: saved_state.Tx) {}
 }
 

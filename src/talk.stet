@@ -6,6 +6,7 @@ import server/listener
 import server/rules
 import ./controls
 import ./modbus { Exception }
+import ./readings
 import ./state { database, State }
 
 pub const options: listener.Options = listener.Options {
@@ -45,11 +46,29 @@ fn respond(function: u8, fields: [u8]) -> List<u8> {
 }
 
 fn read_reply(state: State, function: u8, request: modbus.Read) -> List<u8> {
+  controller = state.controller
   match request {
+    :coils(span) => modbus.bits_reply(function, collect(span, at => controls.coil(state, at)))
+    :discrete_inputs(span) => {
+      modbus.bits_reply(function, collect(span, at => readings.discrete_input(controller, at)))
+    }
+    :input_registers(span) => {
+      modbus.registers_reply(function, collect(span, at => readings.input_register(controller, at)))
+    }
     :holding_registers(span) => {
-      modbus.registers_reply(function, span.collect(at => controls.holding_register(state, at)))
+      modbus.registers_reply(function, collect(span, at => controls.holding_register(state, at)))
     }
   }
+}
+
+// Returns the value at each address, and fails if any of them has none.
+fn collect<T: Plain>(span: modbus.Span, value_at: fn(Size) -> T?) -> List<T> {
+  var values = List<T>()
+  for address in Int(span.first)..Int(span.first) + span.count {
+    values.push(value_at(address) else fail Exception.illegal_data_address)
+  }
+
+  values
 }
 
 fn save(write: modbus.Write) {
