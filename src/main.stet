@@ -5,23 +5,29 @@ import system
 import tasks
 import server/listener
 import server/saved_state
+import ./chamber { default_safe_celsius, SafeCelsius }
+import ./pace { Pace, power_on }
 import ./state { database }
 import ./talk
+import ./units { Speed }
 
 // Simulates a gear hardening furnace, which is commanded over Modbus TCP.
 data Options is cli.Cli {
-  listen: net.Address,  // where plant software connects
-  data: cli.File?,      // the folder that the furnace is saved in (data by default)
+  listen: net.Address,                                   // where plant software connects
+  data: cli.File?,                                       // the folder to save in (data by default)
+  safe_temperature: SafeCelsius = default_safe_celsius,  // gas only flows above this, in Celsius
+  speed: Speed = 1,                                      // furnace seconds for each real second
 }
 
-fn serve(address: net.Address) {
+fn serve(address: net.Address, pace: Pace) {
   has_listened = listener.serve(
     address.host,
     address.port,
     talk.options,
     port => Console.line("listening on {address.line_with_port(port)}"),
-    connection => talk.handle_connection(edit connection),
+    connection => talk.handle_connection(edit connection, pace),
     talk.send_goodbye,
+    background: () => pace.keep_time(),
   )
   if not has_listened { tasks.quit(1) }
 }
@@ -33,6 +39,7 @@ fn main() {
   options = cli.read<Options>("furnace")
   folder: Path = options.data?.path() else "data"
   with saved_state.Store = database.open_in(folder) {
-    database.upkeep().run(() => serve(options.listen))
+    pace = power_on(options.speed, options.safe_temperature)
+    database.upkeep().run(() => serve(options.listen, pace))
   }
 }

@@ -1,14 +1,21 @@
 // These tests run the real main on a simulated network, disk and clock. They use the numbers in
 // README.md, and none of the server's own encoding.
 import tasks
-import server/scenarios { checkpoint, power_loss, send_sigterm, start, write_bytes }
+import server/scenarios {
+  checkpoint, move_clock, power_loss, send_sigterm, set_disk_fault, start, wait, write_bytes,
+}
 
 with scenarios
 
 type Reply = done | values(List<Int>) | exception(u8) | silence
 
+// Each second is ten minutes in the furnace.
 fn with_server(scenario: fn()) {
-  scenarios.run(main, settings: ["--listen", "127.0.0.1:8090"], scenario)
+  scenarios.run(
+    main,
+    settings: ["--listen", "127.0.0.1:8090", "--speed", "600", "--safe-temperature", "800"],
+    scenario,
+  )
 }
 
 fn words(values: [Int]) -> List<u8> {
@@ -113,7 +120,7 @@ test "a shutdown doesn't wait for an idle client" {
 
 test "one write gives an order and starts it, and the registers show the load" {
   with_server(() => {
-    expect inputs("a", 0, 21) == List.filled(16, 0) + [200, 7_600, 600, 0, 0]
+    expect inputs("a", 0, 21) == List.filled(16, 0) + [200, 8_000, 600, 0, 0]
     expect write("a", 0, [180, 1_000, 100, 1]) == :done
     expect inputs("a", 0, 2) == [1, 1]
     expect inputs("a", 8, 8) == [0, 180, 1_000, 800, 0, 180, 1_000, 100]
@@ -161,5 +168,132 @@ test "coils set and clear faults" {
     expect set_coil("a", 3, false) == :done
     expect call("a", 1, words([0, 5])) == :values([0b00010])
     expect status_bits("a") == :values([0b10000])
+  })
+}
+
+// The length of the whole cycle in seconds, as it's now expected.
+fn expected_total(client: Str) -> Int {
+  times = inputs(client, 2, 4)
+  (times[0] + times[2]) * 65_536 + times[1] + times[3]
+}
+
+// Starts a load, and waits until it has been enriching for over an hour.
+fn start_enriching(client: Str) {
+  expect write(client, 0, [200, 600, 150, 1]) == :done
+  wait(20s)
+  expect input(client, 0) == 2
+}
+
+test "a cycle goes through its phases, and ends when it was expected to" {
+  with_server(() => {
+    expect write("a", 0, [200, 600, 150, 1]) == :done
+    total = expected_total("a")
+    var phases = List<Int>()
+    while phases.last() != 7 {
+      status = inputs("a", 0, 21)
+      expect status[19] == 0 or status[16] > 8_000
+      phases.push(status[0])
+      wait(500ms)
+    }
+
+    phases.dedup()
+    expect phases == [1, 2, 3, 6, 7]
+    expect inputs("a", 1, 5) == [1, 0, 0, 0, total]
+    expect input("a", 8) == 600
+
+    profile = inputs("a", 100, 120)
+    expect profile.reversed().is_sorted() and profile[11] > 400 and profile[12] < 400
+  })
+}
+
+test "losing heat starts a purge at once, and puts back the finish" {
+  with_server(() => {
+    start_enriching("a")
+    undisturbed = expected_total("a")
+    expect status_bits("a") == :values([0b11011])
+    expect set_coil("a", 0, true) == :done
+    expect status_bits("a") == :values([0b11101])
+    expect input("a", 0) == 4 and input("a", 19) == 0 and input("a", 20) > 0
+
+    wait(12s)
+    expect set_coil("a", 0, false) == :done
+    expect status_bits("a") == :values([0b10001])
+    total = expected_total("a")
+    expect total > undisturbed + 7_200
+
+    wait(30s)
+    expect inputs("a", 0, 6) == [7, 1, 0, 0, 0, total]
+    expect input("a", 8) == 600 and input("a", 12) == 1
+  })
+}
+
+test "a load waits for the oil, and the registers show when it can no longer meet its order" {
+  with_server(() => {
+    start_enriching("a")
+    expect set_coil("a", 3, true) == :done
+    wait(10s)
+    expect inputs("a", 0, 2) == [5, 1]
+
+    wait(20s)
+    expect inputs("a", 0, 2) == [5, 2]
+    expect status_bits("a") == :values([0b01010])
+    expect set_coil("a", 3, false) == :done
+    wait(2s)
+    expect inputs("a", 0, 2) == [7, 2]
+  })
+}
+
+test "downtime is a power cut, and the load still meets its order" {
+  with_server(() => {
+    start_enriching("before")
+    depth = input("before", 8)
+    if each(true, false) { power_loss() } else { send_sigterm() }
+    wait(12s)
+    start([])
+    expect input("after", 16) < 8_000 and input("after", 19) == 0
+    expect input("after", 8) > depth and input("after", 12) == 1
+
+    wait(30s)
+    expect inputs("after", 0, 2) == [7, 1] and input("after", 8) == 600
+  })
+}
+
+test "setting the date doesn't move a running furnace" {
+  with_server(() => {
+    start_enriching("a")
+    elapsed = input("a", 5)
+    move_clock(each(-1h, 1h))
+    wait(1s)
+    expect 480 <= input("a", 5) - elapsed <= 840
+  })
+}
+
+test "while the disk is full, old readings aren't served, and afterward the time is made up" {
+  with_server(() => {
+    start_enriching("a")
+    total = expected_total("a")
+    set_disk_fault(:full)
+    expect set_coil("a", 0, true) == :exception(4)
+    wait(20s)
+    expect status_bits("a") == :exception(4)
+
+    set_disk_fault(:ok)
+    wait(2s)
+    expect inputs("a", 0, 6) == [7, 1, 0, 0, 0, total]
+  })
+}
+
+test "whatever fails, a start happens whole or not at all, and a confirmed one is kept" {
+  set_time_limit(120s)
+  with_server(() => {
+    reply = simulate(() => {
+      answer = write("writer", 0, [200, 300, 150, 1])
+      wait(300ms)
+      answer
+    })
+
+    order = inputs("reader", 13, 2)
+    expect order == [200, 300] or (order == [0, 0] and reply != :done)
+    expect holding("reader", 0, 2) == :values(order)
   })
 }

@@ -3,8 +3,16 @@ import server/saved_state
 import server/store
 import ./controller { Controller }
 import ./order { OrderForm }
+import ./units { Speed }
 
-pub type State { pub form: OrderForm = OrderForm {}, pub controller: Controller = Controller.new() }
+// When the furnace was last known to be running, and how fast.
+pub data LastSave { at: Moment, speed: Speed }
+
+pub type State {
+  pub form: OrderForm = OrderForm {},
+  pub controller: Controller = Controller.new(),
+  pub last_save: LastSave? = none,
+}
 
 pub State is store.Tables
 

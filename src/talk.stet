@@ -6,6 +6,7 @@ import server/listener
 import server/rules
 import ./controls
 import ./modbus { Exception }
+import ./pace { Pace }
 import ./readings
 import ./state { database, State }
 
@@ -16,7 +17,7 @@ pub const options: listener.Options = listener.Options {
   shutdown_timeout: 4s,
 }
 
-pub fn handle_connection(edit connection: listener.Connection) {
+pub fn handle_connection(edit connection: listener.Connection, pace: Pace) {
   loop {
     connection.mark_idle()  // A shutdown doesn't wait for a connection that is between requests.
 
@@ -24,7 +25,7 @@ pub fn handle_connection(edit connection: listener.Connection) {
     header = modbus.parse_header(connection.read_exact(modbus.header_size)) else return
     body = connection.read_exact(header.body_size)
     function = body[0]
-    reply = respond(function, body[1..]) catch exception {
+    reply = respond(pace, function, body[1..]) catch exception {
       modbus.exception_reply(function, exception)
     }
 
@@ -35,11 +36,15 @@ pub fn handle_connection(edit connection: listener.Connection) {
 // Modbus has no message for the end of a connection.
 pub fn send_goodbye(_socket: net.Conn, _reason: listener.EndReason) {}
 
-fn respond(function: u8, fields: [u8]) -> List<u8> {
+fn respond(pace: Pace, function: u8, fields: [u8]) -> List<u8> {
   match modbus.parse_request(function, fields) {
-    :read(request) => read_reply(database.state(), function, request)
+    :read(request) => {
+      state = database.state()
+      if pace.is_stale(state) { fail Exception.server_device_failure }
+      read_reply(state, function, request)
+    }
     :write(request) => {
-      save(request)
+      save(pace, request)
       modbus.write_reply(function, fields)
     }
   }
@@ -71,11 +76,11 @@ fn collect<T: Plain>(span: modbus.Span, value_at: fn(Size) -> T?) -> List<T> {
   values
 }
 
-fn save(write: modbus.Write) {
-  database.change(
-    rules.no_caller(),
-    (state, _) => controls.apply(edit state, write),
-  ) catch error.Error(failure) {
+fn save(pace: Pace, write: modbus.Write) {
+  database.change(rules.no_caller(), (state, tx) => {
+    pace.catch_up(edit state, tx.now)  // The write mustn't affect time that has already passed.
+    controls.apply(edit state, write)
+  }) catch error.Error(failure) {
     Log.line("can't save a write: {failure}")
     fail Exception.server_device_failure
   }

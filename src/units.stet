@@ -6,6 +6,9 @@ pub const tick_seconds = 10
 pub const ticks_per_minute = 60 / tick_seconds
 pub const ticks_per_hour = 60 * ticks_per_minute
 
+// How many seconds pass in the furnace for each real one.
+pub type Speed = Int where 1 <= it <= 100_000
+
 // Temperatures are in thousandths of a degree Celsius, so that rounding hardly speeds up cooling.
 pub const degree = 1_000
 pub const room_temperature = 20 * degree
