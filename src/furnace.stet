@@ -36,12 +36,34 @@ pub type Furnace {
         and not @faults.oil_level
     }
   }
+  // No command cuts a purge short.
+  claim every method except [tick] {
+    if old @chamber.atmosphere is :purging(_) { @chamber.atmosphere == old @chamber.atmosphere }
+  }
+  // A load keeps its order, and its total carbon only changes while process gas flows.
+  claim every method {
+    if old @load is some(before) and @load is some(after) {
+      after.order == before.order
+        and (old @chamber.atmosphere is :process_gas
+          or after.profile.layers.sum() == before.profile.layers.sum())
+    }
+  }
 
 pub Furnace is Bytes
 
+// A load is only judged good if it was quenched, and its skin is what was ordered.
+pub proof fn good_loads_are_as_ordered(furnace: Furnace) {
+  claim if furnace.load is some(load) and load.verdict() == :meets_order {
+    load.stage is :finished
+      and not load.is_quench_spoiled
+      and has_wanted_skin(load)
+      and load.profile.depth() <= load.order.depth + load.order.allowance
+  }
+}
+
 spec fn Furnace.has_quenched(self) -> Bool { @load is some(load) and load.has_reached_oil() }
 
-pub spec fn has_wanted_skin(load: Load) -> Bool {
+spec fn has_wanted_skin(load: Load) -> Bool {
   load.profile.depth() >= load.order.depth
     and 700 * millipercent <= load.profile.layers[0] <= 900 * millipercent
 }
@@ -113,6 +135,15 @@ pub fn Furnace.count_time(edit self, ticks: Size) {
 }
 
 pub fn Furnace.tick(edit self) {
+  // A load whose skin is complete is never kept from oil that's ready.
+  claim if old @load is some(load)
+      and load.stage is :treating
+      and has_wanted_skin(load)
+      and old @chamber.temperature >= 820 * degree
+      and (old @oil).is_ready(@faults) {
+    @has_quenched()
+  }
+
   @count_time(1)
   @tick_load()
   @oil.tick(@faults)
