@@ -2,9 +2,11 @@
 """Plays the plant's software against the built server, over real sockets."""
 import contextlib
 import os
+import random
 import socket
 import struct
 import subprocess
+import time
 
 PROGRAM = os.environ["PROGRAM"]
 PORT = int(os.environ["PORT"])
@@ -15,11 +17,14 @@ class Client:
     def __init__(self):
         self.stream = socket.create_connection(("127.0.0.1", PORT), timeout=30).makefile("rwb")
 
-    def call(self, function, fields):
+    def exchange(self, function, fields):
         self.stream.write(struct.pack(">HHHBB", 1, 0, len(fields) + 2, 1, function) + fields)
         self.stream.flush()
         _, _, length, _ = struct.unpack(">HHHB", self.stream.read(7))
-        body = self.stream.read(length - 1)
+        return self.stream.read(length - 1)
+
+    def call(self, function, fields):
+        body = self.exchange(function, fields)
         assert body[0] == function, f"exception {body[1]}"
         return body[1:]
 
@@ -30,6 +35,15 @@ class Client:
     def write(self, first, values):
         count = len(values)
         self.call(16, struct.pack(f">HHB{count}H", first, count, 2 * count, *values))
+
+    def set_coil(self, address, is_on):
+        self.call(5, struct.pack(">HH", address, 0xFF00 if is_on else 0))
+
+    def wait_for_phase(self, phase):
+        deadline = time.monotonic() + 30
+        while self.read(4, 0, 1) != [phase]:
+            assert time.monotonic() < deadline, f"phase {phase} never came"
+            time.sleep(0.02)
 
 
 @contextlib.contextmanager
@@ -52,4 +66,46 @@ def an_order_survives_a_restart():
         assert all(client.read(3, 0, 3) == [200, 800, 100] for client in clients)
 
 
+def the_slowest_order_is_met_after_losing_heat():
+    with server("--data", "slowest", "--speed", "50000"):
+        plant = Client()
+        plant.write(0, [50, 3000, 10, 1])
+        plant.wait_for_phase(2)
+        plant.set_coil(0, True)
+        assert plant.read(4, 19, 1) == [0]
+        time.sleep(1)
+        plant.set_coil(0, False)
+        left_high, left_low, done_high, done_low = plant.read(4, 2, 4)
+        total = ((left_high + done_high) << 16) + left_low + done_low
+
+        plant.wait_for_phase(7)
+        assert plant.read(4, 1, 8) == [1, 0, 0, *divmod(total, 1 << 16), 0, 0, 3000]
+        profile = plant.read(4, 100, 120)
+        assert profile == sorted(profile, reverse=True) and profile[59] > 400 > profile[60]
+
+
+def every_function_is_answered_at_every_size():
+    rng = random.Random(1)
+    with server("--data", "sizes"):
+        plant = Client()
+        for function in range(18):
+            for size in range(253):
+                assert plant.exchange(function, rng.randbytes(size))[0] & 0x7F == function
+
+        # The largest requests are well formed, but they run past the last address.
+        for function, count in [(1, 2000), (2, 2000), (3, 125), (4, 125)]:
+            assert plant.exchange(function, struct.pack(">HH", 0, count)) == bytes([function | 0x80, 2])
+        for function, count in [(15, 1968), (16, 123)]:
+            fields = struct.pack(">HHB", 0, count, 246) + bytes(246)
+            assert plant.exchange(function, fields) == bytes([function | 0x80, 2])
+
+
+def unsafe_settings_are_refused():
+    for option in [["--safe-temperature", "749"], ["--safe-temperature", "925"], ["--speed", "0"]]:
+        assert subprocess.run([*COMMAND, *option], capture_output=True, timeout=30).returncode == 2
+
+
 an_order_survives_a_restart()
+the_slowest_order_is_met_after_losing_heat()
+every_function_is_answered_at_every_size()
+unsafe_settings_are_refused()
