@@ -14,3 +14,17 @@
 5. Carbon only enters or leaves the steel through its surface, while process gas flows.
 6. The expected finish comes true unless something else goes wrong, and a load that missed its order is never reported as good.
 7. A write that was confirmed is never lost, and one that was refused changes nothing.
+
+## Other rules
+- The furnace moves in ticks of 10 furnace seconds. A write takes effect at once.
+- The chamber is only heated while it treats a load, at 6 °C a minute. A cold load takes half of its heat.
+- Enriching is at a carbon potential of 1.15%. Diffusing is at 0.80%, raised as needed to keep the surface from going lean.
+- Carbon keeps spreading without gas, down to 727 °C.
+- Whatever stops the gas starts a purge of 15 minutes, including a failed supply, an abort, a quench and a restart.
+- A cycle resumes by itself after a repair, and the quench needs no command. A load whose skin is complete is quenched even during a heater or gas fault, if it's still hot enough.
+- A load that waits for the oil stays at heat and goes on deepening.
+- The quench takes 15 minutes, and is spoiled if the agitator is off or the oil is low for a tick of it, as in a power cut. It warms the oil by 35 °C.
+- A load can't be aborted once it's in the oil. It can only be unloaded when it's finished or aborted and the purge has ended, and the next can't start until then.
+- The outlook describes the furnace's own plan, and can recover: a long spell without gas can spread a skin that was too deep until it's shallow again.
+- Downtime passes at the speed that the furnace last ran at, and counts as none if the date was set back. Faults and the order form survive a restart. The server doesn't start if it can't save.
+- A connection is closed after a bad header, or ten idle minutes.

@@ -1,3 +1,110 @@
 # Gear Hardening Furnace
 
 A simulated gas carburizing furnace, which plant software commands over Modbus TCP.
+
+You give it the steel's starting carbon and the wanted depth of hard skin. It heats the load to 925 °C, enriches the surface, lets the carbon spread, and quenches the load in oil when the calculated profile meets the order. After an interruption it plans the rest of the cycle again, from the profile as it then is.
+
+## Running it
+
+    stet build
+    tmp/main --listen 127.0.0.1:5020 --speed 3600
+
+| Option | Meaning |
+|-|-|
+| `--listen HOST:PORT` | Where plant software connects. Modbus has no sign-in, so anyone who can reach it can command the furnace |
+| `--safe-temperature N` | Process gas only flows above this, from 750 to 924 °C (760 by default) |
+| `--speed N` | Furnace seconds for each real second, up to 100,000 (1 by default) |
+| `--data PATH` | The folder to save in (`data` by default). Time that the server is down counts as a power cut |
+
+This Python program orders 1 mm of skin on 0.20% steel, and fails the heater for two hours on the way:
+
+```python
+import socket, struct, time
+
+link = socket.create_connection(("127.0.0.1", 5020))
+
+def call(function, address, value):
+    link.sendall(struct.pack(">HHHBBHH", 1, 0, 6, 1, function, address, value))
+    return link.recv(260)[9:]
+
+for register, value in [(0, 200), (1, 1000), (3, 1)]:
+    call(6, register, value)
+
+for hour in range(13):
+    call(5, 0, 0xFF00 if hour in (4, 5) else 0)
+    r = struct.unpack(">21H", call(4, 0, 21))
+    left = (r[2] << 16 | r[3]) // 60
+    print(f"{hour:2} h: phase {r[0]}, {r[16] / 10:3.0f} C, {r[8]:4} um, {left:3} min left, outlook {r[1]}")
+    time.sleep(1)
+```
+
+## Registers
+
+It answers functions 1 to 6, 15 and 16, for any unit id. Addresses start at 0. Carbon is in thousandths of a percent, depths are in micrometres, and temperatures are in tenths of a degree Celsius. Times are in furnace seconds, with the high word first.
+
+| Holding register | Meaning |
+|-|-|
+| 0 | The next load's starting carbon, from 50 to 300, or 0 for blank |
+| 1 | Its wanted depth, from 200 to 3000, or 0 for blank. The skin ends where carbon falls below 0.40% |
+| 2 | How much deeper it may go, from 10 to 1000 (150 at first) |
+| 3 | A command: 1 starts a load, 2 aborts it, 3 unloads it. It reads as 0, and writing 0 does nothing |
+
+Write all four in one request to be sure that no other client changes the order before it starts.
+
+| Input register | Meaning |
+|-|-|
+| 0 | Phase: 0 empty, 1 heating, 2 enriching, 3 diffusing, 4 interrupted, 5 waiting for oil, 6 quenching, 7 finished, 8 aborted |
+| 1 | Outlook: 0 no load, 1 meets its order, 2 too deep, 3 quench spoiled, 4 aborted |
+| 2, 3 | Time to the expected finish, which is the end of the quench |
+| 4, 5 | Time that the cycle has run |
+| 6, 7 | Enriching time that's left |
+| 8, 9 | Depth and surface carbon now |
+| 10, 11 | Depth and surface carbon expected at the finish |
+| 12 | How often this load's treatment has lost heat or gas |
+| 13 to 15 | This load's order, as in holding registers 0 to 2 |
+| 16 to 18 | Chamber temperature, safe temperature and oil temperature |
+| 19 | The gas's carbon potential, or 0 if it isn't flowing |
+| 20 | Purge time that's left |
+| 100 to 219 | The profile: carbon in each 50 µm layer, from the surface down |
+
+The outlook and all that's "expected" assume that any fault is repaired now.
+
+| Address | Discrete input | Coil (set it to stage a fault, and clear it to repair it) |
+|-|-|-|
+| 0 | The load can still meet its order | The heater has failed |
+| 1 | Process gas is flowing | The gas supply has failed |
+| 2 | A purge is running | The oil's heater has failed |
+| 3 | The chamber is above the safe temperature | The oil's agitator has stopped |
+| 4 | The oil is ready | The oil is low |
+
+| Exception | Meaning |
+|-|-|
+| 1 | An unknown function, or a command that the furnace isn't in a state for |
+| 2 | An address that isn't listed here |
+| 3 | A malformed request, a value out of range, or a start with a blank in the order |
+| 4 | For a write, saving failed, so read back to see if it took effect. For a read, the saved furnace is over 5 s behind |
+
+A write that gets exception 1, 2 or 3 changes nothing.
+
+## How it's built
+
+All of these are in src/.
+- **carbon** is the diffusion, **chamber** has the heat and gas valves, and **oil** is the quench tank.
+- **furnace** joins them around a **load** and its **order**, and has the interlocks.
+- **planner** runs copies of the furnace ahead, **controller** decides when to plan again, and **pace** keeps time.
+- **modbus** is the wire format, **controls** and **readings** are the addresses, and **talk** serves a connection.
+
+## What's proved
+
+- Process gas only flows above the safe temperature, and never while the heater has failed.
+- Losing heat while gas flows starts a purge at once, and no command cuts a purge short.
+- A load only moves to the quench when it's at 820 °C or more, and the oil is from 50 to 80 °C, stirred and not low. It does move then, if its skin is complete and it wasn't aborted.
+- Every quenched load's calculated profile has at least the wanted depth, and 0.70% to 0.90% at the surface. A finished load that's judged good is also within its allowance.
+- A load's total carbon only changes while process gas flows.
+
+## What's only tested
+
+- The diffusion's accuracy, against a finer model of the same equations. It treats a gear as a flat slab of plain carbon steel, and hasn't been compared with a real furnace.
+- The choice of when to stop enriching, and that the expected finish, depth and outlook come true after interruptions.
+- That the options, coils and registers reach and show the right things, and that requests are parsed correctly.
+- That confirmed writes survive crashes, and that downtime is counted.
