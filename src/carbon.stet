@@ -77,6 +77,9 @@ pub fn Profile.diffuse(edit self, temperature: Temperature, potential: Carbon?) 
   spec total = @layers.sum() + inflow
   for at in 0..layer_count - 1 {
     invariant @layers.sum() + inflow == total
+
+    // Each neighbor takes at most half of a layer's carbon, or fills at most half of its room, so
+    // the layer stays in range.
     invariant -@layers[at] <= 2 * inflow <= max_carbon - @layers[at]
 
     outer = @layers[at]
