@@ -5,10 +5,25 @@ import ./units { ticks_per_hour, ticks_per_minute }
 
 const gears = Order { starting_carbon: 200, depth: 1_000, allowance: 150 }
 
-// These keep each generated cycle short. The deepest order has a test of its own.
+// A shallow order's cycle is short, so it can be given more events than the others.
 type ShallowDepth = Int where 200 <= it <= 700
 type Minutes = Int where 0 <= it <= 240
 type Event = run(Minutes) | fault(Faults, Minutes) | power_cut(Minutes, SafeCelsius)
+
+// This begins after a share of the time that's left, so it can fall anywhere in a cycle of any
+// length.
+data Interruption { after_percent: Count, cause: Cause, length: Length }
+type Cause = fault(Faults) | power_cut(SafeCelsius)
+type Length = ticks(Count) | quarter_hours(Count) | days(Count)
+type Count = Int where 0 <= it <= 100
+
+fn Length.in_ticks(self) -> Size {
+  match self {
+    :ticks(count) => count
+    :quarter_hours(count) => count * 15 * ticks_per_minute
+    :days(count) => count * 24 * ticks_per_hour
+  }
+}
 
 fn Controller.load(self) -> Load { @furnace.load else panic("a load was started") }
 
@@ -20,6 +35,21 @@ fn Controller.undergo(edit self, event: Event) {
       @advance(minutes * ticks_per_minute)
     }
     :power_cut(minutes, safe_celsius) => @power_on(minutes * ticks_per_minute, safe_celsius)
+  }
+}
+
+fn Controller.interrupt(edit self, interruption: Interruption) {
+  forecast = @forecast else panic("a load has a forecast")
+  @set_faults(Faults {})
+  @advance((forecast.total_ticks - @load().elapsed_ticks) * interruption.after_percent / 100)
+
+  ticks = interruption.length.in_ticks()
+  match interruption.cause {
+    :fault(faults) => {
+      @set_faults(faults)
+      @advance(ticks)
+    }
+    :power_cut(safe_celsius) => @power_on(ticks, safe_celsius)
   }
 }
 
@@ -60,6 +90,18 @@ test "after any interruptions, the forecast comes true" (
   var controller = running_for(2, Order { starting_carbon, depth, allowance })
   for event in events {
     controller.undergo(event)
+    expect_forecast_comes_true(controller)
+  }
+}
+
+test "an order of any depth ends as forecast, wherever and however long it's interrupted" (
+  order: Order,
+  interruptions: [Interruption; 2],
+) {
+  set_time_limit(120s)
+  var controller = running_for(0, order)
+  for interruption in interruptions {
+    controller.interrupt(interruption)
     expect_forecast_comes_true(controller)
   }
 }

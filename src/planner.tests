@@ -1,4 +1,5 @@
 import ./carbon { millipercent }
+import ./chamber { SafeCelsius }
 import ./order { Order }
 
 const gears = Order { starting_carbon: 200, depth: 1_000, allowance: 150 }
@@ -24,6 +25,15 @@ test "an undisturbed load ends at the wanted depth, with close to the ideal surf
   expect expected.verdict is :meets_order
   expect depth <= expected.depth <= depth + 1
   expect 775 * millipercent <= expected.surface <= 805 * millipercent
+}
+
+test "any order is met if nothing goes wrong" (order: Order, safe_celsius: SafeCelsius) {
+  set_time_limit(120s)
+  var furnace = Furnace()
+  furnace.set_safe_temperature(safe_celsius)
+  furnace.start(order)
+  expected = planned(edit furnace)
+  expect expected.verdict is :meets_order and expected.depth <= order.depth + 1
 }
 
 test "a plan finishes sooner than holding the surface steady" {
