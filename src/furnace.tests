@@ -1,4 +1,6 @@
-import ./units { ticks_per_minute }
+import ./carbon { Profile }
+import ./planner
+import ./units { ticks_per_hour, ticks_per_minute }
 
 const gears = Order { starting_carbon: 200, depth: 600, allowance: 150 }
 
@@ -79,4 +81,29 @@ test "an aborted load can't be unloaded until the purge has ended" {
   furnace.run(1)
   expect furnace.load?.verdict() == :aborted
   furnace.unload()
+}
+
+// The planner panics if a copy runs for 30 days. These tests are here because only this module can
+// put a furnace in any state.
+const week = 7 * 24 * ticks_per_hour
+
+test "a cycle ends within a week of a repair, from any profile, heat and oil" (
+  order: Order,
+  profile: Profile,
+  chamber: Chamber,
+  oil: Oil,
+) {
+  set_time_limit(120s)
+  var furnace = Furnace { chamber, oil, load: Load { order, profile } }
+  forecast = planner.plan(edit furnace) else panic("it has a load")
+  expect forecast.total_ticks < week
+}
+
+test "the deepest order ends within a week, whenever enriching stops" {
+  var furnace = Furnace()
+  furnace.set_safe_temperature(924)
+  furnace.start(Order { starting_carbon: each(50, 300), depth: 3_000, allowance: 10 })
+  furnace.enrich_for(each(0, 24, 72) * ticks_per_hour)
+  for _ in 0..week { furnace.tick() }
+  expect furnace.load?.stage == :finished
 }
