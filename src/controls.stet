@@ -12,7 +12,22 @@ type Coil = heater | gas_supply | oil_heater | agitator | oil_level
 // A case's position is its code.
 type Command = nothing | start | abort | unload
 
+// The coils as README.md lists them.
+spec fn listed_coil(state: State, address: Int) -> Bool? {
+  faults = state.controller.furnace.faults
+  match address {
+    0 => faults.heater
+    1 => faults.gas_supply
+    2 => faults.oil_heater
+    3 => faults.agitator
+    4 => faults.oil_level
+    else => none
+  }
+}
+
 pub fn coil(state: State, address: Size) -> Bool? {
+  claim result == listed_coil(state, address)
+
   fault_for(state.controller.furnace.faults, try Coil.all.get(address))
 }
 
@@ -37,6 +52,19 @@ pub fn holding_register(state: State, address: Size) -> u16? {
 
 // If this fails, discard the state, since part of the write may have been done.
 pub fn apply(edit state: State, write: modbus.Write) {
+  // A write to coils that exist is accepted. It sets those faults, and leaves the others alone.
+  claim if write is :coils(first, values) { fails == (first + values.size > 5) }
+
+  claim if succeeds and write is :coils(first, values) {
+    every at in 0..5 {
+      if first <= at < first + values.size {
+        listed_coil(state, at) == values[at - first]
+      } else {
+        listed_coil(state, at) == listed_coil(old state, at)
+      }
+    }
+  }
+
   match write {
     :coils(first, values) => {
       var faults = copy state.controller.furnace.faults

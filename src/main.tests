@@ -243,6 +243,39 @@ test "a load waits for the oil, and the registers show when it can no longer mee
   })
 }
 
+test "each coil stages the fault that it's listed for" {
+  // These are the phase, and whether the chamber is at heat, the oil is warm and the oil is ready.
+  (address, expected) = each(
+    (0, (4, false, true, true)),
+    (1, (4, true, true, true)),
+    (2, (2, true, false, true)),
+    (3, (2, true, true, false)),
+    (4, (2, true, true, false)),
+  )
+  with_server(() => {
+    start_enriching("a")
+    expect set_coil("a", address, true) == :done
+    wait(5s)
+    r = inputs("a", 0, 21)
+    is_oil_ready = call("a", 2, words([4, 1])) == :values([1])
+    expect (r[0], r[16] == 9_250, r[18] == 600, is_oil_ready) == expected
+  })
+}
+
+test "no load is quenched while the plant reports still or low oil" {
+  with_server(() => {
+    address = each(3, 4)
+    start_enriching("a")
+    expect set_coil("a", address, true) == :done
+    wait(10s)
+    expect input("a", 0) == 5
+
+    expect set_coil("a", address, false) == :done
+    wait(3s)
+    expect inputs("a", 0, 2) == [7, 1]
+  })
+}
+
 test "downtime is a power cut, and the load still meets its order" {
   with_server(() => {
     start_enriching("before")
