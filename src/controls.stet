@@ -1,4 +1,5 @@
 // The addresses that the plant may write. README.md lists them.
+import ./carbon { millipercent }
 import ./faults { Faults }
 import ./furnace { WrongState }
 import ./modbus { Exception }
@@ -41,7 +42,33 @@ fn fault_for(faults: Faults, which: Coil) -> edit Bool {
   }
 }
 
+// The holding registers as README.md lists them.
+spec fn listed_register(state: State, address: Int) -> Int? {
+  match address {
+    0 => state.form.starting_carbon else 0
+    1 => state.form.depth else 0
+    2 => state.form.allowance
+    3 => 0
+    else => none
+  }
+}
+
+spec fn is_in_range(address: Int, value: Int) -> Bool {
+  match address {
+    0 => value == 0 or 50 <= value <= 300
+    1 => value == 0 or 200 <= value <= 3_000
+    2 => 10 <= value <= 1_000
+    else => false
+  }
+}
+
 pub fn holding_register(state: State, address: Size) -> u16? {
+  claim if result is some(value) {
+    listed_register(state, address) == Int(value)
+  } else {
+    address > 3
+  }
+
   match try HoldingRegister.all.get(address) {
     :starting_carbon => u16(state.form.starting_carbon else 0)
     :wanted_depth => u16(state.form.depth else 0)
@@ -63,6 +90,37 @@ pub fn apply(edit state: State, write: modbus.Write) {
         listed_coil(state, at) == listed_coil(old state, at)
       }
     }
+  }
+
+  // A write to the form alone is accepted if its values are in range, and doesn't touch the
+  // furnace.
+  claim if write is :registers(first, values) and first + values.size <= 3 {
+    state.controller == old state.controller
+      and succeeds == every offset, value in values { is_in_range(first + offset, value) }
+  }
+
+  // The form holds what was last written to it.
+  claim if succeeds and write is :registers(first, values) {
+    every at in 0..3 {
+      if first <= at < first + values.size {
+        listed_register(state, at) == Int(values[at - first])
+      } else {
+        listed_register(state, at) == listed_register(old state, at)
+      }
+    }
+  }
+
+  // A start loads fresh steel, with the order that's on the form once the rest has been written.
+  claim if succeeds
+      and write is :registers(first, values)
+      and first <= 3
+      and values.get(3 - first) == 1 {
+    state.controller.furnace.load is some(load)
+      and load.stage is :treating
+      and load.order.starting_carbon == state.form.starting_carbon
+      and load.order.depth == state.form.depth
+      and load.order.allowance == state.form.allowance
+      and load.profile.layers.all(carbon => carbon == load.order.starting_carbon * millipercent)
   }
 
   match write {
