@@ -25,6 +25,11 @@ pub type Furnace {
   claim if @chamber.atmosphere is :process_gas {
     not @faults.heater and @load is some(load) and load.stage is :treating
   }
+  // The interlocks go by the safe temperature that was configured, and the faults that were set.
+  claim every method except [set_safe_temperature] {
+    @chamber.safe_celsius == old @chamber.safe_celsius
+  }
+  claim every method except [set_faults] { @faults == old @faults }
   // Every load that has reached the oil has the wanted depth, and the right surface.
   claim if @load is some(load) and load.has_reached_oil() { has_wanted_skin(load) }
   // A load only moves to the quench when it's hot, and the oil is warm, stirred and deep enough.
@@ -39,6 +44,12 @@ pub type Furnace {
   // No command cuts a purge short.
   claim every method except [tick] {
     if old @chamber.atmosphere is :purging(_) { @chamber.atmosphere == old @chamber.atmosphere }
+  }
+  // A command that stops the gas starts a purge of 15 minutes.
+  claim every method except [tick] {
+    if old @chamber.atmosphere is :process_gas {
+      @chamber.atmosphere is :process_gas or @chamber.atmosphere == :purging(90)
+    }
   }
   // A load keeps its order, and its total carbon only changes while process gas flows.
   claim every method {
@@ -83,6 +94,9 @@ pub fn Furnace.potential(self) -> Carbon? {
 
 // This opens the door, so it has to wait for the end of a purge.
 pub fn Furnace.start(edit self, order: Order) {
+  claim succeeds == (old @load is none and old @chamber.atmosphere is :nitrogen)
+  claim if fails { self == old self }
+
   if @load is not none or @chamber.atmosphere is not :nitrogen { fail WrongState {} }
   @chamber.take_cold_load()
   @load = Load(order)
@@ -90,6 +104,9 @@ pub fn Furnace.start(edit self, order: Order) {
 
 // Gives up on the load, which cools under nitrogen and is never quenched.
 pub fn Furnace.abort(edit self) {
+  claim succeeds == (old @load?.stage == :treating)
+  claim if fails { self == old self } else { @load?.stage == :aborted }
+
   edit load = @load else fail WrongState {}
   if load.stage is not :treating { fail WrongState {} }
   load.stage = :aborted
@@ -98,6 +115,10 @@ pub fn Furnace.abort(edit self) {
 
 // This opens the door too.
 pub fn Furnace.unload(edit self) {
+  claim succeeds
+    == (old @load?.stage is some(:finished | :aborted) and old @chamber.atmosphere is :nitrogen)
+  claim if fails { self == old self } else { @load is none }
+
   load = @load else fail WrongState {}
   if load.is_running() or @chamber.atmosphere is not :nitrogen { fail WrongState {} }
   @load = none
@@ -108,8 +129,10 @@ pub fn Furnace.enrich_for(edit self, ticks: Size) {
 }
 
 pub fn Furnace.set_faults(edit self, faults: Faults) {
-  // Losing heat starts a purge at once.
-  claim if faults.heater and old @chamber.atmosphere is :process_gas {
+  claim @faults == faults
+
+  // Losing heat or gas starts a purge at once.
+  claim if (faults.heater or faults.gas_supply) and old @chamber.atmosphere is :process_gas {
     @chamber.atmosphere is :purging(_)
   }
 
@@ -140,8 +163,29 @@ pub fn Furnace.tick(edit self) {
       and load.stage is :treating
       and has_wanted_skin(load)
       and old @chamber.temperature >= 820 * degree
-      and (old @oil).is_ready(@faults) {
+      and 50 * degree <= old @oil.temperature <= 80 * degree
+      and not @faults.agitator
+      and not @faults.oil_level {
     @has_quenched()
+  }
+
+  // A purge only runs down by one tick at a time.
+  claim if old @chamber.atmosphere is :purging(left) and left > 1 {
+    @chamber.atmosphere == :purging(left - 1)
+  }
+
+  // Only a quench makes a tick stop the gas, and that tick is the first of the purge's 90.
+  claim if old @chamber.atmosphere is :process_gas {
+    @chamber.atmosphere == if @has_quenched() { :purging(89) } else { :process_gas }
+  }
+
+  // Gas is admitted as soon as it's safe and there's a supply.
+  claim if old @chamber.atmosphere is :nitrogen | :purging(1) {
+    (@chamber.atmosphere is :process_gas)
+      == (@is_treating()
+        and @chamber.temperature > @chamber.safe_celsius * degree
+        and not @faults.heater
+        and not @faults.gas_supply)
   }
 
   @count_time(1)
