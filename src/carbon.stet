@@ -65,6 +65,11 @@ pub fn Profile.diffuse(edit self, temperature: Temperature, potential: Carbon?) 
     @layers.sum() <= old @layers.sum()
   }
 
+  // All of that crosses the surface, so it's at most half of what the surface layer differs by.
+  claim if potential is some(level) {
+    2 * (@layers.sum() - old @layers.sum()).abs() <= (level - old @surface()).abs()
+  }
+
   celsius = temperature / degree
   if celsius < austenite_celsius { return }
   rates = rate_table[celsius - austenite_celsius]

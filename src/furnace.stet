@@ -1,13 +1,13 @@
 // The whole machine, one tick at a time. Only this module can move a load or work the gas valves,
 // so its claims hold whatever the planner or the plant asks for.
 import bytes { Bytes }
-import ./carbon { Carbon, millipercent }
+import ./carbon { Carbon, millipercent, Profile }
 import ./chamber { Chamber, SafeCelsius }
 import ./faults { Faults }
 import ./load { Load, quench_ticks }
 import ./oil { flows_over_load, Oil }
 import ./order { Order }
-import ./units { degree }
+import ./units { degree, Temperature }
 
 // Steel that's quenched from below this doesn't harden.
 const hardening_temperature = 820 * degree
@@ -59,6 +59,14 @@ pub type Furnace {
           or after.profile.layers.sum() == before.profile.layers.sum())
     }
   }
+  // No command changes a load's steel, or undoes a spoiled quench.
+  claim every pub method except [tick] {
+    if old @load is some(before) and @load is some(after) {
+      after.profile == before.profile and after.is_quench_spoiled == before.is_quench_spoiled
+    }
+  }
+  // Only these move a load.
+  claim every pub method except [start, abort, unload, tick] { @load?.stage == old @load?.stage }
 
 pub Furnace is Bytes
 
@@ -72,11 +80,26 @@ pub proof fn good_loads_are_as_ordered(furnace: Furnace) {
   }
 }
 
+// No gear leaves the oil with soft steel inside the depth that was ordered.
+pub proof fn quenched_skins_are_hard(furnace: Furnace) {
+  claim if furnace.load is some(load) and load.stage is :quenching(_) | :finished {
+    every at, carbon in load.profile.layers {
+      if 50 * at + 25 < load.order.depth { carbon >= 400 * millipercent }
+    }
+  }
+}
+
 spec fn Furnace.has_quenched(self) -> Bool { @load is some(load) and load.has_reached_oil() }
 
 spec fn has_wanted_skin(load: Load) -> Bool {
   load.profile.depth() >= load.order.depth
     and 700 * millipercent <= load.profile.layers[0] <= 900 * millipercent
+}
+
+spec fn diffused(profile: Profile, temperature: Temperature, potential: Carbon?) -> Profile {
+  var next = profile
+  next.diffuse(temperature, potential)
+  next
 }
 
 pub fn Furnace.new() -> Furnace { Furnace {} }
@@ -186,6 +209,34 @@ pub fn Furnace.tick(edit self) {
         and @chamber.temperature > @chamber.safe_celsius * degree
         and not @faults.heater
         and not @faults.gas_supply)
+  }
+
+  // Until the quench, every tick works on the profile, with the heat and gas that there really are.
+  claim if old @load is some(before) {
+    @load is some(after)
+      and after.profile
+        == if @has_quenched() {
+          before.profile
+        } else {
+          diffused(before.profile, old @chamber.temperature, (old self).potential())
+        }
+  }
+
+  // A quench takes 15 minutes, and an aborted load never gets one.
+  claim if old @load is some(before) and @load is some(after) {
+    match before.stage {
+      :treating => after.stage is :treating | :quenching(90)
+      :quenching(1) | :finished => after.stage is :finished
+      :quenching(left) => after.stage == :quenching(left - 1)
+      :aborted => after.stage is :aborted
+    }
+  }
+
+  // It's spoiled for good by a tick in which the oil is still or low, and by nothing else.
+  claim if old @load is some(before) and @load is some(after) {
+    after.is_quench_spoiled
+      == (before.is_quench_spoiled
+        or (before.stage is :quenching(_) and (@faults.agitator or @faults.oil_level)))
   }
 
   @count_time(1)

@@ -1,4 +1,3 @@
-import ./carbon { Profile }
 import ./planner
 import ./units { ticks_per_hour, ticks_per_minute }
 
