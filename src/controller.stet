@@ -48,6 +48,22 @@ pub fn Controller.advance(edit self, ticks: Size) {
 
 // Accounts for a power cut that has just ended, and takes up the new setting.
 pub fn Controller.power_on(edit self, ticks_off: Size, safe_celsius: SafeCelsius) {
+  claim @furnace.chamber.safe_celsius == safe_celsius and @furnace.faults == old @furnace.faults
+  claim @furnace.chamber.atmosphere is not :process_gas
+
+  // Without power a load gains no carbon, and can't be moved to the oil.
+  claim if old @furnace.load is some(before) and before.stage is :treating {
+    @furnace.load is some(after)
+      and after.stage is :treating
+      and after.profile.layers.sum() == before.profile.layers.sum()
+      and after.elapsed_ticks == before.elapsed_ticks + ticks_off
+  }
+
+  // The agitator stops too, which spoils a quench.
+  claim if old @furnace.load is some(before) and before.stage is :quenching(_) and ticks_off > 0 {
+    @furnace.load is some(after) and after.is_quench_spoiled
+  }
+
   faults = @furnace.faults
   @furnace.set_faults(faults.without_power())
   @pass_time(ticks_off)
@@ -58,8 +74,21 @@ pub fn Controller.power_on(edit self, ticks_off: Size, safe_celsius: SafeCelsius
 }
 
 fn Controller.pass_time(edit self, ticks: Size) {
+  claim if old @furnace.load is some(before)
+      and before.stage is :quenching(_)
+      and ticks > 0
+      and @furnace.faults.agitator {
+    @furnace.load is some(after) and after.is_quench_spoiled
+  }
+
   @ticks += ticks
   for done in 1..=ticks {
+    invariant if old @furnace.load is some(before)
+        and before.stage is :quenching(_)
+        and @furnace.faults.agitator {
+      if done == 1 { @furnace == old @furnace } else { @furnace.load?.is_quench_spoiled == true }
+    }
+
     var unchanged = copy @furnace
     unchanged.count_time(1)
     @furnace.tick()

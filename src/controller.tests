@@ -134,3 +134,10 @@ test "a power cut is one interruption, and leaves other faults as they were" {
   expect controller.furnace.faults == Faults { oil_level: true }
   expect controller.forecast?.verdict == :meets_order
 }
+
+test "an hour without power cools the chamber and the oil" {
+  var controller = running_for(5)
+  controller.power_on(ticks_per_hour, 760)
+  expect controller.furnace.chamber.temperature / 1_000 == 724
+  expect controller.furnace.oil.temperature / 1_000 == 55
+}

@@ -291,6 +291,26 @@ test "downtime is a power cut, and the load still meets its order" {
   })
 }
 
+// Starts a load, and returns within two minutes of its reaching the oil.
+fn start_quenching(client: Str) {
+  start_enriching(client)
+  while input(client, 0) != 6 {}
+}
+
+test "a restart during a quench spoils it" {
+  with_server(() => {
+    start_quenching("before")
+    if each(true, false) { power_loss() } else { send_sigterm() }
+    wait(each(100ms, 10s))
+    start([])
+    expect input("after", 1) == 3
+
+    wait(2s)
+    expect inputs("after", 0, 2) == [7, 3]
+    expect call("after", 2, words([0, 1])) == :values([0])
+  })
+}
+
 test "setting the date doesn't move a running furnace" {
   with_server(() => {
     start_enriching("a")
