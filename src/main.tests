@@ -2,7 +2,7 @@
 // README.md, and none of the server's own encoding.
 import tasks
 import server/scenarios {
-  checkpoint, move_clock, power_loss, send_sigterm, set_disk_fault, start, wait, write_bytes,
+  checkpoint, close, move_clock, power_loss, send_sigterm, set_disk_fault, start, wait, write_bytes,
 }
 
 with scenarios
@@ -288,6 +288,76 @@ test "downtime is a power cut, and the load still meets its order" {
 
     wait(30s)
     expect inputs("after", 0, 2) == [7, 1] and input("after", 8) == 600
+  })
+}
+
+fn start_at(speed: Int, safe_celsius: Int = 800) {
+  start([
+    "--listen",
+    "127.0.0.1:8090",
+    "--speed",
+    "{speed}",
+    "--safe-temperature",
+    "{safe_celsius}",
+  ])
+}
+
+// Each step of a scene takes a little time too, so this checks that the cycle has run for
+// `seconds` more, and for less than `margin` beyond that.
+fn expect_time_passes(seconds: Int, margin: Int, step: fn()) {
+  before = input("timer", 5)
+  close("timer")
+  step()
+  expect seconds <= input("timer", 5) - before < seconds + margin
+}
+
+test "downtime passes at the speed that the furnace last ran at" {
+  with_server(() => {
+    start_enriching("a")
+    expect_time_passes(6_000, 300, () => {
+      power_loss()
+      wait(10s)
+      start_at(1)
+    })
+
+    // This run is too short for a tick, so only its start can have saved its speed.
+    expect_time_passes(100, 20, () => {
+      power_loss()
+      wait(100s)
+      start_at(30)
+    })
+
+    expect_time_passes(1_200, 50, () => {
+      wait(20s)
+      power_loss()
+      wait(20s)
+      start_at(1)
+    })
+  })
+}
+
+test "downtime counts as none if the date was set back" {
+  with_server(() => {
+    start_enriching("a")
+    expect_time_passes(0, 300, () => {
+      power_loss()
+      move_clock(-1h)
+      wait(10s)
+      start_at(1)
+    })
+
+    // The gas still stopped.
+    expect inputs("timer", 19, 2) == [0, 900]
+  })
+}
+
+test "a restart takes up a new safe temperature" {
+  with_server(() => {
+    expect write("before", 0, [200, 600, 150, 1]) == :done
+    start_at(600, safe_celsius: 900)
+    while input("after", 19) == 0 {}
+    temperatures = inputs("after", 16, 2)
+    expect 9_000 < temperatures[0] < 9_250 and temperatures[1] == 9_000
   })
 }
 

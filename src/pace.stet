@@ -14,6 +14,11 @@ const max_lag = 5s
 pub type Pace { speed: Speed, started: MonotonicTime, first_tick: Size }
 
 fn ticks_in(real_time: Duration, speed: Speed) -> Size {
+  require real_time >= 0s
+
+  // These are the whole ticks of 10 furnace seconds.
+  claim result * 10_000 <= real_time.ms() * speed < (result + 1) * 10_000
+
   real_time.ms() * speed / (1_000 * tick_seconds)
 }
 
