@@ -227,6 +227,36 @@ test "losing heat starts a purge at once, and puts back the finish" {
   })
 }
 
+// Checks that a register counts down in step with the cycle's time, and that `phase` ends with it.
+fn expect_countdown(client: Str, address: Int, phase: Int) {
+  var status = inputs(client, 0, 21)
+  ends_at = status[5] + status[address]
+  expect status[0] == phase
+  while status[0] == phase {
+    expect status[address] > 0 and status[5] + status[address] == ends_at
+    status = inputs(client, 0, 21)
+  }
+
+  expect status[address] == 0 and status[5] >= ends_at
+}
+
+test "the enriching time that's left runs out when enriching stops" {
+  with_server(() => {
+    start_enriching("a")
+    expect_countdown("a", 7, phase: 2)
+  })
+}
+
+test "the purge time that's left runs out when the gas comes back" {
+  with_server(() => {
+    start_enriching("a")
+    expect set_coil("a", 1, true) == :done
+    expect set_coil("a", 1, false) == :done
+    expect_countdown("a", 20, phase: 4)
+    expect input("a", 19) == 1_150
+  })
+}
+
 test "a load waits for the oil, and the registers show when it can no longer meet its order" {
   with_server(() => {
     start_enriching("a")

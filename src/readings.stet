@@ -1,4 +1,6 @@
 // The addresses that the plant may only read. README.md lists them.
+part register_map
+
 import ./carbon { Carbon, millipercent }
 import ./chamber { Atmosphere }
 import ./controller { Controller }
