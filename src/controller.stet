@@ -4,6 +4,7 @@ import bytes { Bytes }
 import ./chamber { SafeCelsius }
 import ./faults { Faults }
 import ./furnace { Furnace }
+import ./future
 import ./order { Order }
 import ./planner { Forecast }
 
@@ -74,6 +75,9 @@ pub fn Controller.power_on(edit self, ticks_off: Size, safe_celsius: SafeCelsius
 }
 
 fn Controller.pass_time(edit self, ticks: Size) {
+  // Skipping idle ticks gives the same furnace as running them all.
+  claim future.after(old @furnace, ticks) == @furnace
+
   claim if old @furnace.load is some(before)
       and before.stage is :quenching(_)
       and ticks > 0
@@ -83,19 +87,26 @@ fn Controller.pass_time(edit self, ticks: Size) {
 
   @ticks += ticks
   for done in 1..=ticks {
+    invariant future.after(old @furnace, done - 1) == @furnace
     invariant if old @furnace.load is some(before)
         and before.stage is :quenching(_)
         and @furnace.faults.agitator {
       if done == 1 { @furnace == old @furnace } else { @furnace.load?.is_quench_spoiled == true }
     }
 
+    spec previous = @furnace
     var unchanged = copy @furnace
     unchanged.count_time(1)
     @furnace.tick()
 
     // Once a tick has changed nothing but the time, neither will the rest. Skipping them keeps
     // years of downtime from holding up a restart.
-    if @furnace == unchanged { return @furnace.count_time(ticks - done) }
+    if @furnace == unchanged {
+      @furnace.count_time(ticks - done)
+      proof future.idle_stays_idle(previous, ticks - done + 1)
+      proof future.ticks_add_up(old @furnace, done - 1, ticks - done + 1)
+      return
+    }
   }
 }
 

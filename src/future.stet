@@ -1,0 +1,51 @@
+// What a furnace does when it's left alone, one plain tick after another. Only claims use this.
+// Where a result is optional, it's none if the call would panic, as when a count overflows.
+import ./furnace { Furnace }
+
+pub spec fn after(furnace: Furnace, ticks: Int) -> Furnace? {
+  if ticks <= 0 { return furnace }
+  ticked(try after(furnace, ticks - 1))
+}
+
+pub fn ticked(furnace: Furnace) -> Furnace? {
+  var next = copy furnace
+  next.tick()
+  next
+}
+
+// The furnace with only its count of time moved on.
+pub fn aged(furnace: Furnace, ticks: Size) -> Furnace? {
+  var next = copy furnace
+  next.count_time(ticks)
+  next
+}
+
+pub proof fn ticks_add_up(furnace: Furnace, first: Int, second: Int) {
+  require first >= 0 and second >= 0
+
+  claim if after(furnace, first) is some(midway) {
+    after(furnace, first + second) == after(midway, second)
+  }
+}
+
+// Once a tick has changed nothing but the time, neither will the rest.
+pub proof fn idle_stays_idle(furnace: Furnace, ticks: Size) {
+  require ticked(furnace) is some(next) and aged(furnace, 1) == next
+  require aged(furnace, ticks) is not none
+
+  claim after(furnace, ticks) == aged(furnace, ticks)
+
+  if ticks > 0 {
+    idle_stays_idle(furnace, ticks - 1)
+    tick_ignores_age(furnace, ticks - 1)
+  }
+}
+
+proof fn tick_ignores_age(furnace: Furnace, ticks: Size) {
+  require ticked(furnace) is some(next) and aged(furnace, 1) == next
+  require ticks + 1 <= 1 << 56
+
+  claim if aged(furnace, ticks) is some(older) and aged(furnace, ticks + 1) is some(oldest) {
+    ticked(older) == oldest
+  }
+}
