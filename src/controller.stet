@@ -13,10 +13,25 @@ pub type Controller {
   pub readonly forecast: Forecast? = none,
   pub readonly ticks: Size = 0,  // the furnace's clock
 }
+  // No command and no passing of time leaves the forecast out of date. This isn't claimed of every
+  // Controller, since one that was saved may come from other physics. `power_on` plans it again.
+  claim every pub method {
+    if (old self).is_forecast_true() { @is_forecast_true() }
+  }
 
 pub Controller is Bytes
 
-pub fn Controller.new() -> Controller { Controller {} }
+// The cycle will end as forecast, if any faults are repaired now and nothing else happens.
+pub spec fn Controller.is_forecast_true(self) -> Bool {
+  forecast = @forecast else return @furnace.load is none
+  forecast.comes_true(planner.repaired(@furnace))
+}
+
+pub fn Controller.new() -> Controller {
+  claim result.is_forecast_true()
+
+  Controller {}
+}
 
 pub fn Controller.start(edit self, order: Order) {
   @furnace.start(order)
@@ -41,7 +56,16 @@ pub fn Controller.set_faults(edit self, faults: Faults) {
 }
 
 pub fn Controller.advance(edit self, ticks: Size) {
+  // Every tick is run, with or without a fault. Planning only changes how long to enrich.
+  claim @ticks == old @ticks + ticks
+  claim future.after(old @furnace, ticks) is some(later)
+    and @furnace.chamber == later.chamber
+    and @furnace.oil == later.oil
+    and @furnace.load?.profile == later.load?.profile
+    and @furnace.load?.stage == later.load?.stage
+
   @pass_time(ticks)
+  proof the_plan_holds_without_faults(old self, ticks)
 
   // The plan assumed an immediate repair, so it's out of date if a fault has lasted.
   if @furnace.faults != Faults {} { @replan() }
@@ -51,6 +75,7 @@ pub fn Controller.advance(edit self, ticks: Size) {
 pub fn Controller.power_on(edit self, ticks_off: Size, safe_celsius: SafeCelsius) {
   claim @furnace.chamber.safe_celsius == safe_celsius and @furnace.faults == old @furnace.faults
   claim @furnace.chamber.atmosphere is not :process_gas
+  claim @is_forecast_true()
 
   // Without power a load gains no carbon, and can't be moved to the oil.
   claim if old @furnace.load is some(before) and before.stage is :treating {
@@ -111,3 +136,18 @@ fn Controller.pass_time(edit self, ticks: Size) {
 }
 
 fn Controller.replan(edit self) { @forecast = planner.plan(edit @furnace) }
+
+// ## Lemmas
+
+proof fn the_plan_holds_without_faults(controller: Controller, ticks: Size) {
+  claim if controller.is_forecast_true()
+      and future.after(controller.furnace, ticks) is some(later)
+      and later.faults == Faults {} {
+    Controller { ..controller, furnace: later }.is_forecast_true()
+  }
+
+  future.time_brings_no_load_or_fault(controller.furnace, ticks)
+  if controller.forecast is some(forecast) and forecast.comes_true(controller.furnace) {
+    planner.time_keeps_a_forecast_true(forecast, controller.furnace, ticks)
+  }
+}

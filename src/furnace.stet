@@ -222,6 +222,12 @@ pub fn Furnace.tick(edit self) {
         }
   }
 
+  // The cycle's time counts every tick until the load is finished or aborted.
+  claim if old @load is some(before) and @load is some(after) {
+    after.elapsed_ticks
+      == before.elapsed_ticks + if before.stage is :finished | :aborted { 0 } else { 1 }
+  }
+
   // A quench takes 15 minutes, and an aborted load never gets one.
   claim if old @load is some(before) and @load is some(after) {
     match before.stage {

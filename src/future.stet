@@ -28,6 +28,22 @@ pub proof fn ticks_add_up(furnace: Furnace, first: Int, second: Int) {
   }
 }
 
+pub proof fn an_ended_cycle_stays_ended(furnace: Furnace, ticks: Int) {
+  claim if furnace.load is some(load)
+      and not load.is_running()
+      and after(furnace, ticks) is some(later) {
+    later.load is some(ended)
+      and not ended.is_running()
+      and ended.elapsed_ticks == load.elapsed_ticks
+  }
+}
+
+pub proof fn time_brings_no_load_or_fault(furnace: Furnace, ticks: Int) {
+  claim if after(furnace, ticks) is some(later) {
+    later.faults == furnace.faults and (later.load is none) == (furnace.load is none)
+  }
+}
+
 // Once a tick has changed nothing but the time, neither will the rest.
 pub proof fn idle_stays_idle(furnace: Furnace, ticks: Size) {
   require ticked(furnace) is some(next) and aged(furnace, 1) == next

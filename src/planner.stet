@@ -3,6 +3,7 @@
 import ./carbon { Carbon, Depth }
 import ./faults { Faults }
 import ./furnace { Furnace }
+import ./future
 import ./load { Load, Verdict }
 import ./order { ideal_surface }
 import ./units { ticks_per_hour }
@@ -13,14 +14,37 @@ const horizon_ticks = 30 * 24 * ticks_per_hour
 // How a cycle will end if nothing else goes wrong, or how it did end.
 pub data Forecast { total_ticks: Size, depth: Depth, surface: Carbon, verdict: Verdict }
 
+// Left alone, the furnace ends its cycle on just the tick that's forecast, and in just that way. An
+// aborted load's profile isn't forecast, since it goes on spreading as it cools.
+pub spec fn Forecast.comes_true(self, furnace: Furnace) -> Bool {
+  load = furnace.load else return false
+  @total_ticks >= load.elapsed_ticks
+    and future.after(furnace, @total_ticks - load.elapsed_ticks) is some(later)
+    and later.load is some(ended)
+    and @describes(ended)
+}
+
+pub spec fn Forecast.describes(self, ended: Load) -> Bool {
+  ended.elapsed_ticks == @total_ticks
+    and ended.verdict() == @verdict
+    and (ended.stage is :aborted
+      or (ended.profile.depth() == @depth and ended.profile.surface() == @surface))
+}
+
 // Sets how much longer to enrich, and returns what will come of that, or none if there's no load.
 pub fn plan(edit furnace: Furnace) -> Forecast? {
+  claim if result is some(expected) {
+    expected.comes_true(repaired(furnace))
+  } else {
+    furnace.load is none
+  }
+
   if furnace.load is none { return none }
   if furnace.is_treating() { furnace.enrich_for(best_enrich_ticks(repaired(furnace))) }
   forecast(repaired(furnace))
 }
 
-fn repaired(take furnace: Furnace) -> Furnace {
+pub fn repaired(take furnace: Furnace) -> Furnace {
   furnace.set_faults(Faults {})
   furnace
 }
@@ -50,6 +74,8 @@ fn trial(furnace: Furnace, enrich_ticks: Size) -> Load {
 }
 
 fn forecast(furnace: Furnace) -> Forecast {
+  claim result.comes_true(furnace)
+
   ended = run_until(furnace, load => not load.is_running())
   Forecast {
     total_ticks: ended.elapsed_ticks,
@@ -60,12 +86,53 @@ fn forecast(furnace: Furnace) -> Forecast {
 }
 
 fn run_until(furnace: Furnace, is_done: fn(Load) -> Bool) -> Load {
+  claim is_done(result)
+
+  // If it stops by the end of the cycle, the load's own count says how many ticks were run.
+  claim if every load: Load { load.is_running() or is_done(load) } {
+    furnace.load is some(first)
+      and result.elapsed_ticks >= first.elapsed_ticks
+      and future.after(furnace, result.elapsed_ticks - first.elapsed_ticks)?.load == result
+  }
+
   var ahead = copy furnace
-  for _ in 0..horizon_ticks {
+  for done in 0..horizon_ticks {
+    invariant future.after(furnace, done) == ahead
+    invariant (furnace.load is none) == (ahead.load is none)
+    invariant if every load: Load { load.is_running() or is_done(load) }
+        and furnace.load is some(first) {
+      ahead.load?.elapsed_ticks == first.elapsed_ticks + done
+    }
+
     load = ahead.load else panic("only a furnace with a load is planned")
     if is_done(load) { return load }
     ahead.tick()
   }
 
   panic("a furnace with no faults ends every cycle")
+}
+
+// ## Lemmas
+
+pub proof fn time_keeps_a_forecast_true(expected: Forecast, furnace: Furnace, ticks: Int) {
+  require expected.comes_true(furnace)
+
+  claim if future.after(furnace, ticks) is some(later) { expected.comes_true(later) }
+
+  if ticks > 0 and future.after(furnace, ticks - 1) is some(previous) {
+    time_keeps_a_forecast_true(expected, furnace, ticks - 1)
+    a_tick_keeps_a_forecast_true(expected, previous)
+  }
+}
+
+proof fn a_tick_keeps_a_forecast_true(expected: Forecast, furnace: Furnace) {
+  require expected.comes_true(furnace)
+
+  claim if future.ticked(furnace) is some(next) { expected.comes_true(next) }
+
+  if furnace.load is some(load) and expected.total_ticks > load.elapsed_ticks {
+    left = expected.total_ticks - load.elapsed_ticks
+    future.an_ended_cycle_stays_ended(furnace, left)
+    future.ticks_add_up(furnace, 1, left - 1)
+  }
 }
