@@ -92,6 +92,8 @@ pub fn Controller.power_on(edit self, ticks_off: Size, safe_celsius: SafeCelsius
 
   faults = @furnace.faults
   @furnace.set_faults(faults.without_power())
+  proof future.a_load_waits_out_a_power_cut(@furnace, ticks_off)
+  proof future.still_oil_spoils_a_quench(@furnace, ticks_off)
   @pass_time(ticks_off)
 
   @furnace.set_safe_temperature(safe_celsius)
@@ -103,21 +105,9 @@ fn Controller.pass_time(edit self, ticks: Size) {
   // Skipping idle ticks gives the same furnace as running them all.
   claim future.after(old @furnace, ticks) == @furnace
 
-  claim if old @furnace.load is some(before)
-      and before.stage is :quenching(_)
-      and ticks > 0
-      and @furnace.faults.agitator {
-    @furnace.load is some(after) and after.is_quench_spoiled
-  }
-
   @ticks += ticks
   for done in 1..=ticks {
     invariant future.after(old @furnace, done - 1) == @furnace
-    invariant if old @furnace.load is some(before)
-        and before.stage is :quenching(_)
-        and @furnace.faults.agitator {
-      if done == 1 { @furnace == old @furnace } else { @furnace.load?.is_quench_spoiled == true }
-    }
 
     spec previous = @furnace
     var unchanged = copy @furnace

@@ -44,6 +44,34 @@ pub proof fn time_brings_no_load_or_fault(furnace: Furnace, ticks: Int) {
   }
 }
 
+pub proof fn a_load_waits_out_a_power_cut(furnace: Furnace, ticks: Size) {
+  require furnace.faults.heater and furnace.faults.agitator
+
+  claim if furnace.load is some(before)
+      and before.stage is :treating
+      and after(furnace, ticks) is some(later) {
+    later.faults == furnace.faults
+      and later.load is some(load)
+      and load.stage is :treating
+      and load.profile.layers.sum() == before.profile.layers.sum()
+      and load.elapsed_ticks == before.elapsed_ticks + ticks
+  }
+
+  if ticks > 0 { a_load_waits_out_a_power_cut(furnace, ticks - 1) }
+}
+
+pub proof fn still_oil_spoils_a_quench(furnace: Furnace, ticks: Size) {
+  require furnace.faults.agitator
+
+  claim if furnace.load?.stage is some(:quenching(_))
+      and ticks > 0
+      and after(furnace, ticks) is some(later) {
+    later.load?.is_quench_spoiled == true
+  }
+
+  if ticks > 1 { still_oil_spoils_a_quench(furnace, ticks - 1) }
+}
+
 // Once a tick has changed nothing but the time, neither will the rest.
 pub proof fn idle_stays_idle(furnace: Furnace, ticks: Size) {
   require ticked(furnace) is some(next) and aged(furnace, 1) == next
