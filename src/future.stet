@@ -72,6 +72,12 @@ pub proof fn still_oil_spoils_a_quench(furnace: Furnace, ticks: Size) {
   if ticks > 1 { still_oil_spoils_a_quench(furnace, ticks - 1) }
 }
 
+pub proof fn a_spoiled_quench_stays_spoiled(furnace: Furnace, ticks: Int) {
+  claim if furnace.load?.is_quench_spoiled == true and after(furnace, ticks) is some(later) {
+    later.load?.is_quench_spoiled == true
+  }
+}
+
 // Once a tick has changed nothing but the time, neither will the rest.
 pub proof fn idle_stays_idle(furnace: Furnace, ticks: Size) {
   require ticked(furnace) is some(next) and aged(furnace, 1) == next

@@ -397,6 +397,20 @@ fn start_quenching(client: Str) {
   while input(client, 0) != 6 {}
 }
 
+test "a quench that the oil's faults spoil is reported as spoiled, from then on" {
+  with_server(() => {
+    address = each(3, 4)
+    start_quenching("a")
+    expect set_coil("a", address, true) == :done
+    expect set_coil("a", address, false) == :done
+    expect inputs("a", 0, 2) == [6, 3]
+
+    wait(2s)
+    expect inputs("a", 0, 2) == [7, 3]
+    expect call("a", 2, words([0, 1])) == :values([0])
+  })
+}
+
 test "a restart during a quench spoils it" {
   with_server(() => {
     start_quenching("before")

@@ -2,6 +2,10 @@
 // in the registers.
 part of readings
 
+import ./future
+import ./load { Load }
+import ./planner
+
 // This is -1 if there's no such register.
 spec fn register(controller: Controller, address: Size) -> Int {
   if input_register(controller, address) is some(value) { Int(value) } else { -1 }
@@ -21,13 +25,8 @@ spec fn shows_temperature(controller: Controller, address: Size, temperature: In
   temperature <= 100 * register(controller, address) < temperature + 100
 }
 
-spec fn is_finish_known(controller: Controller) -> Bool {
-  load = controller.furnace.load else return true
-  controller.forecast is some(forecast) and forecast.total_ticks >= load.elapsed_ticks
-}
-
 pub proof fn only_listed_inputs_exist(controller: Controller, address: Size) {
-  require is_finish_known(controller)
+  require controller.is_forecast_true()
 
   claim (input_register(controller, address) is not none)
     == (address <= 20 or 100 <= address <= 219)
@@ -54,7 +53,7 @@ pub proof fn the_phase_is_shown(controller: Controller) {
 }
 
 pub proof fn the_forecast_is_shown(controller: Controller) {
-  require is_finish_known(controller)
+  require controller.is_forecast_true()
 
   claim if controller.furnace.load is some(load) and controller.forecast is some(forecast) {
     register(controller, 1) == match forecast.verdict {
@@ -93,7 +92,7 @@ pub proof fn the_load_is_shown(controller: Controller) {
 }
 
 pub proof fn an_empty_furnace_shows_no_load(controller: Controller, address: Size) {
-  require controller.furnace.load is none and controller.forecast is none
+  require controller.is_forecast_true() and controller.furnace.load is none
 
   claim if address <= 15 or 100 <= address <= 219 { register(controller, address) == 0 }
 }
@@ -120,4 +119,60 @@ pub proof fn the_oil_is_shown(controller: Controller) {
     == (50_000 <= furnace.oil.temperature <= 80_000
       and not furnace.faults.agitator
       and not furnace.faults.oil_level)
+}
+
+// ## What the plant may rely on
+
+spec fn is_as_ordered(load: Load) -> Bool {
+  load.stage is :finished
+    and not load.is_quench_spoiled
+    and load.order.depth <= load.profile.depth() <= load.order.depth + load.order.allowance
+    and 7_000_000 <= load.profile.layers[0] <= 9_000_000
+}
+
+// Once its cycle has ended, a load is reported as good if it's what was ordered, and never
+// otherwise.
+pub proof fn an_ended_load_is_reported_truly(controller: Controller) {
+  require controller.is_forecast_true()
+
+  claim if controller.furnace.load is some(load) and load.stage is :finished | :aborted {
+    (register(controller, 1) == 1) == is_as_ordered(load)
+  }
+
+  if controller.furnace.load is some(load) and controller.forecast is some(forecast) {
+    future.an_ended_cycle_stays_ended(
+      planner.repaired(controller.furnace),
+      forecast.total_ticks - load.elapsed_ticks,
+    )
+  }
+}
+
+// Before then, a good outlook means that a repair now gives the load that was ordered.
+pub proof fn a_good_outlook_comes_true(controller: Controller) {
+  require controller.is_forecast_true()
+
+  claim if register(controller, 1) == 1 {
+    controller.furnace.load is some(load)
+      and controller.forecast is some(forecast)
+      and future.after(
+        planner.repaired(controller.furnace),
+        forecast.total_ticks - load.elapsed_ticks,
+      ) is some(later)
+      and later.load is some(ended)
+      and is_as_ordered(ended)
+  }
+}
+
+// The plant learns of a spoiled quench at once, and not only when it ends.
+pub proof fn a_spoiled_quench_never_looks_good(controller: Controller) {
+  require controller.is_forecast_true()
+
+  claim if controller.furnace.load?.is_quench_spoiled == true { register(controller, 1) != 1 }
+
+  if controller.furnace.load is some(load) and controller.forecast is some(forecast) {
+    future.a_spoiled_quench_stays_spoiled(
+      planner.repaired(controller.furnace),
+      forecast.total_ticks - load.elapsed_ticks,
+    )
+  }
 }
