@@ -464,3 +464,126 @@ test "whatever fails, a start happens whole or not at all, and a confirmed one i
     expect holding("reader", 0, 2) == :values(order)
   })
 }
+
+// ## A plain model of the writes
+
+type Address = Int where 0 <= it <= 5
+type Value = blank | low | fine | high
+type Command = Int where 0 <= it <= 4
+
+type Action =
+  | fill_in(Address, Value)
+  | order_and_command(Value, Value, Command)
+  | command(Command)
+  | coils(Address, Bool, Bool)
+  | power_loss
+
+// At speed 1 the chamber stays cold, so there's never a purge or a quench to wait for.
+type Model {
+  form: List<Int> = [0, 0, 150],
+  order: List<Int> = [0, 0, 0],
+  is_aborted: Bool = false,
+  coils: List<Bool> = List.filled(5, false),
+}
+
+table number(value: Value) -> Int {
+  :blank => 0
+  :low   => 50
+  :fine  => 300
+  :high  => 1_001
+}
+
+fn Model.write(edit self, first: Int, values: [Int]) -> Reply {
+  if first + values.size > 4 { return :exception(2) }
+  var registers = @form + [0]
+  for offset, value in values { registers[first + offset] = value }
+
+  [carbon, depth, allowance, command] = registers else panic("there are four registers")
+  if carbon != 0 and not 50 <= carbon <= 300 { return :exception(3) }
+  if depth != 0 and not 200 <= depth <= 3_000 { return :exception(3) }
+  if not 10 <= allowance <= 1_000 or command > 3 { return :exception(3) }
+
+  is_empty = @order[0] == 0
+  match command {
+    1 if carbon == 0 or depth == 0 => return :exception(3)
+    1 if is_empty => @order = [carbon, depth, allowance]
+    2 if not is_empty and not @is_aborted => @is_aborted = true
+    3 if @is_aborted => {
+      @order = [0, 0, 0]
+      @is_aborted = false
+    }
+    0 => {}
+    else => return :exception(1)
+  }
+
+  @form = [carbon, depth, allowance]
+  :done
+}
+
+fn Model.set_coils(edit self, first: Int, values: [Bool]) -> Reply {
+  if first + values.size > 5 { return :exception(2) }
+  for offset, value in values { @coils[first + offset] = value }
+
+  :done
+}
+
+fn packed(bits: [Bool]) -> Int {
+  List.filled_by(bits.size, at => if bits[at] { 1 << at } else { 0 }).sum()
+}
+
+fn expect_write(client: Str, edit model: Model, first: Int, values: [Int]) {
+  expect write(client, first, values) == model.write(first, values)
+}
+
+fn expect_server_follows_model(actions: [Action]) {
+  with_server(() => {
+    start_at(1)
+    var model = Model {}
+    for step, action in actions {
+      writer = "writer-{step}"
+      match action {
+        :fill_in(address, value) => expect_write(writer, edit model, address, [number(value)])
+        :order_and_command(depth, allowance, command) => {
+          expect_write(writer, edit model, 0, [
+            200 + step,
+            number(depth),
+            number(allowance),
+            command,
+          ])
+        }
+        :command(command) => expect_write(writer, edit model, 3, [command])
+        :coils(first, one, other) => {
+          fields = concat([words([first, 2]), [1, u8(packed([one, other]))]])
+          expect call(writer, 15, fields) == model.set_coils(first, [one, other])
+        }
+        :power_loss => {
+          power_loss()
+          start([])
+        }
+      }
+
+      reader = "reader-{step}"
+      expect holding(reader, 0, 4) == :values(model.form + [0])
+      expect call(reader, 1, words([0, 5])) == :values([packed(model.coils)])
+      expect inputs(reader, 13, 3) == model.order
+      expect (input(reader, 0) == 8) == model.is_aborted
+    }
+  })
+}
+
+test "confirmed writes outlast power failures, and refused ones change nothing" (
+  actions: [Action; 12],
+) {
+  set_time_limit(120s)
+  expect_server_follows_model(actions)
+}
+
+test "a start, a fault, an abort and an unload each outlast a power failure" {
+  actions: List<Action> = [
+    :order_and_command(:fine, :low, 1),
+    :coils(3, true, true),
+    :command(2),
+    :command(3),
+  ]
+  expect_server_follows_model(actions.flat_map(action => [action, :power_loss]))
+}

@@ -4,6 +4,7 @@ import error
 import net
 import server/listener
 import server/rules
+import server/saved_state
 import ./controls
 import ./modbus { Exception }
 import ./pace { Pace }
@@ -37,6 +38,9 @@ pub fn handle_connection(edit connection: listener.Connection, pace: Pace) {
 pub fn send_goodbye(_socket: net.Conn, _reason: listener.EndReason) {}
 
 fn respond(pace: Pace, function: u8, fields: [u8]) -> List<u8> {
+  // A write is only confirmed once the store has saved it.
+  claim before modbus.write_reply(_, _) { save returned _ }
+
   match modbus.parse_request(function, fields) {
     :read(request) => {
       state = database.state()
@@ -77,6 +81,8 @@ fn collect<T: Plain>(span: modbus.Span, value_at: fn(Size) -> T?) -> List<T> {
 }
 
 fn save(pace: Pace, write: modbus.Write) {
+  claim if succeeds { saved_state.Database.change returned _ }
+
   database.change(rules.no_caller(), (state, tx) => {
     pace.catch_up(edit state, tx.now)  // The write mustn't affect time that has already passed.
     controls.apply(edit state, write)
