@@ -27,3 +27,12 @@ test "the chamber heats up within three hours, and is cold after two days" {
   for _ in 0..48 * ticks_per_hour { chamber.tick(is_heated: false) }
   expect chamber.temperature == 20 * degree
 }
+
+test "the chamber heats by 6 degrees a minute, and a cold load takes half of its heat" {
+  var chamber = Chamber {}
+  for _ in 0..600 { chamber.tick(is_heated: true) }
+  expect chamber.temperature == 620 * degree
+
+  chamber.take_cold_load()
+  expect chamber.temperature == 320 * degree
+}

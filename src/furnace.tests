@@ -82,6 +82,47 @@ test "an aborted load can't be unloaded until the purge has ended" {
   furnace.unload()
 }
 
+test "a quench warms the oil, and the chamber cools until the next load takes half of its heat" {
+  var furnace = running_for(0)
+  while furnace.is_treating() { furnace.tick() }
+  expect furnace.oil.temperature == 94_900  // The tank's cooler has had one tick.
+
+  furnace.run(60)
+  furnace.unload()
+  expect furnace.chamber.temperature / degree == 724
+  furnace.start(gears)
+  expect furnace.chamber.temperature / degree == 372
+}
+
+test "the gas is only made richer than 0.80% to enrich, or for a lean surface" {
+  var furnace = running_for(0)
+  furnace.enrich_for(120 * ticks_per_minute)
+  furnace.run(240)
+  expect furnace.potential() == 1_150 * millipercent
+
+  furnace.run(4)
+  expect furnace.load?.profile.surface() is some(surface) and surface > 800 * millipercent
+  expect furnace.potential() == 800 * millipercent
+
+  furnace.run(30)
+  expect furnace.load?.profile.surface() is some(surface) and surface < 800 * millipercent
+  expect furnace.potential() is some(level) and level > 800 * millipercent
+}
+
+test "faults that overlap are one interruption, and only a load that's being treated counts them" {
+  var furnace = running_for(180)
+  for faults in [Faults { heater: true }, Faults { gas_supply: true }, Faults { agitator: true }] {
+    furnace.set_faults(faults)
+    expect furnace.load?.interruptions == 1
+  }
+
+  furnace.set_faults(Faults { gas_supply: true })
+  furnace.set_faults(Faults {})
+  furnace.abort()
+  furnace.set_faults(Faults { heater: true })
+  expect furnace.load?.interruptions == 2
+}
+
 // The planner panics if a copy runs for 30 days. These tests are here because only this module can
 // put a furnace in any state.
 const week = 7 * 24 * ticks_per_hour

@@ -2,7 +2,8 @@
 // README.md, and none of the server's own encoding.
 import tasks
 import server/scenarios {
-  checkpoint, close, move_clock, power_loss, send_sigterm, set_disk_fault, start, wait, write_bytes,
+  checkpoint, close, move_clock, power_loss, run_command, send_sigterm, set_disk_fault, start, wait,
+  write_bytes,
 }
 
 with scenarios
@@ -105,6 +106,15 @@ test "a bad header closes the connection, and what follows it isn't run" {
     reply = write_bytes("stranger", words([1, 9, 6, 0x0106, 1, 900, 2, 0, 6, 0x0106, 1, 900]), 1s)
     expect reply.bytes().is_empty() and reply.is_closed()
     expect holding("a", 1, 1) == :values([0])
+  })
+}
+
+test "a connection is closed after ten idle minutes" {
+  with_server(() => {
+    start_at(1)
+    expect write("a", 0, [200]) == :done
+    expect not write_bytes("a", [], 595s).is_closed()
+    expect write_bytes("a", [], 10s).is_closed()
   })
 }
 
@@ -447,6 +457,36 @@ test "while the disk is full, old readings aren't served, and afterward the time
     set_disk_fault(:ok)
     wait(2s)
     expect inputs("a", 0, 6) == [7, 1, 0, 0, 0, total]
+  })
+}
+
+test "readings are served until they're five seconds behind" {
+  with_server(() => {
+    set_disk_fault(:full)
+    wait(4_500ms)
+    expect input("a", 0) == 0
+    wait(600ms)
+    expect status_bits("a") == :exception(4)
+  })
+}
+
+test "the server doesn't start if it can't save" {
+  with_server(() => {
+    send_sigterm()
+    set_disk_fault(:full)
+    ended = run_command("--listen 127.0.0.1:8090")
+    expect ended.exit_code == 1 and ended.stdout.is_empty()
+  })
+}
+
+test "a fault doesn't reach back into time that had passed before it was written" {
+  with_server(() => {
+    start_quenching("a")
+    set_disk_fault(:full)
+    wait(2s)
+    set_disk_fault(:ok)
+    expect set_coil("a", 3, true) == :done
+    expect inputs("a", 0, 2) == [7, 1]
   })
 }
 
