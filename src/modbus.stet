@@ -43,7 +43,60 @@ pub fn parse_header(bytes: [u8]) -> Header? {
   Header { transaction: try bytes.be16(0), unit: try bytes.get(6), body_size }
 }
 
+// The 16-bit number at this offset, with its high byte first.
+spec fn word(bytes: [u8], at: Int) -> Int {
+  256 * Int(bytes.get(at) else 0) + Int(bytes.get(at + 1) else 0)
+}
+
+spec fn is_well_formed(function: u8, fields: [u8]) -> Bool {
+  count = word(fields, 2)
+  has_byte_count = fields.size >= 5 and fields[4] == fields.size - 5
+  match function {
+    1 | 2 => fields.size == 4 and 1 <= count <= 2_000
+    3 | 4 => fields.size == 4 and 1 <= count <= 125
+    5 => fields.size == 4 and (count == 0 or count == 0xFF00)
+    6 => fields.size == 4
+    15 => has_byte_count and 1 <= count <= 1_968 and fields[4] == (count + 7) / 8
+    16 => has_byte_count and 1 <= count <= 123 and fields[4] == 2 * count
+    else => false
+  }
+}
+
+spec fn is_sent_as(request: Request, function: u8, fields: [u8]) -> Bool {
+  address = word(fields, 0)
+  number = word(fields, 2)
+  match request {
+    :read(:coils(span)) => function == 1 and span.first == address and span.count == number
+    :read(:discrete_inputs(span)) =>
+      function == 2 and span.first == address and span.count == number
+    :read(:holding_registers(span)) =>
+      function == 3 and span.first == address and span.count == number
+    :read(:input_registers(span)) =>
+      function == 4 and span.first == address and span.count == number
+    :write(:coils(first, values)) if function == 5 =>
+      first == address and values == [number == 0xFF00]
+    :write(:registers(first, values)) if function == 6 =>
+      first == address and values.size == 1 and values[0] == number
+    :write(:coils(first, values)) => function == 15
+      and first == address
+      and values.size == number
+      and every at, value in values { value == has_bit(fields, 5, at) }
+    :write(:registers(first, values)) => function == 16
+      and first == address
+      and values.size == number
+      and every at, value in values { value == word(fields, 5 + 2 * at) }
+  }
+}
+
+// Bits are packed from this offset on, with each byte's lowest bit first.
+spec fn has_bit(bytes: [u8], offset: Int, bit: Size) -> Bool {
+  (((bytes.get(offset + bit / 8) else 0) >> (bit % 8)) & 1) == 1
+}
+
 pub fn parse_request(function: u8, fields: [u8]) -> Request {
+  claim succeeds == is_well_formed(function, fields)
+  claim if succeeds { is_sent_as(result, function, fields) }
+
   request: Request? = match function {
     1 => parse_read(fields, max_bits_read).map(span => Request.read(:coils(span)))
     2 => parse_read(fields, max_bits_read).map(span => Request.read(:discrete_inputs(span)))
@@ -104,6 +157,11 @@ fn payload(fields: [u8], size: Int) -> [u8]? {
 pub fn bits_reply(function: u8, bits: [Bool]) -> List<u8> {
   require bits.size <= max_bits_read
 
+  claim result.size == 2 + (bits.size + 7) / 8
+    and result[0] == function
+    and result[1] == result.size - 2
+  claim every at, bit in bits { has_bit(result, 2, at) == bit }
+
   var packed = List.filled(bits.size.ceil_div(8), u8(0))
   for at, bit in bits {
     if bit { packed[at / 8] |= 1 << (at % 8) }
@@ -114,6 +172,11 @@ pub fn bits_reply(function: u8, bits: [Bool]) -> List<u8> {
 
 pub fn registers_reply(function: u8, values: [u16]) -> List<u8> {
   require values.size <= max_registers_read
+
+  claim result.size == 2 + 2 * values.size
+    and result[0] == function
+    and result[1] == result.size - 2
+  claim every at, value in values { word(result, 2 + 2 * at) == value }
 
   var body: List<u8> = [function, u8(2 * values.size)]
   for value in values { body.put_be16(value) }
