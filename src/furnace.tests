@@ -94,6 +94,13 @@ test "a quench warms the oil, and the chamber cools until the next load takes ha
   expect furnace.chamber.temperature / degree == 372
 }
 
+test "the oil goes cold without its heater, even while the furnace is empty" {
+  var furnace = Furnace()
+  furnace.set_faults(Faults { oil_heater: true })
+  furnace.run(180)
+  expect not furnace.oil.is_ready(Faults {})
+}
+
 test "the gas is only made richer than 0.80% to enrich, or for a lean surface" {
   var furnace = running_for(0)
   furnace.enrich_for(120 * ticks_per_minute)

@@ -174,6 +174,7 @@ test "coils set and clear faults" {
   with_server(() => {
     expect call("a", 15, [0, 1, 0, 3, 1, 0b101]) == :done
     expect call("a", 1, words([0, 5])) == :values([0b01010])
+    expect call("a", 1, words([1, 3])) == :values([0b101])
     expect status_bits("a") == :values([0])
     expect set_coil("a", 3, false) == :done
     expect call("a", 1, words([0, 5])) == :values([0b00010])
@@ -388,6 +389,20 @@ test "downtime counts as none if the date was set back" {
 
     // The gas still stopped.
     expect inputs("timer", 19, 2) == [0, 900]
+  })
+}
+
+test "by default it runs in real time with 760 degrees as safe, and each folder is its own furnace" {
+  with_server(() => {
+    expect write("a", 0, [200]) == :done
+    start(["--listen", "127.0.0.1:8090", "--data", "other"])
+    expect holding("b", 0, 1) == :values([0]) and input("b", 17) == 7_600
+    expect write("b", 0, [250, 600, 150, 1]) == :done
+    wait(65s)
+    expect input("b", 5) == 60
+
+    start(["--listen", "127.0.0.1:8090"])
+    expect holding("c", 0, 1) == :values([200])
   })
 }
 

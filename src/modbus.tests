@@ -34,3 +34,4 @@ test "a request for coils is refused if its value or its counts are wrong" {
 }
 
 expect parse_request(43, []) fails :illegal_function
+expect exception_reply(0x83, :illegal_function) == [0x83, 1]

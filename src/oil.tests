@@ -8,11 +8,12 @@ test "oil that's still or low isn't ready" {
 }
 
 test "after a load, the oil needs 25 minutes to cool" {
+  faults = each(Faults {}, Faults { oil_heater: true })
   var oil = Oil {}
   oil.receive_load()
   for _ in 0..150 {
     expect not oil.is_ready(Faults {})
-    oil.tick(Faults {})
+    oil.tick(faults)
   }
 
   expect oil.is_ready(Faults {})

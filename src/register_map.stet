@@ -139,6 +139,11 @@ pub proof fn an_ended_load_is_reported_truly(controller: Controller) {
     (register(controller, 1) == 1) == is_as_ordered(load)
   }
 
+  // A spoiled quench is reported even if the load is also too deep.
+  claim if controller.furnace.load is some(load) and load.stage is :finished {
+    (register(controller, 1) == 3) == load.is_quench_spoiled
+  }
+
   if controller.furnace.load is some(load) and controller.forecast is some(forecast) {
     future.an_ended_cycle_stays_ended(
       planner.repaired(controller.furnace),
