@@ -505,18 +505,37 @@ test "a fault doesn't reach back into time that had passed before it was written
   })
 }
 
+fn try_to_start() -> Reply {
+  reply = write("writer", 0, [200, 300, 150, 1])
+  wait(300ms)
+  reply
+}
+
+// A start that got no reply may still be on its way to the disk, and land between two reads. So the
+// form is read between two reads of the order, and has to agree with one of them.
+fn expect_start_is_whole(reply: Reply) {
+  before = inputs("reader", 13, 2)
+  form = holding("reader", 0, 2)
+  after = inputs("reader", 13, 2)
+  expect before == [200, 300] or (before == [0, 0] and reply != :done)
+  expect after == before or after == [200, 300]
+  expect form == :values(before) or form == :values(after)
+}
+
 test "whatever fails, a start happens whole or not at all, and a confirmed one is kept" {
   set_time_limit(120s)
-  with_server(() => {
-    reply = simulate(() => {
-      answer = write("writer", 0, [200, 300, 150, 1])
-      wait(300ms)
-      answer
-    })
+  with_server(() => expect_start_is_whole(simulate(() => try_to_start())))
+}
 
-    order = inputs("reader", 13, 2)
-    expect order == [200, 300] or (order == [0, 0] and reply != :done)
-    expect holding("reader", 0, 2) == :values(order)
+test "a start whose connection is reset during a slow save still lands whole" {
+  with_server(() => {
+    reply = simulate(
+      replay: "random_fault(step, 1), random_fault(step, 2), random_fault(step, 7), order(4231845472), dice(252655)",
+      () => try_to_start(),
+    )
+    expect reply == :silence
+    expect_start_is_whole(reply)
+    expect inputs("reader", 13, 2) == [200, 300]
   })
 }
 
