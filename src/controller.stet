@@ -18,6 +18,10 @@ pub type Controller {
   claim every pub method {
     if (old self).is_forecast_true() { @is_forecast_true() }
   }
+  // Only a restart changes the safe temperature.
+  claim every method except [power_on] {
+    @furnace.chamber.safe_celsius == old @furnace.chamber.safe_celsius
+  }
 
 pub Controller is Bytes
 
