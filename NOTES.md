@@ -24,7 +24,10 @@
 - A cycle resumes by itself after a repair, and the quench needs no command. A load whose skin is complete is quenched even during a heater or gas fault, if it's still hot enough.
 - A load that waits for the oil stays at heat and goes on deepening.
 - The quench takes 15 minutes, and is spoiled if the agitator is off or the oil is low for a tick of it, as in a power cut. It warms the oil by 35 °C.
+- A load that's both spoiled and too deep is reported as spoiled.
+- The oil's cooler has no fault, and goes on working in a power cut.
 - A load can't be aborted once it's in the oil. It can only be unloaded when it's finished or aborted and the purge has ended, and the next can't start until then.
+- An aborted load's expected depth and surface are those that it had at the abort, or at the latest fault or restart since then.
 - The outlook describes the furnace's own plan, and can recover: a long spell without gas can spread a skin that was too deep until it's shallow again.
 - Downtime passes at the speed that the furnace last ran at, and counts as none if the date was set back. Faults and the order form survive a restart. The server doesn't start if it can't save.
 - A connection is closed after a bad header, or ten idle minutes.

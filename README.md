@@ -93,18 +93,46 @@ All of these are in src/.
 - **furnace** joins them around a **load** and its **order**, and has the interlocks.
 - **planner** runs copies of the furnace ahead, **controller** decides when to plan again, and **pace** keeps time.
 - **modbus** is the wire format, **controls** and **readings** are the addresses, and **talk** serves a connection.
+- **future** and **register_map** only serve the proofs. One says what a furnace does when it's left alone, and the other has the tables of inputs above as claims.
 
 ## What's proved
 
-- Process gas only flows above the safe temperature, and never while the heater has failed.
-- Losing heat while gas flows starts a purge at once, and no command cuts a purge short.
+**Gas**
+- Process gas only flows above the safe temperature, and never while the heater has failed. Only a restart changes the safe temperature.
+- Losing heat or the gas supply while gas flows starts a purge at once. A purge lasts 15 minutes of furnace time, and nothing cuts it short.
+
+**The quench**
 - A load only moves to the quench when it's at 820 °C or more, and the oil is from 50 to 80 °C, stirred and not low. It does move then, if its skin is complete and it wasn't aborted.
-- Every quenched load's calculated profile has at least the wanted depth, and 0.70% to 0.90% at the surface. A finished load that's judged good is also within its allowance.
-- A load's total carbon only changes while process gas flows.
+- Every quenched load's calculated profile has at least the wanted depth, and 0.70% to 0.90% at the surface.
+- A quench is spoiled if the oil is still or low for a tick of it, as it is in a power cut, and not otherwise.
+
+**Carbon**
+- Until the quench, every tick that the furnace is given works on the profile, with the heat and gas that there are then. No command changes a load's profile.
+- A load's total carbon only changes while process gas flows. During a power cut, a load gains none and isn't moved to the oil.
+
+**The forecast**
+- After any commands, faults and power cuts, the expected finish, depth, surface and outlook come true exactly, if the faults are repaired now and nothing else happens. That leaves out an aborted load's depth and surface.
+- A load whose cycle has ended reads as meeting its order if it was quenched without being spoiled and is within its allowance, and never otherwise. A spoiled quench stops reading as good at once.
+
+**Modbus**
+- Each input shows the part of the furnace that the tables above list, in their units. Each coil sets and shows its own fault.
+- The order form accepts just the listed values and holds what was written, and a start uses that order.
+- A request's body is accepted just when it's well formed, and its addresses and values are read as they were sent. A reply's bits and registers are packed as they were given.
+- A write is only confirmed after the store has reported a saved change. This relies on Stet's store, which isn't proved.
+
+The proofs cover calls that return, so they don't rule out a panic. They also share `Profile.depth` with the code, though no layer whose middle is inside a quenched load's wanted depth is under 0.40%, which is proved from the layers themselves.
 
 ## What's only tested
 
 - The diffusion's accuracy, against a finer model of the same equations. It treats a gear as a flat slab of plain carbon steel, and hasn't been compared with a real furnace.
-- The choice of when to stop enriching, and that the expected finish, depth and outlook come true after interruptions.
-- That the options, coils and registers reach and show the right things, and that requests are parsed correctly.
-- That confirmed writes survive crashes, and that downtime is counted.
+- How fast the chamber and the oil heat and cool, the gas's carbon potential, and the count of interruptions.
+- The choice of when to stop enriching, and that an undisturbed load of any depth meets its order.
+- That every cycle ends. The tests need it to take under a week from a repair, with drawn orders, profiles and temperatures. They also draw interruptions for orders of every depth.
+- That the furnace is given the right number of ticks, both while it runs and for downtime, and that the options reach it.
+- That a connection passes each request to the right table, that commands 2 and 3 abort and unload, and which exception a refusal gets.
+- That confirmed writes survive crashes, and that refused ones change nothing.
+
+## What's checked at run time
+
+- The planner panics if a copy of the furnace runs for 30 days without ending its cycle.
+- A saved furnace is checked as it's read, for gas that shouldn't be flowing and for a quenched load without its skin.

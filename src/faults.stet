@@ -9,7 +9,7 @@ pub data Faults {
 
 pub fn Faults.interrupts_treatment(self) -> Bool { @heater or @gas_supply }
 
-// A power cut stops everything but the nitrogen, whose valve falls open.
+// A power cut stops everything but the oil's cooler and the nitrogen, whose valve falls open.
 pub fn Faults.without_power(self) -> Faults {
   Faults { ..self, heater: true, gas_supply: true, oil_heater: true, agitator: true }
 }

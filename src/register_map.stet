@@ -1,5 +1,5 @@
-// README.md's tables of inputs, as claims. They use its numbers, and none of the helpers that fill
-// in the registers.
+// README.md's tables of inputs, as claims. They use its numbers, and none of the helpers in
+// readings.stet.
 part of readings
 
 import ./future
