@@ -116,6 +116,16 @@ test "the slowest order still ends as forecast, after a fault that lasts a year"
   expect_forecast_comes_true(controller)
 }
 
+test "a load that's ahead of oil that's warming up stops enriching early, and meets its order" {
+  var controller = Controller()
+  controller.set_faults(Faults { oil_heater: true })
+  controller.advance(48 * ticks_per_hour)
+  controller.start(Order { starting_carbon: 300, depth: 500, allowance: 20 })
+  controller.advance(162 * ticks_per_minute)
+  expect controller.forecast?.verdict == :meets_order
+  expect_forecast_comes_true(controller)
+}
+
 test "skipping the ticks that change nothing gives the same furnace" {
   var controller = running_for(5)
   controller.set_faults(each(Faults {}, Faults {}.without_power()))
