@@ -116,6 +116,47 @@ test "the slowest order still ends as forecast, after a fault that lasts a year"
   expect_forecast_comes_true(controller)
 }
 
+// The depth at which the load would reach the oil, if it were enriched for just this much longer.
+fn Controller.depth_if_enriched_for(self, ticks: Size) -> Int {
+  var furnace = planner.repaired(@furnace)
+  furnace.enrich_for(ticks)
+  while furnace.is_treating() { furnace.tick() }
+
+  furnace.load?.profile.depth() else panic("a load was started")
+}
+
+// The plan doesn't depend on the allowance, so this covers every one from the least, which is 10.
+fn expect_no_plan_is_better(controller: Controller) {
+  forecast = controller.forecast else panic("a load has a forecast")
+  left = forecast.total_ticks - controller.load().elapsed_ticks
+  always_allowed = controller.load().order.depth + 10
+  for tenths in 0..=10 {
+    expect forecast.depth <= always_allowed
+      or forecast.depth <= controller.depth_if_enriched_for(left * tenths / 10)
+  }
+}
+
+test "a load is only given up if no other time to stop enriching would save it" (
+  starting_carbon: StartingCarbon,
+  depth: ShallowDepth,
+  event: Event,
+) {
+  set_time_limit(120s)
+  var controller = Controller()
+  controller.set_faults(Faults { oil_heater: each(false, true) })
+  controller.advance(48 * ticks_per_hour)
+  controller.start(Order { starting_carbon, depth, allowance: 10 })
+
+  // The event is tried at every stage of the cycle.
+  while controller.load().profile.depth() < depth {
+    expect_no_plan_is_better(controller)
+    var disturbed = copy controller
+    disturbed.undergo(event)
+    expect_no_plan_is_better(disturbed)
+    controller.advance(20 * ticks_per_minute)
+  }
+}
+
 test "a load that's ahead of oil that's warming up stops enriching early, and meets its order" {
   var controller = Controller()
   controller.set_faults(Faults { oil_heater: true })
