@@ -19,6 +19,7 @@
 - The furnace moves in ticks of 10 furnace seconds. A write takes effect at once.
 - The chamber is only heated while it treats a load, at 6 °C a minute. A cold load takes half of its heat.
 - Enriching is at a carbon potential of 1.15%. Diffusing is at 0.80%, raised as needed to keep the surface from going lean.
+- Enriching stops early if the wanted depth would otherwise come before the oil is warm enough.
 - Carbon keeps spreading without gas, down to 727 °C.
 - Whatever stops the gas starts a purge of 15 minutes, including a failed supply, an abort, a quench and a restart.
 - A cycle resumes by itself after a repair, and the quench needs no command. A load whose skin is complete is quenched even during a heater or gas fault, if it's still hot enough.

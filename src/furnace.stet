@@ -106,6 +106,11 @@ pub fn Furnace.new() -> Furnace { Furnace {} }
 
 pub fn Furnace.is_treating(self) -> Bool { @load is some(load) and load.stage is :treating }
 
+// Whether a load could be quenched now, if its skin were complete.
+pub fn Furnace.may_quench(self) -> Bool {
+  @chamber.temperature >= hardening_temperature and @oil.is_ready(@faults)
+}
+
 // The carbon potential of the process gas, or none if it isn't flowing.
 pub fn Furnace.potential(self) -> Carbon? {
   claim (result is not none) == (@chamber.atmosphere is :process_gas)
@@ -254,7 +259,7 @@ pub fn Furnace.tick(edit self) {
 
 fn Furnace.tick_load(edit self) {
   potential = @potential()
-  may_quench = @chamber.temperature >= hardening_temperature and @oil.is_ready(@faults)
+  may_quench = @may_quench()
   edit load = @load else return
   if potential is not none and load.enrich_ticks_left > 0 { load.enrich_ticks_left -= 1 }
 

@@ -50,24 +50,26 @@ pub fn repaired(take furnace: Furnace) -> Furnace {
 }
 
 // Enriching is the quickest way to gain depth, but it leaves the surface too rich. The time to stop
-// is when the surface will have fallen to its ideal just as the wanted depth is reached. A later
-// stop always ends with a richer surface, so that time can be found by bisection.
+// is when the surface will have fallen to its ideal just as the wanted depth is reached. But stop
+// sooner if that depth would come before the load can be quenched, since it deepens while it waits.
+// A later stop always gives a richer surface and an earlier depth, so bisection finds the time.
 fn best_enrich_ticks(furnace: Furnace) -> Size {
   // A shallow skin may be ready before its surface is ideal, and is then enriched to the end.
-  most_needed = horizon_ticks - trial(furnace, horizon_ticks).enrich_ticks_left
+  most_needed = horizon_ticks - load_in(trial(furnace, horizon_ticks)).enrich_ticks_left
 
   var low = 0, high = most_needed
   while low < high {
     middle = (low + high) / 2
-    is_enough = trial(furnace, middle).profile.surface() >= ideal_surface
+    at_depth = trial(furnace, middle)
+    is_enough = load_in(at_depth).profile.surface() >= ideal_surface or not at_depth.may_quench()
     if is_enough { high = middle } else { low = middle + 1 }
   }
 
   low
 }
 
-// Returns the load as it would be when it first has enough carbon.
-fn trial(furnace: Furnace, enrich_ticks: Size) -> Load {
+// Returns the furnace as it would be when its load first has enough carbon.
+fn trial(furnace: Furnace, enrich_ticks: Size) -> Furnace {
   var candidate = copy furnace
   candidate.enrich_for(enrich_ticks)
   run_until(candidate, load => load.order.has_enough_carbon(load.profile))
@@ -76,7 +78,7 @@ fn trial(furnace: Furnace, enrich_ticks: Size) -> Load {
 fn forecast(furnace: Furnace) -> Forecast {
   claim result.comes_true(furnace)
 
-  ended = run_until(furnace, load => not load.is_running())
+  ended = load_in(run_until(furnace, load => not load.is_running()))
   Forecast {
     total_ticks: ended.elapsed_ticks,
     depth: ended.profile.depth(),
@@ -85,14 +87,15 @@ fn forecast(furnace: Furnace) -> Forecast {
   }
 }
 
-fn run_until(furnace: Furnace, is_done: fn(Load) -> Bool) -> Load {
-  claim is_done(result)
+fn run_until(furnace: Furnace, is_done: fn(Load) -> Bool) -> Furnace {
+  claim result.load is some(last) and is_done(last)
 
   // If it stops by the end of the cycle, the load's own count says how many ticks were run.
   claim if every load: Load { load.is_running() or is_done(load) } {
     furnace.load is some(first)
-      and result.elapsed_ticks >= first.elapsed_ticks
-      and future.after(furnace, result.elapsed_ticks - first.elapsed_ticks)?.load == result
+      and result.load is some(last)
+      and last.elapsed_ticks >= first.elapsed_ticks
+      and future.after(furnace, last.elapsed_ticks - first.elapsed_ticks) == result
   }
 
   var ahead = copy furnace
@@ -104,12 +107,15 @@ fn run_until(furnace: Furnace, is_done: fn(Load) -> Bool) -> Load {
       ahead.load?.elapsed_ticks == first.elapsed_ticks + done
     }
 
-    load = ahead.load else panic("only a furnace with a load is planned")
-    if is_done(load) { return load }
+    if is_done(load_in(ahead)) { return ahead }
     ahead.tick()
   }
 
   panic("a furnace with no faults ends every cycle")
+}
+
+fn load_in(furnace: Furnace) -> read Load {
+  furnace.load else panic("only a furnace with a load is planned")
 }
 
 // ## Lemmas
