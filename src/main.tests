@@ -450,6 +450,26 @@ test "a restart during a quench spoils it" {
   })
 }
 
+test "a minute without power spoils a quench, even if the server keeps coming back for a moment" {
+  with_server(() => {
+    start_enriching("a")
+    expect set_coil("a", 3, true) == :done
+    while input("a", 0) != 5 {}
+    start_at(1)
+    expect set_coil("b", 3, false) == :done
+    wait(11s)
+    expect inputs("b", 0, 2) == [6, 1]
+
+    for _ in 0..10 {
+      power_loss()
+      wait(6s)
+      start([])
+    }
+
+    expect inputs("c", 0, 2) == [6, 3]
+  })
+}
+
 test "setting the date doesn't move a running furnace" {
   with_server(() => {
     start_enriching("a")
