@@ -377,6 +377,34 @@ test "downtime passes at the speed that the furnace last ran at" {
   })
 }
 
+// At these speeds a tick takes seconds, so a run or an outage can be shorter than one.
+type SlowSpeed = Int where 1 <= it <= 5
+type Millis = Int where 0 <= it <= 15_000
+data Run { speed: SlowSpeed, up: Millis, down: Millis, ends_cleanly: Bool }
+
+test "every second reaches the furnace once, however its time is cut up by restarts" (
+  runs: [Run; 10],
+) {
+  set_time_limit(120s)
+  with_server(() => {
+    start_at(1)
+    expect write("before", 0, [200, 600, 150, 1]) == :done
+    var expected_ms = 0
+    for run in runs {
+      began = checkpoint().at
+      start_at(run.speed)
+      wait(Duration.from_ms(run.up))
+      if run.ends_cleanly { send_sigterm() } else { power_loss() }
+      wait(Duration.from_ms(run.down))
+      expected_ms += (checkpoint().at - began) * run.speed
+    }
+
+    // The register moves by ticks of 10 s, and the other 2 s are for the scene's own steps.
+    start_at(1)
+    expect (input("after", 5) * 1_000 - expected_ms).abs() < 12_000
+  })
+}
+
 test "downtime counts as none if the date was set back" {
   with_server(() => {
     start_enriching("a")
