@@ -11,39 +11,57 @@ const beat = 200ms
 const max_lag = 5s
 
 // A running furnace goes by the monotonic clock, so that setting the date can't spoil a load.
+// `started` is when its clock reached `first_tick`.
 pub type Pace { speed: Speed, started: MonotonicTime, first_tick: Size }
 
-fn ticks_in(real_time: Duration, speed: Speed) -> Size {
+// A span of the furnace's time, as whole ticks and the start of another.
+const tick_ms = 1_000 * tick_seconds
+type SpareMs = Int where 0 <= it < tick_ms
+data FurnaceTime { ticks: Size = 0, spare_ms: SpareMs = 0 }
+
+fn furnace_time(real_time: Duration, speed: Speed) -> FurnaceTime {
   require real_time >= 0s
 
-  // These are the whole ticks of 10 furnace seconds.
-  claim result * 10_000 <= real_time.ms() * speed < (result + 1) * 10_000
+  // A tick is 10 furnace seconds, and no time is left out.
+  claim result.ticks * 10_000 + result.spare_ms == real_time.ms() * speed
 
-  real_time.ms() * speed / (1_000 * tick_seconds)
+  total_ms = real_time.ms() * speed
+  FurnaceTime { ticks: total_ms / tick_ms, spare_ms: total_ms % tick_ms }
 }
 
-fn Pace.tick_at(self, time: MonotonicTime) -> Size {
-  @first_tick + ticks_in(max(time - @started, 0s), @speed)
+// The real time that the spare part takes at this speed.
+fn FurnaceTime.since_tick(self, speed: Speed) -> Duration { Duration.from_ms(@spare_ms / speed) }
+
+fn Pace.run_time_at(self, time: MonotonicTime) -> FurnaceTime {
+  furnace_time(max(time - @started, 0s), @speed)
 }
 
-// Treats the time since the last save as a power cut, and starts the furnace's clock.
+fn Pace.tick_at(self, time: MonotonicTime) -> Size { @first_tick + @run_time_at(time).ticks }
+
+fn downtime(last: LastSave, now: Moment) -> FurnaceTime {
+  // If the date was set back, there's no telling how long the power was off.
+  furnace_time(max(now - last.at, 0s), last.speed)
+}
+
+// Treats the time since the last saved tick as a power cut, and starts the furnace's clock. That
+// starts partway through a tick, so that short outages add up.
 pub fn power_on(speed: Speed, safe_celsius: SafeCelsius) -> Pace {
-  first_tick = database.change(rules.no_caller(), (state, tx) => {
-    // If the date was set back, there's no telling how long the power was off.
-    ticks_off = state.last_save.map(last => ticks_in(max(tx.now - last.at, 0s), last.speed))
-    state.controller.power_on(ticks_off else 0, safe_celsius)
-    state.last_save = LastSave { at: tx.now, speed }
-    state.controller.ticks
+  database.change(rules.no_caller(), (state, tx) => {
+    off = state.last_save.map(last => downtime(last, tx.now)) else FurnaceTime {}
+    since_tick = off.since_tick(speed)
+    started = Clock.monotonic() - since_tick
+    state.controller.power_on(off.ticks, safe_celsius)
+    state.last_save = LastSave { at: tx.now - since_tick, speed }
+    Pace { speed, started, first_tick: state.controller.ticks }
   })
-
-  Pace { speed, started: Clock.monotonic(), first_tick }
 }
 
 pub fn Pace.catch_up(self, edit state: State, now: Moment) {
-  due = @tick_at(Clock.monotonic()) - state.controller.ticks
+  run_time = @run_time_at(Clock.monotonic())
+  due = @first_tick + run_time.ticks - state.controller.ticks
   if due <= 0 { return }
   state.controller.advance(due)
-  state.last_save = LastSave { at: now, speed: @speed }
+  state.last_save = LastSave { at: now - run_time.since_tick(@speed), speed: @speed }
 }
 
 pub fn Pace.is_stale(self, state: State) -> Bool {

@@ -5,7 +5,7 @@ import ./controller { Controller }
 import ./order { OrderForm }
 import ./units { Speed }
 
-// When the furnace was last known to be running, and how fast.
+// When the latest saved tick ended, and how fast the furnace was running.
 pub data LastSave { at: Moment, speed: Speed }
 
 pub type State {
