@@ -478,6 +478,17 @@ test "a restart during a quench spoils it" {
   })
 }
 
+test "a power cut spoils a quench even if the machine comes back with an earlier date" {
+  with_server(() => {
+    start_quenching("before")
+    power_loss()
+    wait(10s)
+    move_clock(-1h)
+    start([])
+    expect input("after", 1) == 3
+  })
+}
+
 test "a minute without power spoils a quench, even if the server keeps coming back for a moment" {
   with_server(() => {
     start_enriching("a")
