@@ -39,6 +39,11 @@ fn Pace.run_time_at(self, time: MonotonicTime) -> FurnaceTime {
 fn Pace.tick_at(self, time: MonotonicTime) -> Size { @first_tick + @run_time_at(time).ticks }
 
 fn downtime(last: LastSave, now: Moment) -> FurnaceTime {
+  // An outage of no ticks doesn't spoil a quench, so it has to be known to be that short.
+  claim if result.ticks == 0 {
+    0s <= now - last.at and (now - last.at).ms() * last.speed < 10_000
+  }
+
   // If the date was set back, there's no telling how long the power was off.
   furnace_time(max(now - last.at, 0s), last.speed)
 }
