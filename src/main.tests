@@ -405,18 +405,18 @@ test "every second reaches the furnace once, however its time is cut up by resta
   })
 }
 
-test "downtime counts as none if the date was set back" {
+test "downtime counts as one tick if the date was set back" {
   with_server(() => {
     start_enriching("a")
-    expect_time_passes(0, 300, () => {
+    expect_time_passes(10, 290, () => {
       power_loss()
       move_clock(-1h)
       wait(10s)
       start_at(1)
     })
 
-    // The gas still stopped.
-    expect inputs("timer", 19, 2) == [0, 900]
+    // The gas stopped, and the purge has run for that tick.
+    expect inputs("timer", 19, 2) == [0, 890]
   })
 }
 

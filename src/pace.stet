@@ -44,8 +44,8 @@ fn downtime(last: LastSave, now: Moment) -> FurnaceTime {
     0s <= now - last.at and (now - last.at).ms() * last.speed < 10_000
   }
 
-  // If the date was set back, there's no telling how long the power was off.
-  furnace_time(max(now - last.at, 0s), last.speed)
+  // If the date was set back, the power was off, but there's no telling for how long.
+  if now < last.at { FurnaceTime { ticks: 1 } } else { furnace_time(now - last.at, last.speed) }
 }
 
 // Treats the time since the last saved tick as a power cut, and starts the furnace's clock. That
