@@ -2,8 +2,8 @@
 // README.md, and none of the server's own encoding.
 import tasks
 import server/scenarios {
-  checkpoint, close, move_clock, power_loss, run_command, send_sigterm, set_disk_fault, start, wait,
-  write_bytes,
+  checkpoint, close, move_clock, power_loss, run_command, send_sigterm, set_disk_fault, start,
+  start_command, wait, write_bytes,
 }
 
 with scenarios
@@ -417,6 +417,24 @@ test "downtime counts as one tick if the date was set back" {
 
     // The gas stopped, and the purge has run for that tick.
     expect inputs("timer", 19, 2) == [0, 890]
+  })
+}
+
+test "a start that can't listen doesn't change the downtime's speed, or count as an interruption" {
+  with_server(() => {
+    start_at(1)
+    expect write("a", 0, [200, 600, 150, 1]) == :done
+    expect_time_passes(100, 20, () => {
+      send_sigterm()
+      other = start_command("--listen 127.0.0.1:8091 --data other")
+      wait(1s)
+      expect run_command("--listen 127.0.0.1:8091 --speed 100000").exit_code == 1
+      other.signal(:term)
+      wait(100s)
+      start_at(1)
+    })
+
+    expect input("timer", 12) == 1
   })
 }
 
