@@ -30,5 +30,5 @@
 - A load can't be aborted once it's in the oil. It can only be unloaded when it's finished or aborted and the purge has ended, and the next can't start until then.
 - An aborted load's expected depth and surface are those that it had at the abort, or at the latest fault or restart since then.
 - The outlook describes the furnace's own plan, and can recover: a long spell without gas can spread a skin that was too deep until it's shallow again.
-- Downtime passes at the speed that the furnace last ran at, and outages of under a tick add up. If the date was set back, it counts as one tick, which spoils a quench. Faults and the order form survive a restart. The server doesn't start if it can't save.
+- Downtime passes at the speed that the furnace last ran at, and outages of under a tick add up. If the date was set back, it counts as one tick, which spoils a quench. Faults and the order form survive a restart. The server doesn't start if it can't save, and a start that can't listen changes nothing.
 - A connection is closed after a bad header, or ten idle minutes.

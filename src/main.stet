@@ -3,6 +3,7 @@ import cli
 import net
 import system
 import tasks
+import server/config
 import server/listener
 import server/saved_state
 import ./chamber { default_safe_celsius, SafeCelsius }
@@ -39,6 +40,8 @@ fn main() {
   options = cli.read<Options>("furnace")
   folder: Path = options.data?.path() else "data"
   with saved_state.Store = database.open_in(folder) {
+    // This comes first, so that a start that can't listen leaves the saved furnace as it was.
+    config.reserve_port(options.listen.host, options.listen.port)
     pace = power_on(options.speed, options.safe_temperature)
     database.upkeep().run(() => serve(options.listen, pace))
   }
