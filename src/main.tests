@@ -101,6 +101,15 @@ test "frames may be split or joined, and each reply names its transaction and un
   })
 }
 
+test "a reply doesn't wait for the writes that were sent after its request" {
+  with_server(() => {
+    start_at(1)
+    set_disk_fault(:slow(1s))
+    writes = [0, 1, 2, 3, 4].flat_map(at => words([at, 0, 6, 0x0106, 0, 200 + at]))
+    expect write_bytes("a", writes, 3s).bytes().starts_with(writes[..12])
+  })
+}
+
 test "a bad header closes the connection, and what follows it isn't run" {
   with_server(() => {
     reply = write_bytes("stranger", words([1, 9, 6, 0x0106, 1, 900, 2, 0, 6, 0x0106, 1, 900]), 1s)
