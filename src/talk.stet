@@ -31,6 +31,7 @@ pub fn handle_connection(edit connection: listener.Connection, pace: Pace) {
     }
 
     connection.send(modbus.frame(header.transaction, header.unit, reply))
+    connection.flush()  // Otherwise it would wait for any writes that have arrived behind it.
   }
 }
 
