@@ -45,6 +45,12 @@ pub fn plan(edit furnace: Furnace) -> Forecast? {
 }
 
 pub fn repaired(take furnace: Furnace) -> Furnace {
+  // The claims about the forecast share this function, so this says what they mean by a repair.
+  claim result.faults == Faults {}
+    and result.chamber == old furnace.chamber
+    and result.oil == old furnace.oil
+    and result.load == old furnace.load
+
   furnace.set_faults(Faults {})
   furnace
 }
