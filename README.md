@@ -99,12 +99,13 @@ All of these are in src/.
 
 **Gas**
 - Process gas only flows above the safe temperature, and never while the heater has failed. Only a restart changes the safe temperature.
-- Losing heat or the gas supply while gas flows starts a purge at once. A purge lasts 15 minutes of furnace time, and nothing cuts it short.
+- Losing heat or the gas supply while gas flows starts a purge at once. A purge lasts 90 ticks of 10 furnace seconds, counting the one that it starts in, and nothing cuts it short.
 
 **The quench**
 - A load only moves to the quench when it's at 820 °C or more, and the oil is from 50 to 80 °C, stirred and not low. It does move then, if its skin is complete and it wasn't aborted.
 - Every quenched load's calculated profile has at least the wanted depth, and 0.70% to 0.90% at the surface.
-- A quench is spoiled if the oil is still or low for a tick of it, as it is in a power cut, and not otherwise.
+- A quench is spoiled if the oil is still or low as one of its ticks ends, as it is in a power cut, and not otherwise.
+- Downtime counts as at least one tick, unless the dates show that it was shorter.
 
 **Carbon**
 - Until the quench, every tick that the furnace is given works on the profile, with the heat and gas that there are then. No command changes a load's profile.
@@ -126,9 +127,9 @@ The proofs cover calls that return, so they don't rule out a panic. They also sh
 
 - The diffusion's accuracy, against a finer model of the same equations. It treats a gear as a flat slab of plain carbon steel, and hasn't been compared with a real furnace.
 - How fast the chamber and the oil heat and cool, the gas's carbon potential, and the count of interruptions.
-- The choice of when to stop enriching, and that an undisturbed load of any depth meets its order.
+- The choice of when to stop enriching, and that an undisturbed load of any depth meets its order. For orders up to 0.7 mm, the tests also look for another time that would save a load that's expected to go too deep.
 - That every cycle ends. The tests need it to take under a week from a repair, with drawn orders, profiles and temperatures. They also draw interruptions for orders of every depth.
-- That the furnace is given the right number of ticks, both while it runs and for downtime, and that the options reach it.
+- That the furnace is given the right number of ticks, both while it runs and across restarts, and that the options reach it.
 - That a connection passes each request to the right table, that commands 2 and 3 abort and unload, and which exception a refusal gets.
 - That confirmed writes survive crashes, and that refused ones change nothing.
 
