@@ -3,11 +3,21 @@ import ./carbon { millipercent }
 import ./faults { Faults }
 import ./furnace { WrongState }
 import ./modbus { Exception }
-import ./order { Allowance, StartingCarbon, WantedDepth }
+import ./order {
+  Allowance, OrderForm, QuenchTenths, SoakSeconds, StartingCarbon, WaitSeconds, WantedDepth,
+}
 import ./state { State }
 
 // A case's position is its address.
-type HoldingRegister = starting_carbon | wanted_depth | allowance | command
+type HoldingRegister =
+  | starting_carbon
+  | wanted_depth
+  | allowance
+  | command
+  | quench_temperature
+  | soak_time
+  | wait_limit
+
 type Coil = heater | gas_supply | oil_heater | agitator | oil_level
 
 // A case's position is its code.
@@ -49,6 +59,9 @@ spec fn listed_register(state: State, address: Int) -> Int? {
     1 => state.form.depth else 0
     2 => state.form.allowance
     3 => 0
+    4 => state.form.quench_tenths else 0
+    5 => state.form.soak_seconds
+    6 => state.form.wait_seconds else 0
     else => none
   }
 }
@@ -58,6 +71,9 @@ spec fn is_in_range(address: Int, value: Int) -> Bool {
     0 => value == 0 or 50 <= value <= 300
     1 => value == 0 or 200 <= value <= 3_000
     2 => 10 <= value <= 1_000
+    4 => value == 0 or 8_300 <= value <= 9_000
+    5 => 600 <= value <= 7_200
+    6 => value == 0 or 60 <= value <= 36_000
     else => false
   }
 }
@@ -66,7 +82,7 @@ pub fn holding_register(state: State, address: Size) -> u16? {
   claim if result is some(value) {
     listed_register(state, address) == Int(value)
   } else {
-    address > 3
+    address > 6
   }
 
   match try HoldingRegister.all.get(address) {
@@ -74,6 +90,9 @@ pub fn holding_register(state: State, address: Size) -> u16? {
     :wanted_depth => u16(state.form.depth else 0)
     :allowance => u16(state.form.allowance)
     :command => 0
+    :quench_temperature => u16(state.form.quench_tenths else 0)
+    :soak_time => u16(state.form.soak_seconds)
+    :wait_limit => u16(state.form.wait_seconds else 0)
   }
 }
 
@@ -94,15 +113,16 @@ pub fn apply(edit state: State, write: modbus.Write) {
 
   // A write to the form alone is accepted if its values are in range, and doesn't touch the
   // furnace.
-  claim if write is :registers(first, values) and first + values.size <= 3 {
+  claim if write is :registers(first, values)
+      and (first + values.size <= 3 or (first > 3 and first + values.size <= 7)) {
     state.controller == old state.controller
       and succeeds == every offset, value in values { is_in_range(first + offset, value) }
   }
 
   // The form holds what was last written to it.
   claim if succeeds and write is :registers(first, values) {
-    every at in 0..3 {
-      if first <= at < first + values.size {
+    every at in 0..7 {
+      if at != 3 and first <= at < first + values.size {
         listed_register(state, at) == Int(values[at - first])
       } else {
         listed_register(state, at) == listed_register(old state, at)
@@ -120,6 +140,9 @@ pub fn apply(edit state: State, write: modbus.Write) {
       and load.order.starting_carbon == state.form.starting_carbon
       and load.order.depth == state.form.depth
       and load.order.allowance == state.form.allowance
+      and load.order.quench_tenths == state.form.quench_tenths
+      and load.order.soak_seconds == state.form.soak_seconds
+      and load.order.wait_seconds == state.form.wait_seconds
       and load.profile.layers.all(carbon => carbon == load.order.starting_carbon * millipercent)
   }
 
@@ -133,8 +156,14 @@ pub fn apply(edit state: State, write: modbus.Write) {
       state.controller.set_faults(faults)
     }
     :registers(first, values) => {
+      var command = Command.nothing
       for offset, register in addressed(HoldingRegister.all, first, values.size) {
-        write_register(edit state, register, values[offset])
+        write_register(edit state.form, edit command, register, values[offset])
+      }
+
+      // This comes last, so that a start uses the values that follow it in its request.
+      run(edit state, command) catch WrongState(_) {
+        fail Exception.illegal_function  // This is the standard's answer for the wrong state.
       }
     }
   }
@@ -145,17 +174,25 @@ fn addressed<T>(all: [T], first: Size, count: Size) -> [T] {
   all[first..first + count]
 }
 
-fn write_register(edit state: State, register: HoldingRegister, value: Int) {
+fn write_register(
+  edit form: OrderForm,
+  edit command: Command,
+  register: HoldingRegister,
+  value: Int,
+) {
   // A blank reads as 0, so accepting 0 lets a client write back the block that it read.
   match register {
-    :starting_carbon if value == 0 => state.form.starting_carbon = none
-    :starting_carbon => state.form.starting_carbon = valid(StartingCarbon.of(value))
-    :wanted_depth if value == 0 => state.form.depth = none
-    :wanted_depth => state.form.depth = valid(WantedDepth.of(value))
-    :allowance => state.form.allowance = valid(Allowance.of(value))
-    :command => run(edit state, valid(Command.all.get(value))) catch WrongState(_) {
-      fail Exception.illegal_function  // This is the standard's answer for the wrong state.
-    }
+    :starting_carbon if value == 0 => form.starting_carbon = none
+    :starting_carbon => form.starting_carbon = valid(StartingCarbon.of(value))
+    :wanted_depth if value == 0 => form.depth = none
+    :wanted_depth => form.depth = valid(WantedDepth.of(value))
+    :allowance => form.allowance = valid(Allowance.of(value))
+    :command => command = valid(Command.all.get(value))
+    :quench_temperature if value == 0 => form.quench_tenths = none
+    :quench_temperature => form.quench_tenths = valid(QuenchTenths.of(value))
+    :soak_time => form.soak_seconds = valid(SoakSeconds.of(value))
+    :wait_limit if value == 0 => form.wait_seconds = none
+    :wait_limit => form.wait_seconds = valid(WaitSeconds.of(value))
   }
 }
 

@@ -74,7 +74,7 @@ test "clients share the order form, which survives a power failure" {
 test "a write that's refused partway changes nothing" {
   with_server(() => {
     expect write("a", 0, [200, 3_001]) == :exception(3)
-    expect write("a", 0, [200, 800, 100, 0, 0]) == :exception(2)
+    expect write("a", 0, [200, 800, 100, 0, 0, 600, 0, 0]) == :exception(2)
     expect holding("a", 0, 3) == :values([0, 0, 150])
   })
 }
@@ -87,7 +87,7 @@ test "an unknown function or address gets an exception" {
       expect call("a", u8(function), words([0, 6])) == :exception(2)
     }
 
-    for address in [21, 99, 220] { expect call("a", 4, words([address, 1])) == :exception(2) }
+    for address in [24, 99, 220] { expect call("a", 4, words([address, 1])) == :exception(2) }
     expect set_coil("a", 5, true) == :exception(2)
   })
 }
@@ -149,6 +149,28 @@ test "one write gives an order and starts it, and the registers show the load" {
     // The form is for the next load, and doesn't change this one's order.
     expect write("a", 0, [250, 500]) == :done
     expect inputs("a", 13, 2) == [180, 1_000]
+  })
+}
+
+test "a start uses the values that follow the command in its request" {
+  with_server(() => {
+    expect holding("a", 4, 3) == :values([0, 1_800, 0])
+    expect inputs("a", 21, 3) == [0, 0, 0]
+    expect write("a", 0, [200, 1_000, 150, 1, 8_500, 605, 61]) == :done
+    expect holding("a", 0, 7) == :values([200, 1_000, 150, 0, 8_500, 605, 61])
+
+    expect write("a", 4, [0, 7_200, 0]) == :done
+    expect inputs("a", 21, 3) == [8_500, 605, 61]
+  })
+}
+
+test "a quench temperature, a soak time and a wait limit each have their range" {
+  (address, low, high) = each((4, 8_300, 9_000), (5, 600, 7_200), (6, 60, 36_000))
+  with_server(() => {
+    for value in [low, high] { expect write("a", address, [value]) == :done }
+    for value in [low - 1, high + 1] { expect write("a", address, [value]) == :exception(3) }
+    expect holding("a", address, 1) == :values([high])
+    expect write("a", address, [0]) == if address == 5 { :exception(3) } else { :done }
   })
 }
 
@@ -627,21 +649,22 @@ test "a start whose connection is reset during a slow save still lands whole" {
 
 // ## A plain model of the writes
 
-type Address = Int where 0 <= it <= 5
-type Value = blank | low | fine | high
+type Address = Int where 0 <= it <= 7
+type Value = blank | low | fine | high | hot
 type Command = Int where 0 <= it <= 4
 
 type Action =
   | fill_in(Address, Value)
   | order_and_command(Value, Value, Command)
+  | command_and_rest(Command, Value, Value, Value)
   | command(Command)
   | coils(Address, Bool, Bool)
   | power_loss
 
 // At speed 1 the chamber stays cold, so there's never a purge or a quench to wait for.
 type Model {
-  form: List<Int> = [0, 0, 150],
-  order: List<Int> = [0, 0, 0],
+  form: List<Int> = [0, 0, 150, 0, 0, 1_800, 0],
+  order: List<Int> = List.filled(6, 0),
   is_aborted: Bool = false,
   coils: List<Bool> = List.filled(5, false),
 }
@@ -651,32 +674,36 @@ table number(value: Value) -> Int {
   :low   => 50
   :fine  => 300
   :high  => 1_001
+  :hot   => 8_500
 }
 
 fn Model.write(edit self, first: Int, values: [Int]) -> Reply {
-  if first + values.size > 4 { return :exception(2) }
-  var registers = @form + [0]
+  if first + values.size > 7 { return :exception(2) }
+  var registers = copy @form
   for offset, value in values { registers[first + offset] = value }
 
-  [carbon, depth, allowance, command] = registers else panic("there are four registers")
+  [carbon, depth, allowance, command, quench, soak, limit] = registers else panic("there are seven")
   if carbon != 0 and not 50 <= carbon <= 300 { return :exception(3) }
   if depth != 0 and not 200 <= depth <= 3_000 { return :exception(3) }
   if not 10 <= allowance <= 1_000 or command > 3 { return :exception(3) }
+  if quench != 0 and not 8_300 <= quench <= 9_000 { return :exception(3) }
+  if not 600 <= soak <= 7_200 { return :exception(3) }
+  if limit != 0 and not 60 <= limit <= 36_000 { return :exception(3) }
 
   is_empty = @order[0] == 0
   match command {
     1 if carbon == 0 or depth == 0 => return :exception(3)
-    1 if is_empty => @order = [carbon, depth, allowance]
+    1 if is_empty => @order = [carbon, depth, allowance, quench, soak, limit]
     2 if not is_empty and not @is_aborted => @is_aborted = true
     3 if @is_aborted => {
-      @order = [0, 0, 0]
+      @order = List.filled(6, 0)
       @is_aborted = false
     }
     0 => {}
     else => return :exception(1)
   }
 
-  @form = [carbon, depth, allowance]
+  @form = [carbon, depth, allowance, 0, quench, soak, limit]
   :done
 }
 
@@ -711,6 +738,14 @@ fn expect_server_follows_model(actions: [Action]) {
             command,
           ])
         }
+        :command_and_rest(command, quench, soak, limit) => {
+          expect_write(writer, edit model, 3, [
+            command,
+            number(quench),
+            number(soak),
+            number(limit),
+          ])
+        }
         :command(command) => expect_write(writer, edit model, 3, [command])
         :coils(first, one, other) => {
           fields = concat([words([first, 2]), [1, u8(packed([one, other]))]])
@@ -723,9 +758,9 @@ fn expect_server_follows_model(actions: [Action]) {
       }
 
       reader = "reader-{step}"
-      expect holding(reader, 0, 4) == :values(model.form + [0])
+      expect holding(reader, 0, 7) == :values(model.form)
       expect call(reader, 1, words([0, 5])) == :values([packed(model.coils)])
-      expect inputs(reader, 13, 3) == model.order
+      expect inputs(reader, 13, 3) + inputs(reader, 21, 3) == model.order
       expect (input(reader, 0) == 8) == model.is_aborted
     }
   })
@@ -740,6 +775,7 @@ test "confirmed writes outlast power failures, and refused ones change nothing" 
 
 test "a start, a fault, an abort and an unload each outlast a power failure" {
   actions: List<Action> = [
+    :command_and_rest(0, :hot, :high, :fine),
     :order_and_command(:fine, :low, 1),
     :coils(3, true, true),
     :command(2),

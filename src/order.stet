@@ -10,18 +10,44 @@ pub type WantedDepth = Int where 200 <= it <= 3_000
 // How much deeper than wanted the skin may be, in micrometres.
 pub type Allowance = Int where 10 <= it <= 1_000
 
+// The temperature to soak at and quench from, in tenths of a degree Celsius.
+pub type QuenchTenths = Int where 8_300 <= it <= 9_000
+
+pub type SoakSeconds = Int where 600 <= it <= 7_200
+const default_soak_seconds = 1_800
+
+// How long a load may be held up before it parks.
+pub type WaitSeconds = Int where 60 <= it <= 36_000
+
 // The next load's order, which the plant may fill in one register at a time.
 pub data OrderForm {
   starting_carbon: StartingCarbon? = none,
   depth: WantedDepth? = none,
   allowance: Allowance = 150,
+  quench_tenths: QuenchTenths? = none,
+  soak_seconds: SoakSeconds = default_soak_seconds,
+  wait_seconds: WaitSeconds? = none,
 }
 
-pub data Order { starting_carbon: StartingCarbon, depth: WantedDepth, allowance: Allowance }
+pub data Order {
+  starting_carbon: StartingCarbon,
+  depth: WantedDepth,
+  allowance: Allowance,
+  quench_tenths: QuenchTenths? = none,  // Without this, the load isn't cooled or soaked.
+  soak_seconds: SoakSeconds = default_soak_seconds,
+  wait_seconds: WaitSeconds? = none,  // Without this, it never parks.
+}
 
 // Returns none while the form has a blank.
 pub fn OrderForm.order(self) -> Order? {
-  Order { starting_carbon: try @starting_carbon, depth: try @depth, allowance: @allowance }
+  Order {
+    starting_carbon: try @starting_carbon,
+    depth: try @depth,
+    allowance: @allowance,
+    quench_tenths: @quench_tenths,
+    soak_seconds: @soak_seconds,
+    wait_seconds: @wait_seconds,
+  }
 }
 
 // A leaner surface doesn't harden fully, and a richer one keeps soft austenite after the quench.

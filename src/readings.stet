@@ -46,6 +46,9 @@ pub fn input_register(controller: Controller, address: Size) -> u16? {
     18 => tenths(furnace.oil.temperature)
     19 => thousandths(furnace.potential() else 0)
     20 => purge_seconds_left(furnace.chamber.atmosphere)
+    21 => u16(load?.order.quench_tenths else 0)
+    22 => u16(load?.order.soak_seconds else 0)
+    23 => u16(load?.order.wait_seconds else 0)
     else => layer_register(furnace, address - first_profile_register)
   }
 }

@@ -29,7 +29,7 @@ pub proof fn only_listed_inputs_exist(controller: Controller, address: Size) {
   require controller.is_forecast_true()
 
   claim (input_register(controller, address) is not none)
-    == (address <= 20 or 100 <= address <= 219)
+    == (address <= 23 or 100 <= address <= 219)
   claim (discrete_input(controller, address) is not none) == (address <= 4)
 }
 
@@ -84,6 +84,9 @@ pub proof fn the_load_is_shown(controller: Controller) {
       and register(controller, 13) == load.order.starting_carbon
       and register(controller, 14) == load.order.depth
       and register(controller, 15) == load.order.allowance
+      and register(controller, 21) == (load.order.quench_tenths else 0)
+      and register(controller, 22) == load.order.soak_seconds
+      and register(controller, 23) == (load.order.wait_seconds else 0)
   }
 
   claim if controller.furnace.load is some(load) {
@@ -94,7 +97,9 @@ pub proof fn the_load_is_shown(controller: Controller) {
 pub proof fn an_empty_furnace_shows_no_load(controller: Controller, address: Size) {
   require controller.is_forecast_true() and controller.furnace.load is none
 
-  claim if address <= 15 or 100 <= address <= 219 { register(controller, address) == 0 }
+  claim if address <= 15 or 21 <= address <= 23 or 100 <= address <= 219 {
+    register(controller, address) == 0
+  }
 }
 
 pub proof fn the_chamber_is_shown(controller: Controller) {
