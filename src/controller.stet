@@ -3,7 +3,7 @@
 import bytes { Bytes }
 import ./chamber { SafeCelsius }
 import ./faults { Faults }
-import ./furnace { Furnace }
+import ./furnace { can_soak_in_gas, Furnace, TooCoolForGas }
 import ./future
 import ./order { Order }
 import ./planner { Forecast }
@@ -77,12 +77,22 @@ pub fn Controller.advance(edit self, ticks: Size) {
 
 // Accounts for a power cut that has just ended, and takes up the new setting.
 pub fn Controller.power_on(edit self, ticks_off: Size, safe_celsius: SafeCelsius) {
-  claim @furnace.chamber.safe_celsius == safe_celsius and @furnace.faults == old @furnace.faults
-  claim @furnace.chamber.atmosphere is not :process_gas
-  claim @is_forecast_true()
+  // It only refuses a setting that would keep gas from a load's soak, and then changes nothing.
+  claim fails
+    == (old @furnace.load is some(load)
+      and load.stage is :treating
+      and not can_soak_in_gas(load.order, safe_celsius))
+  claim if fails { self == old self }
+
+  claim if succeeds {
+    @furnace.chamber.safe_celsius == safe_celsius
+      and @furnace.faults == old @furnace.faults
+      and @furnace.chamber.atmosphere is not :process_gas
+      and @is_forecast_true()
+  }
 
   // Without power a load gains no carbon, and can't be moved to the oil.
-  claim if old @furnace.load is some(before) and before.stage is :treating {
+  claim if succeeds and old @furnace.load is some(before) and before.stage is :treating {
     @furnace.load is some(after)
       and after.stage is :treating
       and after.profile.layers.sum() == before.profile.layers.sum()
@@ -93,6 +103,8 @@ pub fn Controller.power_on(edit self, ticks_off: Size, safe_celsius: SafeCelsius
   claim if old @furnace.load is some(before) and before.stage is :quenching(_) and ticks_off > 0 {
     @furnace.load is some(after) and after.is_quench_spoiled
   }
+
+  if not @furnace.allows_safe_temperature(safe_celsius) { fail TooCoolForGas {} }
 
   faults = @furnace.faults
   @furnace.set_faults(faults.without_power())

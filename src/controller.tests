@@ -27,6 +27,16 @@ fn Length.in_ticks(self) -> Size {
 
 fn Controller.load(self) -> Load { @furnace.load else panic("a load was started") }
 
+// If the safe temperature is refused, this starts again with the one that it had.
+fn Controller.restart(edit self, ticks_off: Size, safe_celsius: SafeCelsius) {
+  before = copy self
+  @power_on(ticks_off, safe_celsius) catch TooCoolForGas(_) {
+    expect self == before
+    expect @load().order.quench_tenths is some(tenths) and tenths <= 10 * safe_celsius
+    @power_on(ticks_off, @furnace.chamber.safe_celsius)
+  }
+}
+
 fn Controller.undergo(edit self, event: Event) {
   match event {
     :run(minutes) => @undergo(:fault(Faults {}, minutes))
@@ -34,7 +44,7 @@ fn Controller.undergo(edit self, event: Event) {
       @set_faults(faults)
       @advance(minutes * ticks_per_minute)
     }
-    :power_cut(minutes, safe_celsius) => @power_on(minutes * ticks_per_minute, safe_celsius)
+    :power_cut(minutes, safe_celsius) => @restart(minutes * ticks_per_minute, safe_celsius)
   }
 }
 
@@ -49,7 +59,7 @@ fn Controller.interrupt(edit self, interruption: Interruption) {
       @set_faults(faults)
       @advance(ticks)
     }
-    :power_cut(safe_celsius) => @power_on(ticks, safe_celsius)
+    :power_cut(safe_celsius) => @restart(ticks, safe_celsius)
   }
 }
 

@@ -1,7 +1,7 @@
 // The addresses that the plant may write. README.md lists them.
 import ./carbon { millipercent }
 import ./faults { Faults }
-import ./furnace { WrongState }
+import ./furnace { TooCoolForGas, WrongState }
 import ./modbus { Exception }
 import ./order {
   Allowance, OrderForm, QuenchTenths, SoakSeconds, StartingCarbon, WaitSeconds, WantedDepth,
@@ -199,7 +199,9 @@ fn write_register(
 fn run(edit state: State, command: Command) {
   match command {
     :nothing => {}
-    :start => state.controller.start(valid(state.form.order()))
+    :start => state.controller.start(valid(state.form.order())) catch TooCoolForGas(_) {
+      fail Exception.illegal_data_value
+    }
     :abort => state.controller.abort()
     :unload => state.controller.unload()
   }

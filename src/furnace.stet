@@ -15,6 +15,9 @@ const hardening_temperature = 820 * degree
 // The furnace isn't in a state to carry out a command.
 pub data WrongState {}
 
+// A load's quench temperature wouldn't be above the safe temperature.
+pub data TooCoolForGas {}
+
 pub type Furnace {
   pub readonly chamber: Chamber = Chamber.new(),
   pub readonly oil: Oil = Oil {},
@@ -30,6 +33,10 @@ pub type Furnace {
     @chamber.safe_celsius == old @chamber.safe_celsius
   }
   claim every method except [set_faults] { @faults == old @faults }
+  // Gas can flow at the quench temperature of a load that's being treated.
+  claim if @load is some(load) and load.stage is :treating {
+    can_soak_in_gas(load.order, @chamber.safe_celsius)
+  }
   // Every load that has reached the oil has the wanted depth, and the right surface.
   claim if @load is some(load) and load.has_reached_oil() { has_wanted_skin(load) }
   // A load only moves to the quench when it's hot, and the oil is warm, stirred and deep enough.
@@ -96,6 +103,11 @@ spec fn has_wanted_skin(load: Load) -> Bool {
     and 700 * millipercent <= load.profile.layers[0] <= 900 * millipercent
 }
 
+pub spec fn can_soak_in_gas(order: Order, safe_celsius: Int) -> Bool {
+  tenths = order.quench_tenths else return true
+  tenths > 10 * safe_celsius
+}
+
 spec fn diffused(profile: Profile, temperature: Temperature, potential: Carbon?) -> Profile {
   var next = profile
   next.diffuse(temperature, potential)
@@ -111,6 +123,11 @@ pub fn Furnace.may_quench(self) -> Bool {
   @chamber.temperature >= hardening_temperature and @oil.is_ready(@faults)
 }
 
+pub fn Furnace.allows_safe_temperature(self, celsius: SafeCelsius) -> Bool {
+  load = @load else return true
+  load.stage is not :treating or load.order.allows_safe_temperature(celsius)
+}
+
 // The carbon potential of the process gas, or none if it isn't flowing.
 pub fn Furnace.potential(self) -> Carbon? {
   claim (result is not none) == (@chamber.atmosphere is :process_gas)
@@ -122,9 +139,13 @@ pub fn Furnace.potential(self) -> Carbon? {
 
 // This opens the door, so it has to wait for the end of a purge.
 pub fn Furnace.start(edit self, order: Order) {
-  claim succeeds == (old @load is none and old @chamber.atmosphere is :nitrogen)
+  claim succeeds
+    == (old @load is none
+      and old @chamber.atmosphere is :nitrogen
+      and can_soak_in_gas(order, @chamber.safe_celsius))
   claim if fails { self == old self }
 
+  if not order.allows_safe_temperature(@chamber.safe_celsius) { fail TooCoolForGas {} }
   if @load is not none or @chamber.atmosphere is not :nitrogen { fail WrongState {} }
   @chamber.take_cold_load()
   @load = Load(order)
@@ -174,6 +195,8 @@ pub fn Furnace.set_faults(edit self, faults: Faults) {
 }
 
 pub fn Furnace.set_safe_temperature(edit self, celsius: SafeCelsius) {
+  require @allows_safe_temperature(celsius)
+
   claim @chamber.safe_celsius == celsius
 
   @chamber.set_safe_temperature(celsius)

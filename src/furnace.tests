@@ -141,6 +141,7 @@ test "a cycle ends within a week of a repair, from any profile, heat and oil" (
   oil: Oil,
 ) {
   set_time_limit(120s)
+  if not order.allows_safe_temperature(chamber.safe_celsius) { return }  // It's never started.
   var furnace = Furnace { chamber, oil, load: Load { order, profile } }
   forecast = planner.plan(edit furnace) else panic("it has a load")
   expect forecast.total_ticks < week

@@ -7,6 +7,7 @@ import server/config
 import server/listener
 import server/saved_state
 import ./chamber { default_safe_celsius, SafeCelsius }
+import ./furnace { TooCoolForGas }
 import ./pace { Pace, power_on }
 import ./state { database }
 import ./talk
@@ -42,7 +43,13 @@ fn main() {
   with saved_state.Store = database.open_in(folder) {
     // This comes first, so that a start that can't listen leaves the saved furnace as it was.
     config.reserve_port(options.listen.host, options.listen.port)
-    pace = power_on(options.speed, options.safe_temperature)
+    pace = power_on(options.speed, options.safe_temperature) catch TooCoolForGas(_) {
+      fail cli.invalid(
+        "furnace",
+        "--safe-temperature must be below the quench temperature of the load that's being treated",
+      )
+    }
+
     database.upkeep().run(() => serve(options.listen, pace))
   }
 }

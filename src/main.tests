@@ -493,6 +493,39 @@ test "a restart takes up a new safe temperature" {
   })
 }
 
+test "a start is refused unless its quench temperature is above the safe temperature" {
+  with_server(() => {
+    start_at(1, safe_celsius: 850)
+    before = inputs("a", 0, 24)
+    expect write("a", 0, [200, 1_000, 150, 1, 8_500, 1_800, 0]) == :exception(3)
+    expect inputs("a", 0, 24) == before
+    expect holding("a", 0, 7) == :values([0, 0, 150, 0, 0, 1_800, 0])
+    expect write("a", 0, [200, 1_000, 150, 1, 8_510, 1_800, 0]) == :done
+  })
+}
+
+test "the server won't start with a safe temperature that would keep gas from a load's soak" {
+  with_server(() => {
+    start_at(1, safe_celsius: 850)
+    expect write("a", 0, [200, 1_000, 150, 1, 8_510, 1_800, 0]) == :done
+    expect_time_passes(100, 20, () => {
+      send_sigterm()
+      refused = run_command("--listen 127.0.0.1:8090 --speed 100000 --safe-temperature 851")
+      expect refused.exit_code == 2 and refused.stdout.is_empty()
+      expect refused.stderr.contains("below the quench temperature")
+      wait(100s)
+      start_at(1, safe_celsius: 850)
+    })
+
+    expect input("b", 12) == 1 and input("b", 21) == 8_510
+
+    // Neither the form nor a load whose treatment is over stands in the way.
+    expect write("b", 3, [2]) == :done
+    start_at(1, safe_celsius: 851)
+    expect input("c", 17) == 8_510
+  })
+}
+
 // Starts a load, and returns within two minutes of its reaching the oil.
 fn start_quenching(client: Str) {
   start_enriching(client)

@@ -1,5 +1,7 @@
 // What the plant asks for, and how a carbon profile is judged against it.
 import ./carbon { millipercent, Profile }
+import ./chamber { SafeCelsius }
+import ./units { degree, Temperature }
 
 // In thousandths of a percent by weight. This covers the grades that are case hardened.
 pub type StartingCarbon = Int where 50 <= it <= 300
@@ -48,6 +50,14 @@ pub fn OrderForm.order(self) -> Order? {
     soak_seconds: @soak_seconds,
     wait_seconds: @wait_seconds,
   }
+}
+
+pub fn Order.quench_temperature(self) -> Temperature? { (try @quench_tenths) * (degree / 10) }
+
+// Gas has to flow during a soak, so the quench temperature has to be above the safe one.
+pub fn Order.allows_safe_temperature(self, celsius: SafeCelsius) -> Bool {
+  quench = @quench_temperature() else return true
+  quench > celsius * degree
 }
 
 // A leaner surface doesn't harden fully, and a richer one keeps soft austenite after the quench.

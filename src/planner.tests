@@ -1,5 +1,6 @@
 import ./carbon { millipercent }
 import ./chamber { SafeCelsius }
+import ./furnace { TooCoolForGas }
 import ./order { Order }
 
 const gears = Order { starting_carbon: 200, depth: 1_000, allowance: 150 }
@@ -31,6 +32,11 @@ test "any order is met if nothing goes wrong" (order: Order, safe_celsius: SafeC
   set_time_limit(120s)
   var furnace = Furnace()
   furnace.set_safe_temperature(safe_celsius)
+  if order.quench_tenths is some(tenths) and tenths <= 10 * safe_celsius {
+    expect furnace.start(order) fails TooCoolForGas {}
+    return
+  }
+
   furnace.start(order)
   expected = planned(edit furnace)
   expect expected.verdict is :meets_order and expected.depth <= order.depth + 1
