@@ -40,7 +40,8 @@ pub Chamber is Bytes
 
 pub fn Chamber.new() -> Chamber { Chamber {} }
 
-pub fn Chamber.tick(edit self, is_heated: Bool) {
+// `setpoint` is the temperature that the heater holds, or none if it's off.
+pub fn Chamber.tick(edit self, setpoint: Temperature?) {
   claim if old @atmosphere is :purging(left) {
     if left == 1 { @atmosphere is :nitrogen } else { @atmosphere == :purging(left - 1) }
   }
@@ -49,11 +50,14 @@ pub fn Chamber.tick(edit self, is_heated: Bool) {
     @atmosphere = if left == 1 { :nitrogen } else { :purging(left - 1) }
   }
 
-  if is_heated {
-    @temperature = min(@temperature + heating_per_tick, working_temperature)
+  // Cooling to a setpoint isn't losing heat, so long as that's above the safe temperature.
+  target = setpoint else room_temperature
+  if target <= @safe_celsius * degree { @shut_off_gas() }
+
+  @temperature = if @temperature < target {
+    min(@temperature + heating_per_tick, target)
   } else {
-    @shut_off_gas()
-    @temperature = units.cooled(@temperature, room_temperature, cooling_time_constant)
+    max(units.cooled(@temperature, room_temperature, cooling_time_constant), target)
   }
 }
 

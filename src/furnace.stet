@@ -7,7 +7,7 @@ import ./faults { Faults }
 import ./load { Load, quench_ticks }
 import ./oil { flows_over_load, Oil }
 import ./order { Order }
-import ./units { degree, Temperature }
+import ./units { degree, Temperature, working_temperature }
 
 // Steel that's quenched from below this doesn't harden.
 const hardening_temperature = 820 * degree
@@ -276,8 +276,13 @@ pub fn Furnace.tick(edit self) {
   @count_time(1)
   @tick_load()
   @oil.tick(@faults)
-  @chamber.tick(is_heated: @is_treating() and not @faults.heater)
+  @chamber.tick(@setpoint())
   if @is_treating() and not @faults.interrupts_treatment() { @chamber.request_gas() }
+}
+
+// The temperature that the heater holds, or none if it's off.
+fn Furnace.setpoint(self) -> Temperature? {
+  if @is_treating() and not @faults.heater { working_temperature } else { none }
 }
 
 fn Furnace.tick_load(edit self) {
