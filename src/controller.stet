@@ -60,7 +60,7 @@ pub fn Controller.set_faults(edit self, faults: Faults) {
 }
 
 pub fn Controller.advance(edit self, ticks: Size) {
-  // Every tick is run, with or without a fault. Planning only changes how long to enrich.
+  // Every tick is run, with or without a fault. Planning only changes what comes next.
   claim @ticks == old @ticks + ticks
   claim future.after(old @furnace, ticks) is some(later)
     and @furnace.chamber == later.chamber

@@ -7,7 +7,7 @@ import ./faults { Faults }
 import ./load { Load, quench_ticks }
 import ./oil { flows_over_load, Oil }
 import ./order { Order }
-import ./units { degree, Temperature, working_temperature }
+import ./units { degree, Temperature }
 
 // Steel that's quenched from below this doesn't harden.
 const hardening_temperature = 820 * degree
@@ -103,6 +103,10 @@ spec fn has_wanted_skin(load: Load) -> Bool {
     and 700 * millipercent <= load.profile.layers[0] <= 900 * millipercent
 }
 
+spec fn has_whole_soak(load: Load) -> Bool {
+  load.order.quench_tenths is none or 10 * load.soaked_ticks >= load.order.soak_seconds
+}
+
 pub spec fn can_soak_in_gas(order: Order, safe_celsius: Int) -> Bool {
   tenths = order.quench_tenths else return true
   tenths > 10 * safe_celsius
@@ -118,9 +122,15 @@ pub fn Furnace.new() -> Furnace { Furnace {} }
 
 pub fn Furnace.is_treating(self) -> Bool { @load is some(load) and load.stage is :treating }
 
+pub fn Furnace.is_soaking(self) -> Bool {
+  @load is some(load) and load.soaks_at(@chamber.temperature)
+}
+
 // Whether a load could be quenched now, if its skin were complete.
 pub fn Furnace.may_quench(self) -> Bool {
-  @chamber.temperature >= hardening_temperature and @oil.is_ready(@faults)
+  @chamber.temperature >= hardening_temperature
+    and @oil.is_ready(@faults)
+    and @load?.soak_ticks_left() == 0
 }
 
 pub fn Furnace.allows_safe_temperature(self, celsius: SafeCelsius) -> Bool {
@@ -177,6 +187,13 @@ pub fn Furnace.enrich_for(edit self, ticks: Size) {
   if edit @load is some(load) { load.enrich_ticks_left = ticks }
 }
 
+// Any time above 0 sends the load toward the working temperature first, so its soak starts again.
+pub fn Furnace.cool_after(edit self, ticks: Size) {
+  edit load = @load else return
+  load.ticks_to_cooling = ticks
+  if ticks > 0 { load.soaked_ticks = 0 }
+}
+
 pub fn Furnace.set_faults(edit self, faults: Faults) {
   claim @faults == faults
 
@@ -209,10 +226,11 @@ pub fn Furnace.count_time(edit self, ticks: Size) {
 }
 
 pub fn Furnace.tick(edit self) {
-  // A load whose skin is complete is never kept from oil that's ready.
+  // A load whose skin and soak are complete is never kept from oil that's ready.
   claim if old @load is some(load)
       and load.stage is :treating
       and has_wanted_skin(load)
+      and has_whole_soak(load)
       and old @chamber.temperature >= 820 * degree
       and 50 * degree <= old @oil.temperature <= 80 * degree
       and not @faults.agitator
@@ -273,16 +291,32 @@ pub fn Furnace.tick(edit self) {
         or (before.stage is :quenching(_) and (@faults.agitator or @faults.oil_level)))
   }
 
+  was_soaking = @is_soaking()
   @count_time(1)
   @tick_load()
   @oil.tick(@faults)
   @chamber.tick(@setpoint())
+  @time_soak(was_soaking)
   if @is_treating() and not @faults.interrupts_treatment() { @chamber.request_gas() }
 }
 
 // The temperature that the heater holds, or none if it's off.
 fn Furnace.setpoint(self) -> Temperature? {
-  if @is_treating() and not @faults.heater { working_temperature } else { none }
+  if @is_treating() and not @faults.heater { @load?.wanted_temperature() } else { none }
+}
+
+// A tick only counts toward the soak if it both began and ended at the quench temperature.
+fn Furnace.time_soak(edit self, was_soaking: Bool) {
+  has_soaked = was_soaking and @is_soaking()
+  edit load = @load else return
+  if load.stage is not :treating { return }
+
+  if load.ticks_to_cooling > 0 { load.ticks_to_cooling -= 1 }
+  if not has_soaked {
+    load.soaked_ticks = 0
+  } else if load.soak_ticks_left() > 0 {
+    load.soaked_ticks += 1
+  }
 }
 
 fn Furnace.tick_load(edit self) {

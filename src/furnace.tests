@@ -1,3 +1,4 @@
+import ./order { SoakSeconds }
 import ./planner
 import ./units { ticks_per_hour, ticks_per_minute }
 
@@ -128,6 +129,73 @@ test "faults that overlap are one interruption, and only a load that's being tre
   furnace.abort()
   furnace.set_faults(Faults { heater: true })
   expect furnace.load?.interruptions == 2
+}
+
+// This has had its skin for hours, so it only has to cool from 925 degrees and soak.
+fn about_to_cool(soak_seconds: SoakSeconds) -> Furnace {
+  var furnace = Furnace()
+  furnace.start(Order { ..gears, quench_tenths: 8_500, soak_seconds })
+  furnace.cool_after(540 * ticks_per_minute)
+  furnace.run(540)
+  furnace
+}
+
+test "a load cools with the gas on, and soaks for its time rounded up to a tick" {
+  (soak_seconds, ticks) = each((600, 60), (601, 61), (7_200, 720))
+  var furnace = about_to_cool(soak_seconds)
+  while furnace.chamber.temperature > 855 * degree { furnace.tick() }
+  for _ in 0..ticks { furnace.tick() }
+  expect furnace.chamber.atmosphere is :process_gas and furnace.chamber.temperature == 850 * degree
+  expect furnace.load?.interruptions == 0
+
+  furnace.tick()
+  expect not furnace.is_treating()
+}
+
+test "a load stays at its quench temperature while it waits for the oil" {
+  var furnace = about_to_cool(600)
+  furnace.set_faults(Faults { agitator: true })
+  furnace.run(600)
+  expect furnace.is_treating() and furnace.chamber.temperature == 850 * degree
+
+  furnace.set_faults(Faults {})
+  furnace.tick()
+  expect not furnace.is_treating()
+}
+
+type Ticks = Int where 0 <= it <= 90
+type Step = run(Ticks) | lose_heat(Ticks) | fault(Faults, Ticks) | reheat(Ticks)
+
+// This goes by the temperatures alone, and not by the furnace's own count.
+fn Furnace.watch_soak(edit self, ticks: Int, edit temperatures: List<Int>) {
+  for _ in 0..ticks {
+    if not @is_treating() { return }
+    temperatures.push(@chamber.temperature)
+    @tick()
+  }
+}
+
+test "whatever happens, a load only reaches the oil from a whole, unbroken soak" (
+  steps: List<Step>,
+) {
+  var furnace = about_to_cool(600)
+  var temperatures = List<Int>()
+  furnace.watch_soak(110, edit temperatures)
+  for step in steps + List.filled(15, Step.run(90)) {
+    (faults, cool_ticks, ticks) = match step {
+      :run(ticks) => (Faults {}, 0, ticks)
+      :lose_heat(ticks) => (Faults { heater: true }, 0, ticks)
+      :fault(faults, ticks) => (faults, 0, ticks)
+      :reheat(ticks) => (Faults {}, ticks, ticks)
+    }
+
+    furnace.set_faults(faults)
+    furnace.cool_after(cool_ticks)
+    furnace.watch_soak(ticks, edit temperatures)
+  }
+
+  expect not furnace.is_treating()
+  expect temperatures.last_items(61).all(it => 845 * degree <= it <= 855 * degree)
 }
 
 // The planner panics if a copy runs for 30 days. These tests are here because only this module can

@@ -1,9 +1,12 @@
 // A load of gears, from the start of its cycle until it's unloaded.
 import ./carbon { Carbon, max_carbon, Profile }
 import ./order { ideal_surface, Order }
-import ./units { ticks_per_minute }
+import ./units { degree, Temperature, ticks_per_minute, working_temperature }
 
 pub const quench_ticks = 15 * ticks_per_minute
+
+// How close to its quench temperature a load has to stay while it soaks.
+const soak_tolerance = 5 * degree
 
 // How much richer the gas is made for each part of carbon that the surface lacks.
 const surface_gain = 10
@@ -20,6 +23,8 @@ pub data Load {
   elapsed_ticks: Size = 0,
   interruptions: Size = 0,
   is_quench_spoiled: Bool = false,
+  ticks_to_cooling: Size = 0,
+  soaked_ticks: Size = 0,  // This stops at the soak time, so that a load that waits becomes idle.
 }
 
 pub fn Load.new(order: Order) -> Load {
@@ -37,6 +42,19 @@ pub fn Load.wanted_potential(self) -> Carbon {
   shortfall = max(ideal_surface - @profile.surface(), 0)
   min(ideal_surface + surface_gain * shortfall, max_carbon)
 }
+
+pub fn Load.wanted_temperature(self) -> Temperature {
+  if @ticks_to_cooling > 0 { return working_temperature }
+  @order.quench_temperature() else working_temperature
+}
+
+// A load isn't soaking as it passes its quench temperature on the way up.
+pub fn Load.soaks_at(self, temperature: Temperature) -> Bool {
+  quench = @order.quench_temperature() else return false
+  @ticks_to_cooling == 0 and (temperature - quench).abs() <= soak_tolerance
+}
+
+pub fn Load.soak_ticks_left(self) -> Size { max(@order.soak_ticks() - @soaked_ticks, 0) }
 
 // Returns none until the cycle has ended.
 pub fn Load.verdict(self) -> Verdict? {

@@ -1,7 +1,7 @@
 // What the plant asks for, and how a carbon profile is judged against it.
 import ./carbon { millipercent, Profile }
 import ./chamber { SafeCelsius }
-import ./units { degree, Temperature }
+import ./units { degree, Temperature, tick_seconds }
 
 // In thousandths of a percent by weight. This covers the grades that are case hardened.
 pub type StartingCarbon = Int where 50 <= it <= 300
@@ -54,6 +54,10 @@ pub fn OrderForm.order(self) -> Order? {
 
 pub fn Order.quench_temperature(self) -> Temperature? { (try @quench_tenths) * (degree / 10) }
 
+pub fn Order.soak_ticks(self) -> Size {
+  if @quench_tenths is none { 0 } else { @soak_seconds.ceil_div(tick_seconds) }
+}
+
 // Gas has to flow during a soak, so the quench temperature has to be above the safe one.
 pub fn Order.allows_safe_temperature(self, celsius: SafeCelsius) -> Bool {
   quench = @quench_temperature() else return true
@@ -65,8 +69,10 @@ const leanest_surface = 700 * millipercent
 const richest_surface = 900 * millipercent
 pub const ideal_surface = 800 * millipercent
 
+pub fn Order.has_depth(self, profile: Profile) -> Bool { profile.depth() >= @depth }
+
 pub fn Order.has_enough_carbon(self, profile: Profile) -> Bool {
-  profile.surface() >= leanest_surface and profile.depth() >= @depth
+  profile.surface() >= leanest_surface and @has_depth(profile)
 }
 
 // A skin that's too deep is complete too, since more time wouldn't mend it.

@@ -11,6 +11,9 @@ import ./units { ticks_per_hour }
 // The slowest order takes under a week from cold, so only a bug could run a copy this far.
 const horizon_ticks = 30 * 24 * ticks_per_hour
 
+// Each stride of the search for when to cool also runs a soak, so this is longer than any soak.
+const first_stride_ticks = 1_024
+
 // How a cycle will end if nothing else goes wrong, or how it did end.
 pub data Forecast { total_ticks: Size, depth: Depth, surface: Carbon, verdict: Verdict }
 
@@ -31,7 +34,8 @@ pub spec fn Forecast.describes(self, ended: Load) -> Bool {
       or (ended.profile.depth() == @depth and ended.profile.surface() == @surface))
 }
 
-// Sets how much longer to enrich, and returns what will come of that, or none if there's no load.
+// Sets when to stop enriching and when to start cooling, and returns what will come of that, or
+// none if there's no load.
 pub fn plan(edit furnace: Furnace) -> Forecast? {
   claim if result is some(expected) {
     expected.comes_true(repaired(furnace))
@@ -40,7 +44,11 @@ pub fn plan(edit furnace: Furnace) -> Forecast? {
   }
 
   if furnace.load is none { return none }
-  if furnace.is_treating() { furnace.enrich_for(best_enrich_ticks(repaired(furnace))) }
+  if furnace.is_treating() {
+    furnace.enrich_for(best_enrich_ticks(repaired(furnace)))
+    furnace.cool_after(best_cooling(repaired(furnace)).after_ticks)
+  }
+
   forecast(repaired(furnace))
 }
 
@@ -78,13 +86,54 @@ fn best_enrich_ticks(furnace: Furnace) -> Size {
 fn trial(furnace: Furnace, enrich_ticks: Size) -> Furnace {
   var candidate = copy furnace
   candidate.enrich_for(enrich_ticks)
-  run_until(candidate, load => load.order.has_enough_carbon(load.profile))
+  run_until(best_cooling(candidate).furnace, ahead => {
+    load = load_in(ahead)
+    load.order.has_enough_carbon(load.profile)
+  })
+}
+
+// A time to start cooling, and the furnace as it would be then.
+data Cooling { after_ticks: Size, furnace: Furnace }
+
+// Finds the latest time that leaves the load short of its depth until it may be quenched, or now if
+// there's none. The depth then comes moments after the soak ends, and isn't overshot. A hotter load
+// always deepens faster, so any earlier time would finish later, even one that kept a soak going.
+fn best_cooling(furnace: Furnace) -> Cooling {
+  var best = cooling_after(furnace, 0)
+  if load_in(furnace).order.quench_tenths is none or not ends_soak_short(best.furnace) {
+    return best
+  }
+
+  var stride = first_stride_ticks
+  while stride > 0 {
+    later = cooling_after(best.furnace, stride)
+    if ends_soak_short(later.furnace) {
+      best = Cooling { ..later, after_ticks: best.after_ticks + stride }
+    } else {
+      stride /= 2
+    }
+  }
+
+  best
+}
+
+fn cooling_after(furnace: Furnace, ticks: Size) -> Cooling {
+  var ahead = copy furnace
+  ahead.cool_after(ticks)
+  for _ in 0..ticks { ahead.tick() }
+
+  Cooling { after_ticks: ticks, furnace: ahead }
+}
+
+fn ends_soak_short(furnace: Furnace) -> Bool {
+  soaked = load_in(run_until(furnace, ahead => ahead.may_quench()))
+  not soaked.order.has_depth(soaked.profile)
 }
 
 fn forecast(furnace: Furnace) -> Forecast {
   claim result.comes_true(furnace)
 
-  ended = load_in(run_until(furnace, load => not load.is_running()))
+  ended = load_in(run_until(furnace, ahead => not load_in(ahead).is_running()))
   Forecast {
     total_ticks: ended.elapsed_ticks,
     depth: ended.profile.depth(),
@@ -93,11 +142,11 @@ fn forecast(furnace: Furnace) -> Forecast {
   }
 }
 
-fn run_until(furnace: Furnace, is_done: fn(Load) -> Bool) -> Furnace {
-  claim result.load is some(last) and is_done(last)
+fn run_until(furnace: Furnace, is_done: fn(Furnace) -> Bool) -> Furnace {
+  claim result.load is not none and is_done(result)
 
   // If it stops by the end of the cycle, the load's own count says how many ticks were run.
-  claim if every load: Load { load.is_running() or is_done(load) } {
+  claim if every any_one: Furnace { any_one.load?.is_running() != false or is_done(any_one) } {
     furnace.load is some(first)
       and result.load is some(last)
       and last.elapsed_ticks >= first.elapsed_ticks
@@ -108,12 +157,12 @@ fn run_until(furnace: Furnace, is_done: fn(Load) -> Bool) -> Furnace {
   for done in 0..horizon_ticks {
     invariant future.after(furnace, done) == ahead
     invariant (furnace.load is none) == (ahead.load is none)
-    invariant if every load: Load { load.is_running() or is_done(load) }
+    invariant if every any_one: Furnace { any_one.load?.is_running() != false or is_done(any_one) }
         and furnace.load is some(first) {
       ahead.load?.elapsed_ticks == first.elapsed_ticks + done
     }
 
-    if is_done(load_in(ahead)) { return ahead }
+    if is_done(ahead) { return ahead }
     ahead.tick()
   }
 
