@@ -87,7 +87,7 @@ test "an unknown function or address gets an exception" {
       expect call("a", u8(function), words([0, 6])) == :exception(2)
     }
 
-    for address in [24, 99, 220] { expect call("a", 4, words([address, 1])) == :exception(2) }
+    for address in [27, 99, 220] { expect call("a", 4, words([address, 1])) == :exception(2) }
     expect set_coil("a", 5, true) == :exception(2)
   })
 }
@@ -155,7 +155,7 @@ test "one write gives an order and starts it, and the registers show the load" {
 test "a start uses the values that follow the command in its request" {
   with_server(() => {
     expect holding("a", 4, 3) == :values([0, 1_800, 0])
-    expect inputs("a", 21, 3) == [0, 0, 0]
+    expect inputs("a", 21, 6) == List.filled(6, 0)
     expect write("a", 0, [200, 1_000, 150, 1, 8_500, 605, 61]) == :done
     expect holding("a", 0, 7) == :values([200, 1_000, 150, 0, 8_500, 605, 61])
 
@@ -245,6 +245,24 @@ test "a cycle goes through its phases, and ends when it was expected to" {
 
     profile = inputs("a", 100, 120)
     expect profile.reversed().is_sorted() and profile[11] > 400 and profile[12] < 400
+  })
+}
+
+test "a load with a quench temperature cools and soaks, and ends when it was expected to" {
+  with_server(() => {
+    expect write("a", 0, [200, 1_000, 150, 1, 8_500, 1_800, 0]) == :done
+    expect inputs("a", 21, 4) == [8_500, 1_800, 0, 1_800]
+    total = expected_total("a")
+    var phases = List<Int>()
+    while phases.last() != 7 {
+      phases.push(input("a", 0))
+      wait(500ms)
+    }
+
+    phases.dedup()
+    expect phases == [1, 2, 3, 9, 10, 6, 7]
+    expect inputs("a", 1, 5) == [1, 0, 0, 0, total]
+    expect inputs("a", 21, 6) == [8_500, 1_800, 0, 0, 0, 0]
   })
 }
 
@@ -496,9 +514,9 @@ test "a restart takes up a new safe temperature" {
 test "a start is refused unless its quench temperature is above the safe temperature" {
   with_server(() => {
     start_at(1, safe_celsius: 850)
-    before = inputs("a", 0, 24)
+    before = inputs("a", 0, 27)
     expect write("a", 0, [200, 1_000, 150, 1, 8_500, 1_800, 0]) == :exception(3)
-    expect inputs("a", 0, 24) == before
+    expect inputs("a", 0, 27) == before
     expect holding("a", 0, 7) == :values([0, 0, 150, 0, 0, 1_800, 0])
     expect write("a", 0, [200, 1_000, 150, 1, 8_510, 1_800, 0]) == :done
   })

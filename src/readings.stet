@@ -5,7 +5,7 @@ import ./carbon { Carbon, millipercent }
 import ./chamber { Atmosphere }
 import ./controller { Controller }
 import ./furnace { Furnace }
-import ./load { Verdict }
+import ./load { Load, Verdict }
 import ./units { degree, Temperature, tick_seconds }
 
 const first_profile_register = 100
@@ -49,6 +49,8 @@ pub fn input_register(controller: Controller, address: Size) -> u16? {
     21 => u16(load?.order.quench_tenths else 0)
     22 => u16(load?.order.soak_seconds else 0)
     23 => u16(load?.order.wait_seconds else 0)
+    24 => u16((load_to_soak(furnace)?.soak_ticks_left() else 0) * tick_seconds)
+    25..=26 => seconds(load_to_soak(furnace)?.ticks_to_cooling else 0)[address - 25]
     else => layer_register(furnace, address - first_profile_register)
   }
 }
@@ -69,17 +71,23 @@ table Phase       | code: u16 {
   quenching       | 6
   finished        | 7
   aborted         | 8
+  cooling         | 9
+  soaking         | 10
 }
 
 fn phase(furnace: Furnace) -> Phase {
   load = furnace.load else return :empty
-  is_held = load.order.is_skin_complete(load.profile) and not furnace.oil.is_ready(furnace.faults)
+  is_waiting = load.order.is_skin_complete(load.profile)
+    and load.soak_ticks_left() == 0
+    and not furnace.oil.is_ready(furnace.faults)
   match load.stage {
     :treating if furnace.faults.interrupts_treatment() => :interrupted
-    :treating if is_held => :waiting_for_oil
+    :treating if is_waiting => :waiting_for_oil
     :treating => match furnace.chamber.atmosphere {
-      :nitrogen => :heating
       :purging(_) => :interrupted
+      _ if furnace.is_soaking() => :soaking
+      _ if furnace.chamber.temperature > load.wanted_temperature() => :cooling
+      :nitrogen => :heating
       :process_gas => if load.enrich_ticks_left > 0 { :enriching } else { :diffusing }
     }
     :quenching(_) => :quenching
@@ -105,6 +113,12 @@ fn ticks_to_finish(controller: Controller) -> Size {
 
 fn enrich_ticks_left(furnace: Furnace) -> Size {
   if furnace.load is some(load) and load.stage is :treating { load.enrich_ticks_left } else { 0 }
+}
+
+// The load, if it's being treated and has a quench temperature.
+fn load_to_soak(furnace: Furnace) -> read Load? {
+  load = try furnace.load
+  if load.stage is :treating and load.order.quench_tenths is not none { load } else { none }
 }
 
 fn purge_seconds_left(atmosphere: Atmosphere) -> u16 {

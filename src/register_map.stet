@@ -3,7 +3,6 @@
 part of readings
 
 import ./future
-import ./load { Load }
 import ./planner
 
 // This is -1 if there's no such register.
@@ -25,11 +24,23 @@ spec fn shows_temperature(controller: Controller, address: Size, temperature: In
   temperature <= 100 * register(controller, address) < temperature + 100
 }
 
+spec fn soak_seconds_left(load: Load) -> Int {
+  if load.order.quench_tenths is none { return 0 }
+  max(load.order.soak_seconds.round_up(10) - 10 * load.soaked_ticks, 0)
+}
+
+// How far the chamber is above the load's quench temperature, once it's time to cool.
+spec fn above_soak(furnace: Furnace) -> Int? {
+  load = try furnace.load
+  if load.ticks_to_cooling > 0 { return none }
+  furnace.chamber.temperature - 100 * (try load.order.quench_tenths)
+}
+
 pub proof fn only_listed_inputs_exist(controller: Controller, address: Size) {
   require controller.is_forecast_true()
 
   claim (input_register(controller, address) is not none)
-    == (address <= 23 or 100 <= address <= 219)
+    == (address <= 26 or 100 <= address <= 219)
   claim (discrete_input(controller, address) is not none) == (address <= 4)
 }
 
@@ -39,10 +50,13 @@ pub proof fn the_phase_is_shown(controller: Controller) {
     input_register(controller, 0) == match load.stage {
       :treating if furnace.faults.heater or furnace.faults.gas_supply => 4
       :treating
-        if load.order.is_skin_complete(load.profile) and not furnace.oil.is_ready(furnace.faults) =>
-          5
-      :treating if furnace.chamber.atmosphere is :nitrogen => 1
+        if load.order.is_skin_complete(load.profile)
+          and soak_seconds_left(load) == 0
+          and not furnace.oil.is_ready(furnace.faults) => 5
       :treating if furnace.chamber.atmosphere is :purging(_) => 4
+      :treating if above_soak(furnace) is some(excess) and excess > 5_000 => 9
+      :treating if above_soak(furnace) is some(excess) and excess >= -5_000 => 10
+      :treating if furnace.chamber.atmosphere is :nitrogen => 1
       :treating if load.enrich_ticks_left > 0 => 2
       :treating => 3
       :quenching(_) => 6
@@ -94,10 +108,21 @@ pub proof fn the_load_is_shown(controller: Controller) {
   }
 }
 
+pub proof fn the_soak_is_shown(controller: Controller) {
+  claim if controller.furnace.load is some(load) {
+    if load.stage is :treating and load.order.quench_tenths is not none {
+      register(controller, 24) == soak_seconds_left(load)
+        and shows_time(controller, 25, load.ticks_to_cooling)
+    } else {
+      register(controller, 24) == 0 and shows_time(controller, 25, 0)
+    }
+  }
+}
+
 pub proof fn an_empty_furnace_shows_no_load(controller: Controller, address: Size) {
   require controller.is_forecast_true() and controller.furnace.load is none
 
-  claim if address <= 15 or 21 <= address <= 23 or 100 <= address <= 219 {
+  claim if address <= 15 or 21 <= address <= 26 or 100 <= address <= 219 {
     register(controller, address) == 0
   }
 }

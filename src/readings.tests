@@ -1,0 +1,149 @@
+// Whole cycles as the plant reads them, with exact timing. Times are the cycle's, in seconds.
+import ./faults { Faults }
+import ./order { Order }
+
+const gears = Order { starting_carbon: 200, depth: 1_000, allowance: 150 }
+const soaked_gears = Order { ..gears, quench_tenths: 8_500 }
+
+fn started(order: Order) -> Controller {
+  var controller = Controller()
+  controller.start(order)
+  controller
+}
+
+fn Controller.input(self, address: Size) -> Int {
+  Int(input_register(self, address) else panic("no such register"))
+}
+
+fn Controller.inputs(self, first: Size, count: Size) -> List<Int> {
+  List.filled_by(count, offset => @input(first + offset))
+}
+
+fn Controller.time(self, address: Size) -> Int { @input(address) * 65_536 + @input(address + 1) }
+
+fn Controller.now(self) -> Int { @time(4) }
+
+fn Controller.expected_finish(self) -> Int { @now() + @time(2) }
+
+fn Controller.run_for(edit self, seconds: Int) { @advance(seconds / tick_seconds) }
+
+// Runs until a phase shows, and returns those that showed on the way.
+fn Controller.run_to_phase(edit self, last: Int) -> List<Int> {
+  var phases: List<Int> = [@input(0)]
+  while @input(0) != last {
+    expect @input(0) != 7
+    @advance(1)
+    phases.push(@input(0))
+  }
+
+  phases.dedup()
+  phases
+}
+
+// Runs to the finish, checks that it came when it was expected, and returns the phases on the way.
+fn Controller.finish(edit self) -> List<Int> {
+  expected = @expected_finish()
+  phases = @run_to_phase(7)
+  expect @now() == expected
+  phases
+}
+
+fn is_about(seconds: Int, expected: Int) -> Bool { (seconds - expected).abs() <= 300 }
+
+fn Controller.has_depth_of_about(self, expected: Int) -> Bool { (@input(8) - expected).abs() <= 10 }
+
+test "an order with the first values isn't cooled or soaked" {
+  var controller = started(gears)
+  expect controller.inputs(21, 6) == [0, 1_800, 0, 0, 0, 0]
+  expect controller.finish() == [1, 2, 3, 6, 7]
+  expect controller.now() == 30_120
+}
+
+test "the countdowns to cooling and through the soak are exact, and the gas never stops" {
+  var controller = started(soaked_gears)
+  finish = controller.expected_finish()
+  cooling = controller.time(25)
+  expect is_about(cooling, 27_690) and is_about(finish, 31_560)
+
+  expect controller.run_to_phase(2) == [1, 2]
+  while controller.input(0) != 9 {
+    expect controller.now() + controller.time(25) == cooling
+    expect controller.input(24) == 1_800 and controller.input(19) > 0
+    controller.advance(1)
+  }
+
+  expect controller.now() == cooling and controller.time(25) == 0
+  expect controller.run_to_phase(10) == [9, 10]
+  soak = controller.now()
+  expect (soak - cooling) / 60 == 19 and 8_545 <= controller.input(16) <= 8_550
+
+  var temperature = 0
+  while controller.input(0) == 10 {
+    expect controller.input(24) == max(soak + 1_800 - controller.now(), 0)
+    expect controller.input(19) > 0
+    temperature = controller.input(16)
+    controller.advance(1)
+  }
+
+  expect temperature == 8_500 and controller.finish() == [6, 7] and controller.now() == finish
+  expect 1_000 <= controller.input(8) <= 1_005
+  expect controller.input(12) == 0 and controller.input(1) == 1
+}
+
+fn after_losing_heat_late_in_the_soak(seconds: Int) -> Controller {
+  var controller = started(soaked_gears)
+  while controller.input(24) > 600 { controller.advance(1) }
+  controller.set_faults(Faults { heater: true })
+  controller.run_for(seconds)
+  expect controller.input(0) == 4
+  controller.set_faults(Faults {})
+  controller
+}
+
+test "a soak goes on through a loss of heat that leaves it within 5 degrees" {
+  var controller = after_losing_heat_late_in_the_soak(60)
+  expect controller.input(16) > 8_450 and controller.input(20) > 0 and controller.input(24) == 540
+  expect controller.finish() == [4, 6, 7] and is_about(controller.now(), 31_560)
+  expect controller.input(12) == 1 and controller.input(1) == 1
+}
+
+test "a soak starts again after a longer loss of heat" {
+  var controller = after_losing_heat_late_in_the_soak(600)
+  expect controller.input(16) / 10 == 816 and controller.input(24) == 1_800
+  expect controller.finish() == [4, 10, 6, 7] and is_about(controller.now(), 33_650)
+  expect controller.has_depth_of_about(1_019)
+  expect controller.input(12) == 1 and controller.input(1) == 1
+}
+
+test "a skin that its soak makes too deep says so at once, and still gets the whole soak" {
+  var controller = started(Order {
+    starting_carbon: 300,
+    depth: 200,
+    allowance: 10,
+    quench_tenths: 9_000,
+    soak_seconds: 7_200,
+  })
+
+  expect controller.input(1) == 2
+  expect controller.run_to_phase(10) == [1, 3, 10]
+  soak = controller.now()
+  expect controller.run_to_phase(6) == [10, 6] and controller.now() == soak + 7_210
+  expect controller.finish() == [6, 7] and controller.input(1) == 2
+}
+
+test "waiting for oil doesn't show until the soak is complete" {
+  var controller = started(Order { ..soaked_gears, starting_carbon: 300, depth: 200 })
+  _ = controller.run_to_phase(10)
+  controller.set_faults(Faults { oil_level: true })
+  controller.run_for(1_790)
+  expect controller.input(0) == 10 and controller.input(8) > 200 and controller.input(9) > 700
+
+  controller.run_for(10)
+  expect controller.input(0) == 5
+}
+
+test "an aborted load shows no soak or cooling to come" {
+  var controller = started(soaked_gears)
+  controller.abort()
+  expect controller.inputs(21, 6) == [8_500, 1_800, 0, 0, 0, 0]
+}
