@@ -178,8 +178,9 @@ test "a load that's ahead of oil that's warming up stops enriching early, and me
 }
 
 test "skipping the ticks that change nothing gives the same furnace" {
-  var controller = running_for(5)
-  controller.set_faults(each(Faults {}, Faults {}.without_power()))
+  var controller =
+    running_for(5, each(gears, Order { ..gears, quench_tenths: 8_500, wait_seconds: 36_000 }))
+  controller.set_faults(each(Faults {}, Faults { oil_level: true }, Faults {}.without_power()))
   var furnace = copy controller.furnace
   for _ in 0..100 * ticks_per_hour { furnace.tick() }
 
@@ -201,4 +202,13 @@ test "an hour without power cools the chamber and the oil" {
   controller.power_on(ticks_per_hour, 760)
   expect controller.furnace.chamber.temperature / 1_000 == 724
   expect controller.furnace.oil.temperature / 1_000 == 55
+}
+
+test "a power cut holds a load up, but it's only parked afterward if something else still does" {
+  gas_supply = each(false, true)
+  var controller = running_for(5, Order { ..gears, quench_tenths: 8_500, wait_seconds: 600 })
+  controller.set_faults(Faults { gas_supply })
+  controller.power_on(each(60, 1_000_000_000_000), 760)
+  expect controller.furnace.is_parked() == gas_supply
+  expect_forecast_comes_true(controller)
 }

@@ -122,8 +122,17 @@ pub fn Furnace.new() -> Furnace { Furnace {} }
 
 pub fn Furnace.is_treating(self) -> Bool { @load is some(load) and load.stage is :treating }
 
+pub fn Furnace.is_parked(self) -> Bool { @load is some(load) and load.is_parked() }
+
 pub fn Furnace.is_soaking(self) -> Bool {
   @load is some(load) and load.soaks_at(@chamber.temperature)
+}
+
+// Whether a load that has a wait limit is waiting for the gas or the oil.
+fn Furnace.is_held_up(self) -> Bool {
+  load = @load else return false
+  if load.stage is not :treating or load.order.wait_seconds is none { return false }
+  @faults.gas_supply or (not @oil.is_ready(@faults) and load.order.has_depth(load.profile))
 }
 
 // Whether a load could be quenched now, if its skin were complete.
@@ -209,6 +218,7 @@ pub fn Furnace.set_faults(edit self, faults: Faults) {
   }
 
   @faults = faults
+  if @is_treating() and not @is_held_up() and edit @load is some(load) { load.held_up_ticks = 0 }
 }
 
 pub fn Furnace.set_safe_temperature(edit self, celsius: SafeCelsius) {
@@ -243,15 +253,24 @@ pub fn Furnace.tick(edit self) {
     @chamber.atmosphere == :purging(left - 1)
   }
 
-  // Only a quench makes a tick stop the gas, and that tick is the first of the purge's 90.
+  // Only a quench or parking makes a tick stop the gas, so cooling doesn't. A quench's tick is the
+  // first of the purge's 90, and a load parks as its tick ends.
   claim if old @chamber.atmosphere is :process_gas {
-    @chamber.atmosphere == if @has_quenched() { :purging(89) } else { :process_gas }
+    @chamber.atmosphere
+      == if @has_quenched() {
+        :purging(89)
+      } else if @is_parked() {
+        :purging(90)
+      } else {
+        :process_gas
+      }
   }
 
-  // Gas is admitted as soon as it's safe and there's a supply.
+  // Gas is admitted as soon as it's safe and there's a supply, unless the load is parked.
   claim if old @chamber.atmosphere is :nitrogen | :purging(1) {
     (@chamber.atmosphere is :process_gas)
       == (@is_treating()
+        and not @is_parked()
         and @chamber.temperature > @chamber.safe_celsius * degree
         and not @faults.heater
         and not @faults.gas_supply)
@@ -292,12 +311,19 @@ pub fn Furnace.tick(edit self) {
   }
 
   was_soaking = @is_soaking()
+  was_held_up = @is_held_up()
   @count_time(1)
   @tick_load()
   @oil.tick(@faults)
   @chamber.tick(@setpoint())
   @time_soak(was_soaking)
-  if @is_treating() and not @faults.interrupts_treatment() { @chamber.request_gas() }
+  @time_wait(was_held_up)
+
+  if @is_parked() {
+    @chamber.shut_off_gas()
+  } else if @is_treating() and not @faults.interrupts_treatment() {
+    @chamber.request_gas()
+  }
 }
 
 // The temperature that the heater holds, or none if it's off.
@@ -316,6 +342,19 @@ fn Furnace.time_soak(edit self, was_soaking: Bool) {
     load.soaked_ticks = 0
   } else if load.soak_ticks_left() > 0 {
     load.soaked_ticks += 1
+  }
+}
+
+// The same goes for a tick of the wait that ends in parking.
+fn Furnace.time_wait(edit self, was_held_up: Bool) {
+  has_waited = was_held_up and @is_held_up()
+  edit load = @load else return
+  if load.stage is not :treating { return }
+
+  if not has_waited {
+    load.held_up_ticks = 0
+  } else if not load.is_parked() {
+    load.held_up_ticks += 1
   }
 }
 

@@ -1,4 +1,4 @@
-import ./order { SoakSeconds }
+import ./order { SoakSeconds, WaitSeconds }
 import ./planner
 import ./units { ticks_per_hour, ticks_per_minute }
 
@@ -196,6 +196,74 @@ test "whatever happens, a load only reaches the oil from a whole, unbroken soak"
 
   expect not furnace.is_treating()
   expect temperatures.last_items(61).all(it => 845 * degree <= it <= 855 * degree)
+}
+
+fn with_wait_limit(wait_seconds: WaitSeconds, minutes: Int) -> Furnace {
+  var furnace = Furnace()
+  furnace.start(Order { ..gears, wait_seconds })
+  furnace.run(minutes)
+  furnace
+}
+
+test "a load parks after its wait limit, rounded up to a tick, and any break starts that again" {
+  (wait_seconds, ticks) = each((60, 6), (61, 7), (36_000, 3_600))
+  var furnace = with_wait_limit(wait_seconds, minutes: 180)
+  for _ in 0..2 {
+    furnace.set_faults(Faults { gas_supply: true })
+    for _ in 0..ticks {
+      expect not furnace.is_parked()
+      furnace.tick()
+    }
+
+    expect furnace.is_parked()
+    furnace.set_faults(Faults {})
+  }
+}
+
+test "a failed heater doesn't hold a load up, and nor does the oil before it has its depth" {
+  var furnace = with_wait_limit(60, minutes: 180)
+  furnace.set_faults(each(Faults { heater: true }, Faults { agitator: true, oil_level: true }))
+  furnace.run(60)
+  expect not furnace.is_parked()
+}
+
+test "a cold load parks at 700 degrees too, and can be aborted there" {
+  var furnace = with_wait_limit(60, minutes: 0)
+  furnace.set_faults(Faults { gas_supply: true })
+  furnace.run(600)
+  expect furnace.is_parked() and furnace.chamber.temperature == 700 * degree
+
+  furnace.abort()
+  furnace.run(1)
+  expect not furnace.is_parked() and furnace.chamber.temperature < 700 * degree
+  furnace.unload()
+}
+
+test "a load stays parked until the oil is warm, and then resumes by itself" {
+  var furnace = with_wait_limit(60, minutes: 0)
+  furnace.set_faults(Faults { oil_heater: true })
+  furnace.run(48 * 60)
+  furnace.set_faults(Faults {})
+  while not furnace.oil.is_ready(Faults {}) {
+    expect furnace.is_parked() and furnace.chamber.temperature == 700 * degree
+    furnace.tick()
+  }
+
+  expect not furnace.is_parked()
+  furnace.run(90)
+  expect furnace.load?.verdict() == :meets_order
+}
+
+test "a load that parked for want of gas is quenched if its skin comes while it's still hot" {
+  var furnace = with_wait_limit(60, minutes: 0)
+  _ = planner.plan(edit furnace)
+  while furnace.load?.profile.depth() != 595 { furnace.tick() }
+  furnace.set_faults(Faults { gas_supply: true })
+  furnace.run(1)
+  expect furnace.is_parked()
+
+  furnace.run(30)
+  expect furnace.load?.verdict() == :meets_order
 }
 
 // The planner panics if a copy runs for 30 days. These tests are here because only this module can

@@ -1,12 +1,15 @@
 // A load of gears, from the start of its cycle until it's unloaded.
 import ./carbon { Carbon, max_carbon, Profile }
 import ./order { ideal_surface, Order }
-import ./units { degree, Temperature, ticks_per_minute, working_temperature }
+import ./units { degree, Temperature, tick_seconds, ticks_per_minute, working_temperature }
 
 pub const quench_ticks = 15 * ticks_per_minute
 
 // How close to its quench temperature a load has to stay while it soaks.
 const soak_tolerance = 5 * degree
+
+// This is too cool for carbon to spread, and below any safe temperature.
+const parking_temperature = 700 * degree
 
 // How much richer the gas is made for each part of carbon that the surface lacks.
 const surface_gain = 10
@@ -24,7 +27,9 @@ pub data Load {
   interruptions: Size = 0,
   is_quench_spoiled: Bool = false,
   ticks_to_cooling: Size = 0,
-  soaked_ticks: Size = 0,  // This stops at the soak time, so that a load that waits becomes idle.
+  // These count unbroken spells. Each stops at its limit, so that a load that waits becomes idle.
+  soaked_ticks: Size = 0,
+  held_up_ticks: Size = 0,
 }
 
 pub fn Load.new(order: Order) -> Load {
@@ -35,6 +40,11 @@ pub fn Load.is_running(self) -> Bool { @stage is :treating | :quenching(_) }
 
 pub fn Load.has_reached_oil(self) -> Bool { @stage is :quenching(_) | :finished }
 
+pub fn Load.is_parked(self) -> Bool {
+  limit = @order.wait_seconds else return false
+  @stage is :treating and @held_up_ticks >= limit.ceil_div(tick_seconds)
+}
+
 // The carbon potential that the load wants of the gas. Once enriching has stopped, that's just
 // enough to keep the surface from going lean, however long the load has to wait for the oil.
 pub fn Load.wanted_potential(self) -> Carbon {
@@ -44,6 +54,7 @@ pub fn Load.wanted_potential(self) -> Carbon {
 }
 
 pub fn Load.wanted_temperature(self) -> Temperature {
+  if @is_parked() { return parking_temperature }
   if @ticks_to_cooling > 0 { return working_temperature }
   @order.quench_temperature() else working_temperature
 }

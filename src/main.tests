@@ -544,6 +544,43 @@ test "the server won't start with a safe temperature that would keep gas from a 
   })
 }
 
+test "a parked load is still parked after a restart, with the same profile and order" {
+  with_server(() => {
+    expect write("before", 0, [200, 600, 100, 1, 8_500, 1_800, 600]) == :done
+    wait(24s)
+    expect set_coil("before", 4, true) == :done
+    wait(30s)
+    profile = inputs("before", 100, 120)
+    expect input("before", 0) == 11 and input("before", 16) == 7_000
+
+    if each(true, false) { power_loss() } else { send_sigterm() }
+    wait(2s)
+    start([])
+    expect input("after", 0) == 11 and inputs("after", 100, 120) == profile
+    expect inputs("after", 13, 3) == [200, 600, 100]
+    expect inputs("after", 21, 4) == [8_500, 1_800, 600, 1_800]
+    expect holding("after", 4, 3) == :values([8_500, 1_800, 600])
+
+    expect set_coil("after", 4, false) == :done
+    total = expected_total("after")
+    wait(10s)
+    expect inputs("after", 0, 6) == [7, 1, 0, 0, 0, total]
+  })
+}
+
+test "a soak goes on through a restart that's too short to cool it" {
+  with_server(() => {
+    expect write("before", 0, [200, 600, 100, 1, 8_500, 7_200, 0]) == :done
+    while input("before", 24) > 3_600 {}
+    start_at(1)
+    left = input("during", 24)
+    power_loss()
+    wait(20s)
+    start([])
+    expect 3_000 < left - 30 <= input("after", 24) <= left - 20
+  })
+}
+
 // Starts a load, and returns within two minutes of its reaching the oil.
 fn start_quenching(client: Str) {
   start_enriching(client)

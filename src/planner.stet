@@ -57,7 +57,11 @@ pub fn repaired(take furnace: Furnace) -> Furnace {
   claim result.faults == Faults {}
     and result.chamber == old furnace.chamber
     and result.oil == old furnace.oil
-    and result.load == old furnace.load
+    and if old furnace.load is some(before) {
+      result.load is some(after) and after == Load { ..before, held_up_ticks: after.held_up_ticks }
+    } else {
+      result.load is none
+    }
 
   furnace.set_faults(Faults {})
   furnace

@@ -73,6 +73,7 @@ table Phase       | code: u16 {
   aborted         | 8
   cooling         | 9
   soaking         | 10
+  parked          | 11
 }
 
 fn phase(furnace: Furnace) -> Phase {
@@ -81,6 +82,7 @@ fn phase(furnace: Furnace) -> Phase {
     and load.soak_ticks_left() == 0
     and not furnace.oil.is_ready(furnace.faults)
   match load.stage {
+    :treating if load.is_parked() => :parked
     :treating if furnace.faults.interrupts_treatment() => :interrupted
     :treating if is_waiting => :waiting_for_oil
     :treating => match furnace.chamber.atmosphere {

@@ -4,6 +4,7 @@ import ./order { Order }
 
 const gears = Order { starting_carbon: 200, depth: 1_000, allowance: 150 }
 const soaked_gears = Order { ..gears, quench_tenths: 8_500 }
+const hour = 3_600
 
 fn started(order: Order) -> Controller {
   var controller = Controller()
@@ -26,6 +27,10 @@ fn Controller.now(self) -> Int { @time(4) }
 fn Controller.expected_finish(self) -> Int { @now() + @time(2) }
 
 fn Controller.run_for(edit self, seconds: Int) { @advance(seconds / tick_seconds) }
+
+fn Controller.run_until(edit self, seconds: Int) { @run_for(seconds - @now()) }
+
+fn Controller.profile(self) -> List<Int> { @inputs(100, 120) }
 
 // Runs until a phase shows, and returns those that showed on the way.
 fn Controller.run_to_phase(edit self, last: Int) -> List<Int> {
@@ -146,4 +151,83 @@ test "an aborted load shows no soak or cooling to come" {
   var controller = started(soaked_gears)
   controller.abort()
   expect controller.inputs(21, 6) == [8_500, 1_800, 0, 0, 0, 0]
+}
+
+// The load has just been held up, and has a wait limit of 600 s.
+fn Controller.expect_to_park_after_phase(edit self, phase: Int) {
+  expect @input(0) == phase
+  @run_for(590)
+  expect @input(0) == phase
+  @run_for(10)
+  expect @input(0) == 11 and @input(19) == 0
+}
+
+test "a load that waits for the oil parks, and is saved" {
+  var controller = started(Order { ..gears, wait_seconds: 600 })
+  controller.run_until(15 * hour / 2)
+  controller.set_faults(Faults { agitator: true })
+  expect controller.run_to_phase(5) == [3, 5]
+  controller.expect_to_park_after_phase(5)
+  expect controller.input(20) == 900
+
+  controller.run_until(10 * hour)
+  profile = controller.profile()
+  while controller.now() < 63 * hour / 2 {
+    expect controller.input(0) == 11 and controller.input(16) == 7_000
+    expect controller.profile() == profile and controller.input(19) == 0
+    controller.run_for(hour / 2)
+  }
+
+  controller.set_faults(Faults {})
+  expect controller.input(0) == 1
+  _ = controller.finish()
+  expect controller.has_depth_of_about(1_046)
+  expect controller.input(12) == 0 and controller.input(1) == 1
+}
+
+test "a load with no wait limit stays at heat, and goes too deep" {
+  var controller = started(gears)
+  controller.run_until(15 * hour / 2)
+  controller.set_faults(Faults { agitator: true })
+  controller.run_until(63 * hour / 2)
+  expect controller.input(0) == 5 and controller.input(16) == 9_250
+
+  controller.set_faults(Faults {})
+  _ = controller.finish()
+  expect controller.has_depth_of_about(1_939) and controller.input(1) == 2
+}
+
+test "a load that waits for the gas parks, and then goes back to 925 degrees" {
+  var controller = started(Order { ..soaked_gears, wait_seconds: 600 })
+  controller.run_until(6 * hour)
+  controller.set_faults(Faults { gas_supply: true })
+  controller.expect_to_park_after_phase(4)
+  controller.run_until(18 * hour)
+  expect controller.input(0) == 11 and controller.has_depth_of_about(835)
+
+  finish = controller.expected_finish()
+  controller.set_faults(Faults {})
+  expect controller.run_to_phase(2) == [1, 2] and controller.input(16) == 7_610
+  expect controller.run_to_phase(9) == [2, 3, 9] and controller.input(16) == 9_250
+  expect controller.finish() == [9, 10, 6, 7]
+  expect controller.now() == finish and is_about(finish, 74_920)
+  expect 1_000 <= controller.input(8) <= 1_005
+  expect controller.input(12) == 1 and controller.input(1) == 1
+}
+
+test "a load that parks after its soak gets the whole soak again" {
+  var controller = started(Order { ..soaked_gears, depth: 600, allowance: 100, wait_seconds: 600 })
+  controller.run_until(4 * hour)
+  controller.set_faults(Faults { oil_level: true })
+  expect controller.run_to_phase(11).last_items(3) == [10, 5, 11]
+  controller.run_until(52 * hour)
+  expect controller.has_depth_of_about(625) and controller.input(24) == 1_800
+
+  controller.set_faults(Faults {})
+  _ = controller.run_to_phase(10)
+  soak = controller.now()
+  controller.run_for(1_800)
+  expect controller.input(0) == 10 and controller.input(16) == 8_500
+  expect controller.finish() == [10, 6, 7] and controller.now() == soak + 1_810 + 900
+  expect controller.has_depth_of_about(656) and controller.input(1) == 1
 }
