@@ -20,7 +20,7 @@
 ## Other rules
 - The furnace moves in ticks of 10 furnace seconds. A write takes effect at once, and a tick goes by the faults that there are as it ends. So still or low oil, or a power cut, that comes and goes inside one tick doesn't spoil a quench, and a purge or a wait that starts partway through a tick is up to 10 s short.
 - Hard skin is the steel with at least 0.40% carbon. An order is met from the wanted depth to its allowance beyond that, with 0.70% to 0.90% at the surface. The core isn't judged.
-- A load that has gone too deep is still quenched, and is reported as missing its order. The outlook goes by the furnace's own plan, which never waits on purpose for such a skin to spread out.
+- A load that has gone too deep is still quenched, and is reported as missing its order. The outlook goes by the furnace's own plan, which never waits on purpose for such a skin to spread out, or heats a load so that it parks sooner.
 - The chamber is only heated while it treats a load, at 6 °C a minute. A cold load takes half of its heat.
 - Enriching is at a carbon potential of 1.15%. Diffusing is at 0.80%, raised as needed to keep the surface from going lean.
 - Enriching stops early if the wanted depth would otherwise come before the oil is warm enough.

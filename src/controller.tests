@@ -1,6 +1,6 @@
 import ./carbon { millipercent }
-import ./load { Load }
-import ./order { Allowance, StartingCarbon }
+import ./load { Load, quench_ticks }
+import ./order { Allowance, QuenchTenths, SoakSeconds, StartingCarbon }
 import ./units { ticks_per_hour, ticks_per_minute }
 
 const gears = Order { starting_carbon: 200, depth: 1_000, allowance: 150 }
@@ -165,6 +165,120 @@ test "a load is only given up if no other time to stop enriching would save it" 
     expect_no_plan_is_better(disturbed)
     controller.advance(20 * ticks_per_minute)
   }
+}
+
+// The load as it would reach the oil, under another plan.
+fn Controller.quenched_with(self, enrich_ticks: Size, cool_ticks: Size) -> Load {
+  var furnace = planner.repaired(@furnace)
+  furnace.enrich_for(enrich_ticks)
+  furnace.cool_after(cool_ticks)
+  while furnace.is_treating() { furnace.tick() }
+
+  furnace.load else panic("a load was started")
+}
+
+fn Controller.will_park(self) -> Bool {
+  var furnace = planner.repaired(@furnace)
+  while furnace.is_treating() and not furnace.is_parked() { furnace.tick() }
+
+  furnace.is_parked()
+}
+
+fn expect_no_cooling_is_better(controller: Controller) {
+  forecast = controller.forecast else panic("a load has a forecast")
+  load = controller.load()
+  left = forecast.total_ticks - load.elapsed_ticks
+  is_given_up = forecast.verdict is :too_deep
+
+  // As NOTES.md says, no plan heats a load to spread its skin out, or to make it park sooner.
+  if is_given_up and (load.order.is_too_deep(load.profile) or controller.will_park()) { return }
+
+  for sixths in 0..=6 {
+    cool_ticks = left * sixths / 6
+    if is_given_up {
+      for thirds in 0..=3 {
+        other = controller.quenched_with(left * thirds / 3, cool_ticks)
+        expect forecast.depth <= other.profile.depth()
+      }
+    } else {
+      other = controller.quenched_with(load.enrich_ticks_left, cool_ticks)
+      expect forecast.total_ticks <= other.elapsed_ticks + quench_ticks + 3 * ticks_per_minute
+    }
+  }
+}
+
+type ShortWait = Int where 60 <= it <= 3_600
+
+test "no other time to start cooling would finish a load much sooner, or save one that's given up" (
+  starting_carbon: StartingCarbon,
+  depth: ShallowDepth,
+  quench_tenths: QuenchTenths,
+  soak_seconds: SoakSeconds,
+  wait_seconds: ShortWait?,
+  is_oil_cold: Bool,
+  percent_left: Count,
+  event: Event,
+) {
+  set_time_limit(120s)
+  var controller = Controller()
+  controller.set_faults(Faults { oil_heater: is_oil_cold })
+  controller.advance(48 * ticks_per_hour)
+  controller.start(Order {
+    starting_carbon,
+    depth,
+    allowance: 10,
+    quench_tenths,
+    soak_seconds,
+    wait_seconds,
+  })
+
+  expect_no_cooling_is_better(controller)
+
+  // This counts back from the quench, since drawn numbers lean toward 0.
+  forecast = controller.forecast else panic("a load has a forecast")
+  controller.advance((forecast.total_ticks - quench_ticks - 1) * (100 - percent_left) / 100)
+  controller.undergo(event)
+  if controller.furnace.is_treating() { expect_no_cooling_is_better(controller) }
+  expect_forecast_comes_true(controller)
+}
+
+test "a load that can't help parking for cold oil loses its soak, and its outlook allows for that" {
+  var controller = Controller()
+  controller.set_faults(Faults { oil_heater: true })
+  controller.advance(48 * ticks_per_hour)
+  controller.start(Order {
+    starting_carbon: 50,
+    depth: 200,
+    allowance: 10,
+    quench_tenths: 8_300,
+    soak_seconds: 600,
+    wait_seconds: 60,
+  })
+
+  for _ in 0..7 { controller.advance(25 * ticks_per_minute) }
+
+  expect controller.furnace.is_soaking() and controller.will_park()
+  expect controller.forecast?.verdict == :too_deep
+  expect_forecast_comes_true(controller)
+}
+
+test "a soaked load that's ahead of oil that's warming up cools early, and doesn't park" {
+  var controller = Controller()
+  controller.set_faults(Faults { oil_heater: true })
+  controller.advance(48 * ticks_per_hour)
+  controller.start(Order {
+    starting_carbon: 300,
+    depth: 500,
+    allowance: 10,
+    quench_tenths: 8_500,
+    soak_seconds: 600,
+    wait_seconds: 60,
+  })
+
+  for _ in 0..18 { controller.advance(10 * ticks_per_minute) }
+
+  expect controller.forecast?.verdict == :meets_order and not controller.will_park()
+  expect_forecast_comes_true(controller)
 }
 
 test "a load that's ahead of oil that's warming up stops enriching early, and meets its order" {
