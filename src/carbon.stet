@@ -70,6 +70,8 @@ pub fn Profile.diffuse(edit self, temperature: Temperature, potential: Carbon?) 
     2 * (@layers.sum() - old @layers.sum()).abs() <= (level - old @surface()).abs()
   }
 
+  claim if temperature < 727 * degree { self == old self }
+
   celsius = temperature / degree
   if celsius < austenite_celsius { return }
   rates = rate_table[celsius - austenite_celsius]

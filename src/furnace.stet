@@ -48,6 +48,34 @@ pub type Furnace {
         and not @faults.oil_level
     }
   }
+  // It also has to have had its whole soak, which is only counted within 5 degrees of its quench
+  // temperature. No command adds to that count, or changes the temperature of a load.
+  claim every method {
+    if @has_quenched() and not (old self).has_quenched() {
+      old @load is some(load) and has_whole_soak(load)
+    }
+  }
+  claim if @load is some(load) and load.stage is :treating and load.soaked_ticks > 0 {
+    @is_at_quench_temperature()
+  }
+  claim every pub method except [tick] {
+    if @load is some(after) {
+      after.soaked_ticks == 0 or after.soaked_ticks == old @load?.soaked_ticks
+    } and (old @load is none or @chamber.temperature == old @chamber.temperature)
+  }
+  // A parked load gets no process gas.
+  claim if @has_parked() { @chamber.atmosphere is not :process_gas }
+  // A command that ends a hold-up ends the wait, and so any parking, at once. No other changes it.
+  claim every pub method except [tick] {
+    if old @load is some(before) and @load is some(after) and after.stage is :treating {
+      after.held_up_ticks
+        == if (old self).is_kept_waiting() and not @is_kept_waiting() {
+          0
+        } else {
+          before.held_up_ticks
+        }
+    }
+  }
   // No command cuts a purge short.
   claim every method except [tick] {
     if old @chamber.atmosphere is :purging(_) { @chamber.atmosphere == old @chamber.atmosphere }
@@ -98,6 +126,29 @@ pub proof fn quenched_skins_are_hard(furnace: Furnace) {
 
 spec fn Furnace.has_quenched(self) -> Bool { @load is some(load) and load.has_reached_oil() }
 
+pub spec fn Furnace.is_at_quench_temperature(self) -> Bool {
+  @load is some(load)
+    and load.order.quench_tenths is some(tenths)
+    and 100 * tenths - 5_000 <= @chamber.temperature <= 100 * tenths + 5_000
+}
+
+// A load with a wait limit is held up, in the words of README.md.
+spec fn Furnace.is_kept_waiting(self) -> Bool {
+  load = @load else return false
+  is_oil_ready = 50 * degree <= @oil.temperature <= 80 * degree
+    and not @faults.agitator
+    and not @faults.oil_level
+  load.order.wait_seconds is not none
+    and (@faults.gas_supply or (load.profile.depth() >= load.order.depth and not is_oil_ready))
+}
+
+pub spec fn Furnace.has_parked(self) -> Bool {
+  @load is some(load)
+    and load.stage is :treating
+    and load.order.wait_seconds is some(limit)
+    and 10 * load.held_up_ticks >= limit
+}
+
 spec fn has_wanted_skin(load: Load) -> Bool {
   load.profile.depth() >= load.order.depth
     and 700 * millipercent <= load.profile.layers[0] <= 900 * millipercent
@@ -128,12 +179,7 @@ pub fn Furnace.is_soaking(self) -> Bool {
   @load is some(load) and load.soaks_at(@chamber.temperature)
 }
 
-// Whether a load that has a wait limit is waiting for the gas or the oil.
-fn Furnace.is_held_up(self) -> Bool {
-  load = @load else return false
-  if load.stage is not :treating or load.order.wait_seconds is none { return false }
-  @faults.gas_supply or (not @oil.is_ready(@faults) and load.order.has_depth(load.profile))
-}
+fn Furnace.is_held_up(self) -> Bool { @load is some(load) and load.is_held_up(@oil, @faults) }
 
 // Whether a load could be quenched now, if its skin were complete.
 pub fn Furnace.may_quench(self) -> Bool {
@@ -217,8 +263,9 @@ pub fn Furnace.set_faults(edit self, faults: Faults) {
     if is_new and edit @load is some(load) { load.interruptions += 1 }
   }
 
+  was_held_up = @is_held_up()
   @faults = faults
-  if @is_treating() and not @is_held_up() and edit @load is some(load) { load.held_up_ticks = 0 }
+  if was_held_up and not @is_held_up() and edit @load is some(load) { load.held_up_ticks = 0 }
 }
 
 pub fn Furnace.set_safe_temperature(edit self, celsius: SafeCelsius) {
@@ -259,7 +306,7 @@ pub fn Furnace.tick(edit self) {
     @chamber.atmosphere
       == if @has_quenched() {
         :purging(89)
-      } else if @is_parked() {
+      } else if @has_parked() {
         :purging(90)
       } else {
         :process_gas
@@ -270,7 +317,7 @@ pub fn Furnace.tick(edit self) {
   claim if old @chamber.atmosphere is :nitrogen | :purging(1) {
     (@chamber.atmosphere is :process_gas)
       == (@is_treating()
-        and not @is_parked()
+        and not @has_parked()
         and @chamber.temperature > @chamber.safe_celsius * degree
         and not @faults.heater
         and not @faults.gas_supply)
@@ -310,18 +357,55 @@ pub fn Furnace.tick(edit self) {
         or (before.stage is :quenching(_) and (@faults.agitator or @faults.oil_level)))
   }
 
+  // Once it's time to cool, a soak grows by each tick that's spent at the quench temperature, until
+  // it's whole. Any other tick starts it again.
+  claim if old @load is some(before) and @load is some(after) and after.stage is :treating {
+    if before.ticks_to_cooling == 0
+        and (old self).is_at_quench_temperature()
+        and @is_at_quench_temperature() {
+      after.soaked_ticks == before.soaked_ticks + if has_whole_soak(before) { 0 } else { 1 }
+    } else {
+      after.soaked_ticks == 0
+    }
+  }
+
+  // In the same way, a wait grows by each tick that's spent held up, until the load parks.
+  claim if old @load is some(before) and @load is some(after) and after.stage is :treating {
+    if (old self).is_kept_waiting() and @is_kept_waiting() {
+      after.held_up_ticks == before.held_up_ticks + if (old self).has_parked() { 0 } else { 1 }
+    } else {
+      after.held_up_ticks == 0
+    }
+  }
+
+  // A parked load's chamber gets nearer to 700 degrees, and then stays there.
+  claim if (old self).has_parked() and @is_treating() {
+    if old @chamber.temperature > 700 * degree {
+      @chamber.temperature < old @chamber.temperature
+    } else {
+      @chamber.temperature <= 700 * degree
+    }
+      and (@faults.heater
+        or @chamber.temperature >= min(old @chamber.temperature + 1, 700 * degree))
+  }
+
   was_soaking = @is_soaking()
   was_held_up = @is_held_up()
   @count_time(1)
   @tick_load()
   @oil.tick(@faults)
   @chamber.tick(@setpoint())
-  @time_soak(was_soaking)
-  @time_wait(was_held_up)
 
-  if @is_parked() {
+  edit load = @load else return
+  if load.stage is not :treating { return }
+  load.count_tick(
+    has_soaked: was_soaking and load.soaks_at(@chamber.temperature),
+    has_waited: was_held_up and load.is_held_up(@oil, @faults),
+  )
+
+  if load.is_parked() {
     @chamber.shut_off_gas()
-  } else if @is_treating() and not @faults.interrupts_treatment() {
+  } else if not @faults.interrupts_treatment() {
     @chamber.request_gas()
   }
 }
@@ -329,33 +413,6 @@ pub fn Furnace.tick(edit self) {
 // The temperature that the heater holds, or none if it's off.
 fn Furnace.setpoint(self) -> Temperature? {
   if @is_treating() and not @faults.heater { @load?.wanted_temperature() } else { none }
-}
-
-// A tick only counts toward the soak if it both began and ended at the quench temperature.
-fn Furnace.time_soak(edit self, was_soaking: Bool) {
-  has_soaked = was_soaking and @is_soaking()
-  edit load = @load else return
-  if load.stage is not :treating { return }
-
-  if load.ticks_to_cooling > 0 { load.ticks_to_cooling -= 1 }
-  if not has_soaked {
-    load.soaked_ticks = 0
-  } else if load.soak_ticks_left() > 0 {
-    load.soaked_ticks += 1
-  }
-}
-
-// The same goes for a tick of the wait that ends in parking.
-fn Furnace.time_wait(edit self, was_held_up: Bool) {
-  has_waited = was_held_up and @is_held_up()
-  edit load = @load else return
-  if load.stage is not :treating { return }
-
-  if not has_waited {
-    load.held_up_ticks = 0
-  } else if not load.is_parked() {
-    load.held_up_ticks += 1
-  }
 }
 
 fn Furnace.tick_load(edit self) {

@@ -78,6 +78,53 @@ pub proof fn a_spoiled_quench_stays_spoiled(furnace: Furnace, ticks: Int) {
   }
 }
 
+// A load that reaches the oil after `ticks` and one more was at its quench temperature throughout
+// its soak time before that. `ago` is any of those ticks.
+pub proof fn a_quench_follows_an_unbroken_soak(furnace: Furnace, ticks: Size, ago: Size) {
+  require ago <= ticks
+
+  claim if after(furnace, ticks) is some(last)
+      and last.load is some(load)
+      and load.stage is :treating
+      and load.order.quench_tenths is not none
+      and ticked(last) is some(next)
+      and not next.is_treating()
+      and 10 * ago <= load.order.soak_seconds.round_up(10) {
+    after(furnace, ticks - ago) is some(earlier) and earlier.is_at_quench_temperature()
+  }
+
+  soaked_ticks_were_spent_soaking(furnace, ticks, ago)
+}
+
+proof fn soaked_ticks_were_spent_soaking(furnace: Furnace, ticks: Size, ago: Size) {
+  require ago <= ticks
+
+  claim if after(furnace, ticks) is some(later)
+      and later.load is some(load)
+      and load.stage is :treating
+      and load.soaked_ticks >= max(ago, 1) {
+    after(furnace, ticks - ago) is some(earlier) and earlier.is_at_quench_temperature()
+  }
+
+  if ago > 1 { soaked_ticks_were_spent_soaking(furnace, ticks - 1, ago - 1) }
+}
+
+pub spec fn stays_parked(furnace: Furnace, ticks: Int) -> Bool {
+  after(furnace, ticks) is some(later)
+    and later.has_parked()
+    and (ticks <= 0 or stays_parked(furnace, ticks - 1))
+}
+
+pub proof fn a_cooled_parked_load_rests(furnace: Furnace, ticks: Size) {
+  require furnace.chamber.temperature < 727_000 and stays_parked(furnace, ticks)
+
+  claim after(furnace, ticks) is some(later)
+    and later.chamber.temperature < 727_000
+    and later.load?.profile == furnace.load?.profile
+
+  if ticks > 0 { a_cooled_parked_load_rests(furnace, ticks - 1) }
+}
+
 // Once a tick has changed nothing but the time, neither will the rest.
 pub proof fn idle_stays_idle(furnace: Furnace, ticks: Size) {
   require ticked(furnace) is some(next) and aged(furnace, 1) == next

@@ -1,5 +1,7 @@
 // A load of gears, from the start of its cycle until it's unloaded.
 import ./carbon { Carbon, max_carbon, Profile }
+import ./faults { Faults }
+import ./oil { Oil }
 import ./order { ideal_surface, Order }
 import ./units { degree, Temperature, tick_seconds, ticks_per_minute, working_temperature }
 
@@ -40,6 +42,12 @@ pub fn Load.is_running(self) -> Bool { @stage is :treating | :quenching(_) }
 
 pub fn Load.has_reached_oil(self) -> Bool { @stage is :quenching(_) | :finished }
 
+// Whether a load that has a wait limit is waiting for the gas or the oil.
+pub fn Load.is_held_up(self, oil: Oil, faults: Faults) -> Bool {
+  if @stage is not :treating or @order.wait_seconds is none { return false }
+  faults.gas_supply or (not oil.is_ready(faults) and @order.has_depth(@profile))
+}
+
 pub fn Load.is_parked(self) -> Bool {
   limit = @order.wait_seconds else return false
   @stage is :treating and @held_up_ticks >= limit.ceil_div(tick_seconds)
@@ -66,6 +74,14 @@ pub fn Load.soaks_at(self, temperature: Temperature) -> Bool {
 }
 
 pub fn Load.soak_ticks_left(self) -> Size { max(@order.soak_ticks() - @soaked_ticks, 0) }
+
+// Counts a tick of treatment, given whether all of it was spent soaking, and held up.
+pub fn Load.count_tick(edit self, has_soaked: Bool, has_waited: Bool) {
+  if @ticks_to_cooling > 0 { @ticks_to_cooling -= 1 }
+
+  if not has_soaked { @soaked_ticks = 0 } else if @soak_ticks_left() > 0 { @soaked_ticks += 1 }
+  if not has_waited { @held_up_ticks = 0 } else if not @is_parked() { @held_up_ticks += 1 }
+}
 
 // Returns none until the cycle has ended.
 pub fn Load.verdict(self) -> Verdict? {

@@ -53,12 +53,13 @@ pub fn plan(edit furnace: Furnace) -> Forecast? {
 }
 
 pub fn repaired(take furnace: Furnace) -> Furnace {
-  // The claims about the forecast share this function, so this says what they mean by a repair.
+  // The claims about the forecast share this function, so this says what they mean by a repair. It
+  // may end a load's wait.
   claim result.faults == Faults {}
     and result.chamber == old furnace.chamber
     and result.oil == old furnace.oil
     and if old furnace.load is some(before) {
-      result.load is some(after) and after == Load { ..before, held_up_ticks: after.held_up_ticks }
+      result.load == before or result.load == Load { ..before, held_up_ticks: 0 }
     } else {
       result.load is none
     }
@@ -150,7 +151,7 @@ fn run_until(furnace: Furnace, is_done: fn(Furnace) -> Bool) -> Furnace {
   claim result.load is not none and is_done(result)
 
   // If it stops by the end of the cycle, the load's own count says how many ticks were run.
-  claim if every any_one: Furnace { any_one.load?.is_running() != false or is_done(any_one) } {
+  claim if every other: Furnace { other.load?.is_running() != false or is_done(other) } {
     furnace.load is some(first)
       and result.load is some(last)
       and last.elapsed_ticks >= first.elapsed_ticks
@@ -161,7 +162,7 @@ fn run_until(furnace: Furnace, is_done: fn(Furnace) -> Bool) -> Furnace {
   for done in 0..horizon_ticks {
     invariant future.after(furnace, done) == ahead
     invariant (furnace.load is none) == (ahead.load is none)
-    invariant if every any_one: Furnace { any_one.load?.is_running() != false or is_done(any_one) }
+    invariant if every other: Furnace { other.load?.is_running() != false or is_done(other) }
         and furnace.load is some(first) {
       ahead.load?.elapsed_ticks == first.elapsed_ticks + done
     }
