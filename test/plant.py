@@ -84,6 +84,30 @@ def the_slowest_order_is_met_after_losing_heat():
         assert profile == sorted(profile, reverse=True) and profile[59] > 400 > profile[60]
 
 
+def the_slowest_soaked_order_is_met_after_parking():
+    with server("--data", "soaked", "--speed", "50000"):
+        plant = Client()
+        plant.write(0, [50, 3000, 10, 1, 8300, 7200, 36000])
+        plant.wait_for_phase(2)
+        plant.set_coil(1, True)
+        plant.wait_for_phase(11)
+
+    refused = subprocess.run(
+        [*COMMAND, "--data", "soaked", "--safe-temperature", "830"], capture_output=True, timeout=30
+    )
+    assert refused.returncode == 2 and b"quench temperature" in refused.stderr
+
+    with server("--data", "soaked", "--speed", "50000", "--safe-temperature", "829"):
+        plant = Client()
+        assert plant.read(4, 0, 1) == [11] and plant.read(4, 21, 4) == [8300, 7200, 36000, 7200]
+        plant.set_coil(1, False)
+        left_high, left_low, done_high, done_low = plant.read(4, 2, 4)
+        total = ((left_high + done_high) << 16) + left_low + done_low
+
+        plant.wait_for_phase(7)
+        assert plant.read(4, 1, 8) == [1, 0, 0, *divmod(total, 1 << 16), 0, 0, 3000]
+
+
 def every_function_is_answered_at_every_size():
     rng = random.Random(1)
     with server("--data", "sizes"):
@@ -107,5 +131,6 @@ def unsafe_settings_are_refused():
 
 an_order_survives_a_restart()
 the_slowest_order_is_met_after_losing_heat()
+the_slowest_soaked_order_is_met_after_parking()
 every_function_is_answered_at_every_size()
 unsafe_settings_are_refused()
