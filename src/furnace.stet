@@ -208,7 +208,7 @@ pub fn Furnace.start(edit self, order: Order) {
     == (old @load is none
       and old @chamber.atmosphere is :nitrogen
       and can_soak_in_gas(order, @chamber.safe_celsius))
-  claim if fails { self == old self }
+  claim if fails { self == old self } else { @load?.held_up_ticks == 0 }
 
   if not order.allows_safe_temperature(@chamber.safe_celsius) { fail TooCoolForGas {} }
   if @load is not none or @chamber.atmosphere is not :nitrogen { fail WrongState {} }
