@@ -24,9 +24,9 @@
 - The chamber is only heated while it treats a load, at 6 °C a minute. A cold load takes half of its heat.
 - Enriching is at a carbon potential of 1.15%. Diffusing is at 0.80%, raised as needed to keep the surface from going lean.
 - Enriching stops early if the wanted depth would otherwise come before the oil is warm enough.
-- A load with a quench temperature cools to it as fast as an unheated chamber does, and soaks within 5 °C of it. Leaving that band starts the soak again. Passing through it on the way to 925 °C isn't soaking.
+- A load cools to its quench temperature as fast as an unheated chamber does. Its soak time is rounded up to a tick. Passing that temperature on the way to 925 °C isn't soaking, and going back toward 925 °C starts the soak again.
 - Cooling starts as late as it can without the wanted depth coming before the soak ends, or before the oil is warm enough. That's chosen again after an interruption, and the load goes back toward 925 °C if that's quicker.
-- A load is held up while the gas supply has failed, or while it has its wanted depth and the oil isn't ready, even during its soak. It parks at 700 °C once that has lasted for its wait limit, rounded up to a tick. Any break starts the wait again, however short it is.
+- A load can be held up, and park, during its soak. Its wait limit is rounded up to a tick. Any break starts the wait again, however short it is.
 - A load that's reheating to its quench temperature shows the phases that it would on the way to 925 °C. One whose soak is complete shows as soaking until its skin is complete too.
 - Carbon keeps spreading without gas, down to 727 °C.
 - Whatever stops the gas starts a purge of 15 minutes, including a failed heater or supply, parking, an abort, a quench and a restart. If no gas is flowing, none starts.
@@ -36,5 +36,5 @@
 - The oil's cooler has no fault, and goes on working in a power cut.
 - A load can't be aborted once it's in the oil. It can only be unloaded when it's finished or aborted and the purge has ended, and the next can't start until then.
 - Downtime passes at the speed that the furnace last ran at, and outages of under a tick add up. If the date was set back, it counts as one tick, which spoils a quench. Faults and the order form survive a restart. The server doesn't start if it can't save, and a start that can't listen changes nothing.
-- Writes are done one at a time. One that makes the furnace plan again takes up to about 0.2 s on the deepest order, so a hundred at once can hold up the next for 20 s. Reads don't wait for them.
+- Writes are done one at a time. One that makes the furnace plan again takes up to about 0.2 s on the deepest order, so a hundred at once can hold up the next for 20 s. The longest soak makes that two and a half times as long. Reads don't wait for them.
 - A connection is closed after a bad header, or ten idle minutes.

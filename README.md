@@ -4,6 +4,8 @@ A simulated gas carburizing furnace, which plant software commands over Modbus T
 
 You give it the steel's starting carbon and the wanted depth of hard skin. It heats the load to 925 °C, enriches the surface, lets the carbon spread, and quenches the load in oil when the calculated profile meets the order. After an interruption it plans the rest of the cycle again, from the profile as it then is.
 
+An order can also ask for the load to be cooled and soaked before its quench, so that it distorts less, and to be parked if it has to wait for a repair, so that it stops deepening.
+
 ## Running it
 
     stet build
@@ -12,11 +14,11 @@ You give it the steel's starting carbon and the wanted depth of hard skin. It he
 | Option | Meaning |
 |-|-|
 | `--listen HOST:PORT` | Where plant software connects. Modbus has no sign-in, so anyone who can reach it can command the furnace |
-| `--safe-temperature N` | Process gas only flows above this, from 750 to 924 °C (760 by default) |
+| `--safe-temperature N` | Process gas only flows above this, from 750 to 924 °C (760 by default). If it isn't below the quench temperature of a load that's being treated, the server says so and exits with 2 |
 | `--speed N` | Furnace seconds for each real second, up to 100,000 (1 by default) |
 | `--data PATH` | The folder to save in (`data` by default). Time that the server is down counts as a power cut |
 
-This Python program orders 1 mm of skin on 0.20% steel, and fails the heater for two hours on the way:
+This Python program orders 1 mm of skin on 0.20% steel, to be soaked for 30 minutes at 850 °C and parked after a wait of 10 minutes. It fails the gas supply for two hours on the way:
 
 ```python
 import socket, struct, time
@@ -27,15 +29,18 @@ def call(function, address, value):
     link.sendall(struct.pack(">HHHBBHH", 1, 0, 6, 1, function, address, value))
     return link.recv(260)[9:]
 
-for register, value in [(0, 200), (1, 1000), (3, 1)]:
+for register, value in [(0, 200), (1, 1000), (4, 8500), (5, 1800), (6, 600), (3, 1)]:
     call(6, register, value)
 
-for hour in range(13):
-    call(5, 0, 0xFF00 if hour in (4, 5) else 0)
-    r = struct.unpack(">21H", call(4, 0, 21))
+for step in range(24):
+    hour = step / 2
+    call(5, 1, 0xFF00 if 4 <= hour < 6 else 0)
+    r = struct.unpack(">27H", call(4, 0, 27))
     left = (r[2] << 16 | r[3]) // 60
-    print(f"{hour:2} h: phase {r[0]}, {r[16] / 10:3.0f} C, {r[8]:4} um, {left:3} min left, outlook {r[1]}")
-    time.sleep(1)
+    cooling = (r[25] << 16 | r[26]) // 60
+    print(f"{hour:4} h: phase {r[0]:2}, {r[16] / 10:3.0f} C, {r[8]:4} um, outlook {r[1]},",
+          f"cooling in {cooling:3} min, {r[24] // 60:2} min to soak, {left:3} min left")
+    time.sleep(0.5)
 ```
 
 ## Registers
@@ -48,26 +53,34 @@ It answers functions 1 to 6, 15 and 16, for any unit id. Addresses start at 0. C
 | 1 | Its wanted depth, from 200 to 3000, or 0 for blank. The skin ends where carbon falls below 0.40% |
 | 2 | How much deeper it may go, from 10 to 1000 (150 at first) |
 | 3 | A command: 1 starts a load, 2 aborts it, 3 unloads it. It reads as 0, and writing 0 does nothing |
+| 4 | Its quench temperature, from 8300 to 9000, or 0 to quench without cooling or soaking (0 at first) |
+| 5 | Its soak time, from 600 to 7200 (1800 at first) |
+| 6 | Its wait limit, from 60 to 36000, or 0 never to park (0 at first) |
 
-Write all four in one request to be sure that no other client changes the order before it starts.
+Write all seven in one request to be sure that no other client changes the order before it starts. A start uses every value in its request, including those after the command.
 
 | Input register | Meaning |
 |-|-|
-| 0 | Phase: 0 empty, 1 heating, 2 enriching, 3 diffusing, 4 interrupted, 5 waiting for oil, 6 quenching, 7 finished, 8 aborted |
+| 0 | Phase: 0 empty, 1 heating, 2 enriching, 3 diffusing, 4 interrupted, 5 waiting for oil, 6 quenching, 7 finished, 8 aborted, 9 cooling, 10 soaking, 11 parked |
 | 1 | Outlook: 0 no load, 1 meets its order, 2 too deep, 3 quench spoiled, 4 aborted |
 | 2, 3 | Time to the expected finish, which is the end of the quench |
 | 4, 5 | Time that the cycle has run |
 | 6, 7 | Enriching time that's left |
 | 8, 9 | Depth and surface carbon now |
-| 10, 11 | Depth and surface carbon expected at the finish |
+| 10, 11 | Depth and surface carbon expected at the finish. For an aborted load, these mean nothing |
 | 12 | How often this load's treatment has lost heat or gas |
 | 13 to 15 | This load's order, as in holding registers 0 to 2 |
 | 16 to 18 | Chamber temperature, safe temperature and oil temperature |
 | 19 | The gas's carbon potential, or 0 if it isn't flowing |
 | 20 | Purge time that's left |
+| 21 to 23 | This load's quench temperature, soak time and wait limit, as in holding registers 4 to 6 |
+| 24 | Soak time that's left |
+| 25, 26 | Time until cooling starts |
 | 100 to 219 | The profile: carbon in each 50 µm layer, from the surface down |
 
-The outlook and all that's "expected" assume that any fault is repaired now.
+The outlook, the time until cooling and all that's "expected" assume that any fault is repaired now. Registers 24 to 26 read 0 unless a load with a quench temperature is being treated.
+
+Parked shows before any other phase, and interrupted before cooling or soaking. Waiting for oil only shows once any soak is complete.
 
 | Address | Discrete input | Coil (set it to stage a fault, and clear it to repair it) |
 |-|-|-|
@@ -81,10 +94,16 @@ The outlook and all that's "expected" assume that any fault is repaired now.
 |-|-|
 | 1 | An unknown function, or a command that the furnace isn't in a state for |
 | 2 | An address that isn't listed here |
-| 3 | A malformed request, a value out of range, or a start with a blank in the order |
+| 3 | A malformed request, a value out of range, or a start with a blank in the order or a quench temperature that isn't above the safe temperature |
 | 4 | For a write, saving failed, so read back to see if it took effect. For a read, the saved furnace is over 5 s behind |
 
 A write that gets exception 1, 2 or 3 changes nothing.
+
+## Soaking and parking
+
+A load with a quench temperature cools to it with the gas still flowing, and must then spend its soak time within 5 °C of it. Leaving that band starts the soak again. The furnace chooses when to start cooling so that the wanted depth comes as the soak ends. If the soak makes a thin skin too deep whatever it chooses, the outlook says so from the start.
+
+A load is held up while the gas supply has failed, or while it has its wanted depth and the oil isn't ready. Once that has lasted for its wait limit without a break, it parks: the gas stops, and the chamber goes to 700 °C, where carbon doesn't spread. It reheats and resumes as soon as it's no longer held up, and can be aborted meanwhile. Neither cooling nor parking counts as an interruption.
 
 ## How it's built
 
@@ -100,12 +119,18 @@ All of these are in src/.
 **Gas**
 - Process gas only flows above the safe temperature, and never while the heater has failed. Only a restart changes the safe temperature.
 - Losing heat or the gas supply while gas flows starts a purge at once. A purge lasts 90 ticks of 10 furnace seconds, counting the one that it starts in, and nothing cuts it short.
+- Cooling to a quench temperature doesn't stop the gas. That temperature is above the safe one throughout a load's treatment, and a restart is refused just when it wouldn't be.
 
 **The quench**
-- A load only moves to the quench when it's at 820 °C or more, and the oil is from 50 to 80 °C, stirred and not low. It does move then, if its skin is complete and it wasn't aborted.
+- A load only moves to the quench when it's at 820 °C or more, and the oil is from 50 to 80 °C, stirred and not low. It does move then, if its skin and any soak are complete and it wasn't aborted.
+- A load with a quench temperature only moves to the quench straight from its whole soak time, spent without a break within 5 °C of that temperature.
 - Every quenched load's calculated profile has at least the wanted depth, and 0.70% to 0.90% at the surface.
 - A quench is spoiled if the oil is still or low as one of its ticks ends, as it is in a power cut, and not otherwise.
 - Downtime counts as at least one tick, unless the dates show that it was shorter.
+
+**Parking**
+- A load parks just when it has been held up for its wait limit without a break, in whole ticks, and stops being parked as soon as it isn't held up.
+- A parked load gets no process gas. Its chamber moves toward 700 °C and stays there, unless the heater has failed. Once that's below 727 °C, its profile stays the same for as long as it's parked.
 
 **Carbon**
 - Until the quench, every tick that the furnace is given works on the profile, with the heat and gas that there are then. No command changes a load's profile.
@@ -117,7 +142,7 @@ All of these are in src/.
 
 **Modbus**
 - Each input shows the part of the furnace that the tables above list, in their units. Each coil sets and shows its own fault.
-- The order form accepts just the listed values and holds what was written, and a start uses that order.
+- The order form accepts just the listed values and holds what was written, and a start uses that order, with all of its own request.
 - A request's body is accepted just when it's well formed, and its addresses and values are read as they were sent. A reply's bits and registers are packed as they were given.
 - A write is only confirmed after the store has reported a saved change. This relies on Stet's store, which isn't proved.
 
@@ -126,8 +151,8 @@ The proofs cover calls that return, so they don't rule out a panic. They also sh
 ## What's only tested
 
 - The diffusion's accuracy, against a finer model of the same equations. It treats a gear as a flat slab of plain carbon steel, and hasn't been compared with a real furnace.
-- How fast the chamber and the oil heat and cool, the gas's carbon potential, and the count of interruptions.
-- The choice of when to stop enriching, and that an undisturbed load of any depth meets its order. For orders up to 0.7 mm, the tests also look for another time that would save a load that's expected to go too deep.
+- How fast the chamber and the oil heat and cool, that a load is brought to its quench temperature when it's planned to be, the gas's carbon potential, and the count of interruptions.
+- The choice of when to stop enriching and when to start cooling, and that an undisturbed load of any depth meets its order, unless its soak alone makes it too deep. For orders up to 0.7 mm, the tests also look for other times that would save a load that's expected to go too deep, or finish a soaked one much sooner.
 - That every cycle ends. The tests need it to take under a week from a repair, with drawn orders, profiles and temperatures. They also draw interruptions for orders of every depth.
 - That the furnace is given the right number of ticks, both while it runs and across restarts, and that the options reach it.
 - That a connection passes each request to the right table, that commands 2 and 3 abort and unload, and which exception a refusal gets.
@@ -136,4 +161,4 @@ The proofs cover calls that return, so they don't rule out a panic. They also sh
 ## What's checked at run time
 
 - The planner panics if a copy of the furnace runs for 30 days without ending its cycle.
-- A saved furnace is checked as it's read, for gas that shouldn't be flowing and for a quenched load without its skin.
+- A saved furnace is checked as it's read, for gas that shouldn't be flowing for a quenched load without its skin, and for a soak or a quench temperature that doesn't fit the chamber.
