@@ -1,9 +1,9 @@
 # Notes
 
 ## Open questions
-- **Should a parked load be quenched if it becomes ready as it cools?** It is. A load that parked for want of gas can still reach its depth, or end its soak, while it's hot enough and the oil is ready. Keeping it parked would only deepen it.
-- **Does a power cut hold a load up?** It does, since the gas supply and the agitator stop. So a load that's still held up when the power comes back may be parked at once.
-- **Must a thin skin go to 925 °C before its soak?** No. If that would make it too deep, it's only heated part of the way, or straight to its quench temperature, and may never show as cooling.
+- **Does soaked time count toward a different quench temperature?** The ticket says that soaked time counts, but rule 8 needs a whole, unbroken soak, and the rule wins. So only the latest unbroken time within 5 °C of the new temperature counts. Going from 850 to 852 °C loses little or nothing, and going to 830 °C starts the soak again.
+- **May an amended load give up its soak to finish sooner?** It does. If an amendment leaves it well short of its depth, it goes back toward 925 °C when that's quicker, as it does after an interruption, and then soaks again. Keeping the soak would mean gaining all of that depth at the quench temperature, which can take days longer.
+- **What answers an amendment whose quench temperature isn't above the safe temperature?** The ticket doesn't refuse it, but rule 10 does. It gets exception 3, as a start does, or exception 1 if no load is being treated.
 
 ## Rules that must always hold
 1. Process gas never flows unless the furnace is above the configured safe temperature.
@@ -16,6 +16,8 @@
 8. A load with a quench temperature only reaches the oil straight from a whole, unbroken soak.
 9. A parked load gets no process gas, and once it has cooled, its profile stays the same however long it's parked.
 10. The quench temperature of a load that's being treated is above the safe temperature. A command or a restart that would break this is refused.
+11. An amendment never changes the carbon that's already in the steel.
+12. Writing the form without command 4 never changes a load that has started.
 
 ## Other rules
 - The furnace moves in ticks of 10 furnace seconds. A write takes effect at once, and a tick goes by the faults that there are as it ends. So still or low oil, or a power cut, that comes and goes inside one tick doesn't spoil a quench, and a purge or a wait that starts partway through a tick is up to 10 s short.
@@ -25,8 +27,13 @@
 - Enriching is at a carbon potential of 1.15%. Diffusing is at 0.80%, raised as needed to keep the surface from going lean.
 - Enriching stops early if the wanted depth would otherwise come before the oil is warm enough.
 - A load cools to its quench temperature as fast as an unheated chamber does. Its soak time is rounded up to a tick. Passing that temperature on the way to 925 °C isn't soaking, and going back toward 925 °C starts the soak again.
-- Cooling starts as late as it can without the wanted depth coming before the soak ends, or before the oil is warm enough. That's chosen again after an interruption, and the load goes back toward 925 °C if that's quicker.
+- Cooling starts as late as it can without the wanted depth coming before the soak ends, or before the oil is warm enough. That's chosen again after an interruption or an amendment, and the load goes back toward 925 °C if that's quicker.
+- If going to 925 °C would make a thin skin too deep, it's only heated part of the way, or straight to its quench temperature, and may never show as cooling.
 - A load can be held up, and park, during its soak. Its wait limit is rounded up to a tick. Any break starts the wait again, however short it is.
+- A power cut holds a load up, so one that's still held up when the power comes back may be parked at once.
+- A load that parked for want of gas is still quenched if it becomes ready while it's hot enough and the oil is ready.
+- An amendment that leaves a load held up doesn't start its wait again. One that makes it held up, by asking for a depth that it already has, starts the wait then.
+- Shortening a soak forgets any soaked time beyond the new length, even if a later amendment makes it longer again.
 - A load that's reheating to its quench temperature shows the phases that it would on the way to 925 °C. One whose soak is complete shows as soaking until its skin is complete too.
 - Carbon keeps spreading without gas, down to 727 °C.
 - Whatever stops the gas starts a purge of 15 minutes, including a failed heater or supply, parking, an abort, a quench and a restart. If no gas is flowing, none starts.
