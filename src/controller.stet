@@ -5,7 +5,7 @@ import ./chamber { SafeCelsius }
 import ./faults { Faults }
 import ./furnace { can_soak_in_gas, Furnace, TooCoolForGas }
 import ./future
-import ./order { Order }
+import ./order { Amendment, Order }
 import ./planner { Forecast }
 
 pub type Controller {
@@ -39,6 +39,11 @@ pub fn Controller.new() -> Controller {
 
 pub fn Controller.start(edit self, order: Order) {
   @furnace.start(order)
+  @replan()
+}
+
+pub fn Controller.amend(edit self, amendment: Amendment) {
+  @furnace.amend(amendment)
   @replan()
 }
 

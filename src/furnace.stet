@@ -6,7 +6,7 @@ import ./chamber { Chamber, SafeCelsius }
 import ./faults { Faults }
 import ./load { Load, quench_ticks }
 import ./oil { flows_over_load, Oil }
-import ./order { Order }
+import ./order { Amendment, Order }
 import ./units { degree, Temperature }
 
 // Steel that's quenched from below this doesn't harden.
@@ -59,9 +59,14 @@ pub type Furnace {
     @is_at_quench_temperature()
   }
   claim every pub method except [tick] {
+    if @load is some(after) { after.soaked_ticks <= (old @load?.soaked_ticks else 0) }
+      and (old @load is none or @chamber.temperature == old @chamber.temperature)
+  }
+  // Only an amendment keeps a part of a soak.
+  claim every pub method except [amend, tick] {
     if @load is some(after) {
       after.soaked_ticks == 0 or after.soaked_ticks == old @load?.soaked_ticks
-    } and (old @load is none or @chamber.temperature == old @chamber.temperature)
+    }
   }
   // A parked load gets no process gas.
   claim if @has_parked() { @chamber.atmosphere is not :process_gas }
@@ -86,12 +91,15 @@ pub type Furnace {
       @chamber.atmosphere is :process_gas or @chamber.atmosphere == :purging(90)
     }
   }
-  // A load keeps its order, and its total carbon only changes while process gas flows.
+  // A load keeps its order until it's amended.
+  claim every method except [amend] {
+    if old @load is some(before) and @load is some(after) { after.order == before.order }
+  }
+  // Its total carbon only changes while process gas flows.
   claim every method {
     if old @load is some(before) and @load is some(after) {
-      after.order == before.order
-        and (old @chamber.atmosphere is :process_gas
-          or after.profile.layers.sum() == before.profile.layers.sum())
+      old @chamber.atmosphere is :process_gas
+        or after.profile.layers.sum() == before.profile.layers.sum()
     }
   }
   // No command changes a load's steel, or undoes a spoiled quench.
@@ -214,6 +222,17 @@ pub fn Furnace.start(edit self, order: Order) {
   if @load is not none or @chamber.atmosphere is not :nitrogen { fail WrongState {} }
   @chamber.take_cold_load()
   @load = Load(order)
+}
+
+pub fn Furnace.amend(edit self, amendment: Amendment) {
+  edit load = @load else fail WrongState {}
+  if load.stage is not :treating { fail WrongState {} }
+  order = load.order.amended(amendment)
+  if not order.allows_safe_temperature(@chamber.safe_celsius) { fail TooCoolForGas {} }
+
+  was_held_up = load.is_held_up(@oil, @faults)
+  load.change_order(order)
+  if was_held_up and not load.is_held_up(@oil, @faults) { load.held_up_ticks = 0 }
 }
 
 // Gives up on the load, which cools under nitrogen and is never quenched.

@@ -75,6 +75,13 @@ pub fn Load.soaks_at(self, temperature: Temperature) -> Bool {
 
 pub fn Load.soak_ticks_left(self) -> Size { max(@order.soak_ticks() - @soaked_ticks, 0) }
 
+// A soak at one quench temperature isn't a soak at another.
+pub fn Load.change_order(edit self, order: Order) {
+  is_same_soak = order.quench_tenths == @order.quench_tenths
+  @soaked_ticks = if is_same_soak { min(@soaked_ticks, order.soak_ticks()) } else { 0 }
+  @order = order
+}
+
 // Counts a tick of treatment, given whether all of it was spent soaking, and held up.
 pub fn Load.count_tick(edit self, has_soaked: Bool, has_waited: Bool) {
   if @ticks_to_cooling > 0 { @ticks_to_cooling -= 1 }

@@ -40,6 +40,14 @@ pub data Order {
   wait_seconds: WaitSeconds? = none,  // Without this, it never parks.
 }
 
+// The parts of an order that can be changed while its load is being treated.
+pub data Amendment {
+  depth: WantedDepth,
+  allowance: Allowance,
+  quench_tenths: QuenchTenths?,
+  soak_seconds: SoakSeconds,
+}
+
 // Returns none while the form has a blank.
 pub fn OrderForm.order(self) -> Order? {
   Order {
@@ -49,6 +57,16 @@ pub fn OrderForm.order(self) -> Order? {
     quench_tenths: @quench_tenths,
     soak_seconds: @soak_seconds,
     wait_seconds: @wait_seconds,
+  }
+}
+
+pub fn Order.amended(self, amendment: Amendment) -> Order {
+  Order {
+    ..self,
+    depth: amendment.depth,
+    allowance: amendment.allowance,
+    quench_tenths: amendment.quench_tenths,
+    soak_seconds: amendment.soak_seconds,
   }
 }
 

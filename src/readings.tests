@@ -1,6 +1,6 @@
 // Whole cycles as the plant reads them, with exact timing. Times are the cycle's, in seconds.
 import ./faults { Faults }
-import ./order { Order }
+import ./order { Amendment, Order }
 
 const gears = Order { starting_carbon: 200, depth: 1_000, allowance: 150 }
 const soaked_gears = Order { ..gears, quench_tenths: 8_500 }
@@ -95,9 +95,15 @@ test "the countdowns to cooling and through the soak are exact, and the gas neve
   expect controller.input(12) == 0 and controller.input(1) == 1
 }
 
-fn after_losing_heat_late_in_the_soak(seconds: Int) -> Controller {
+fn with_soak_left(seconds: Int) -> Controller {
   var controller = started(soaked_gears)
-  while controller.input(24) > 600 { controller.advance(1) }
+  while controller.input(24) > seconds { controller.advance(1) }
+
+  controller
+}
+
+fn after_losing_heat_late_in_the_soak(seconds: Int) -> Controller {
+  var controller = with_soak_left(600)
   controller.set_faults(Faults { heater: true })
   controller.run_for(seconds)
   expect controller.input(0) == 4
@@ -230,4 +236,176 @@ test "a load that parks after its soak gets the whole soak again" {
   expect controller.input(0) == 10 and controller.input(16) == 8_500
   expect controller.finish() == [10, 6, 7] and controller.now() == soak + 1_810 + 900
   expect controller.has_depth_of_about(656) and controller.input(1) == 1
+}
+
+// ## Amendments
+
+const unchanged = Amendment {
+  depth: 1_000,
+  allowance: 150,
+  quench_tenths: 8_500,
+  soak_seconds: 1_800,
+}
+
+fn running_until(seconds: Int, order: Order = soaked_gears) -> Controller {
+  var controller = started(order)
+  controller.run_until(seconds)
+  controller
+}
+
+test "a load that's amended to be deeper carries on, with no purge, and ends as then expected" {
+  var controller = running_until(5 * hour)
+  profile = controller.profile()
+  controller.amend(Amendment { ..unchanged, depth: 1_200 })
+  expect controller.input(14) == 1_200
+  expect controller.profile() == profile and controller.now() == 5 * hour
+
+  finish = controller.expected_finish()
+  while controller.input(0) != 6 {
+    expect controller.input(19) > 0 and controller.input(20) == 0
+    expect controller.expected_finish() == finish
+    controller.advance(1)
+  }
+
+  expect controller.finish() == [6, 7] and controller.now() == finish and is_about(finish, 39_680)
+  expect 1_200 <= controller.input(8) <= 1_205
+  expect controller.input(12) == 0 and controller.input(1) == 1
+}
+
+test "a load that's already past its amended depth is judged by its amended allowance" {
+  (allowance, outlook) = each((100, 2), (300, 1))
+  var controller = running_until(6 * hour)
+  expect controller.has_depth_of_about(775)
+  controller.amend(Amendment { ..unchanged, depth: 700, allowance })
+  expect controller.input(1) == outlook
+  expect controller.finish() == [9, 10, 6, 7] and is_about(controller.now(), 25_470)
+  expect controller.has_depth_of_about(824) and controller.input(1) == outlook
+}
+
+test "a load soaks at its amended quench temperature" {
+  var controller = running_until(5 * hour)
+  controller.amend(Amendment { ..unchanged, quench_tenths: 8_300 })
+  expect controller.input(21) == 8_300
+  _ = controller.run_to_phase(10)
+  controller.run_for(600)
+  expect controller.input(16) == 8_300
+  expect controller.finish() == [10, 6, 7] and is_about(controller.now(), 31_940)
+}
+
+test "an amendment can take the cooling and the soak away" {
+  var controller = running_until(5 * hour)
+  controller.amend(Amendment { ..unchanged, quench_tenths: none })
+  expect controller.inputs(21, 6) == [0, 1_800, 0, 0, 0, 0]
+  expect controller.finish() == [2, 3, 6, 7] and is_about(controller.now(), 30_120)
+}
+
+test "an amendment can add the cooling and the soak" {
+  var controller = running_until(5 * hour, gears)
+  controller.amend(unchanged)
+  expect controller.finish() == [2, 3, 9, 10, 6, 7] and is_about(controller.now(), 31_560)
+}
+
+test "time that has been soaked counts toward a longer soak" {
+  var controller = with_soak_left(600)
+  controller.amend(Amendment { ..unchanged, soak_seconds: 3_600 })
+  expect controller.input(22) == 3_600 and controller.input(24) == 2_400
+  expect controller.finish() == [10, 6, 7] and is_about(controller.now(), 33_360)
+  expect controller.has_depth_of_about(1_018) and controller.input(1) == 1
+}
+
+test "soaked time only counts up to the old soak time" {
+  var controller = with_soak_left(600)
+  controller.set_faults(Faults { oil_level: true })
+  controller.run_for(2 * hour)
+  expect controller.input(0) == 5
+  controller.amend(Amendment { ..unchanged, soak_seconds: 3_600 })
+  expect controller.input(0) == 10 and controller.input(24) == 1_800
+
+  controller.amend(Amendment { ..unchanged, soak_seconds: 600 })
+  expect controller.input(0) == 5 and controller.input(24) == 0
+  controller.amend(unchanged)
+  expect controller.input(0) == 10 and controller.input(24) == 1_200
+}
+
+test "even a whole soak starts again at a quench temperature that the load isn't near" {
+  (quench_tenths, phase) = each((8_300, 9), (8_449, 9), (8_551, 3), (9_000, 3))
+  var controller = with_soak_left(600)
+  controller.set_faults(Faults { oil_level: true })
+  controller.run_for(hour)
+  controller.amend(Amendment { ..unchanged, quench_tenths })
+  controller.set_faults(Faults {})
+  expect controller.input(24) == 1_800 and controller.run_to_phase(10) == [phase, 10]
+
+  soak = controller.now()
+  expect controller.finish() == [10, 6, 7] and controller.now() == soak + 1_810 + 900
+}
+
+test "a soaking load that's amended to be much deeper goes back to 925 degrees, and soaks again" {
+  var controller = with_soak_left(600)
+  controller.amend(Amendment { ..unchanged, depth: 1_500 })
+  expect controller.input(24) == 1_800
+  expect controller.run_to_phase(9) == [2, 3, 9] and controller.input(16) == 9_250
+  expect controller.finish() == [9, 10, 6, 7]
+  expect controller.input(8) == 1_500 and controller.input(1) == 1
+}
+
+fn parked_for_low_oil() -> Controller {
+  order = Order { ..soaked_gears, depth: 600, allowance: 100, wait_seconds: 600 }
+  var controller = running_until(4 * hour, order)
+  controller.set_faults(Faults { oil_level: true })
+  controller.run_until(30 * hour)
+  expect controller.input(0) == 11 and controller.has_depth_of_about(625)
+  controller
+}
+
+test "a parked load resumes at once if it doesn't have its amended depth" {
+  var controller = parked_for_low_oil()
+  controller.amend(Amendment { ..unchanged, depth: 900, allowance: 100 })
+  expect controller.input(0) == 1
+
+  controller.run_until(31 * hour)
+  controller.set_faults(Faults {})
+  expect controller.finish() == [2, 3, 9, 10, 6, 7] and is_about(controller.now(), 120_620)
+  expect 900 <= controller.input(8) <= 905
+  expect controller.input(12) == 0 and controller.input(1) == 1
+}
+
+test "a parked load stays parked if it's still held up after an amendment" {
+  (depth, gas_supply) = each((610, false), (900, true))
+  var controller = parked_for_low_oil()
+  profile = controller.profile()
+  controller.set_faults(Faults { oil_level: true, gas_supply })
+  controller.amend(Amendment { ..unchanged, depth })
+  expect controller.input(0) == 11
+
+  controller.run_for(hour)
+  expect controller.input(0) == 11 and controller.profile() == profile
+}
+
+test "an amendment that holds a load up starts its wait, and another doesn't start it again" {
+  var controller = running_until(6 * hour, Order { ..soaked_gears, wait_seconds: 600 })
+  controller.set_faults(Faults { oil_level: true })
+  controller.run_for(hour / 2)
+  for depth in [700, 600] {
+    controller.amend(Amendment { ..unchanged, depth })
+    controller.run_for(290)
+  }
+
+  controller.run_for(10)
+  expect controller.input(0) == 9
+  controller.run_for(10)
+  expect controller.input(0) == 11
+}
+
+test "an interrupted load can be amended, and that isn't another interruption" {
+  var controller = running_until(5 * hour)
+  controller.set_faults(each(Faults { heater: true }, Faults { gas_supply: true }))
+  controller.run_for(300)
+  controller.amend(Amendment { ..unchanged, depth: 1_200 })
+  expect controller.input(0) == 4 and controller.input(12) == 1 and controller.input(20) == 600
+
+  finish = controller.expected_finish()
+  controller.set_faults(Faults {})
+  expect controller.finish() == [4, 2, 3, 9, 10, 6, 7] and controller.now() == finish
+  expect controller.input(8) == 1_200 and controller.input(12) == 1
 }
