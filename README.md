@@ -4,7 +4,7 @@ A simulated gas carburizing furnace, which plant software commands over Modbus T
 
 You give it the steel's starting carbon and the wanted depth of hard skin. It heats the load to 925 °C, enriches the surface, lets the carbon spread, and quenches the load in oil when the calculated profile meets the order. After an interruption it plans the rest of the cycle again, from the profile as it then is.
 
-An order can also ask for the load to be cooled and soaked before its quench, so that it distorts less, and to be parked if it has to wait for a repair, so that it stops deepening.
+An order can also ask for the load to be cooled and soaked before its quench, so that it distorts less, and to be parked if it has to wait for a repair, so that it stops deepening. If a load was started with the wrong order, that can be amended while it's being treated.
 
 ## Running it
 
@@ -52,12 +52,12 @@ It answers functions 1 to 6, 15 and 16, for any unit id. Addresses start at 0. C
 | 0 | The next load's starting carbon, from 50 to 300, or 0 for blank |
 | 1 | Its wanted depth, from 200 to 3000, or 0 for blank. The skin ends where carbon falls below 0.40% |
 | 2 | How much deeper it may go, from 10 to 1000 (150 at first) |
-| 3 | A command: 1 starts a load, 2 aborts it, 3 unloads it. It reads as 0, and writing 0 does nothing |
+| 3 | A command: 1 starts a load, 2 aborts it, 3 unloads it, 4 amends its order. It reads as 0, and writing 0 does nothing |
 | 4 | Its quench temperature, from 8300 to 9000, or 0 to quench without cooling or soaking (0 at first) |
 | 5 | Its soak time, from 600 to 7200 (1800 at first) |
 | 6 | Its wait limit, from 60 to 36000, or 0 never to park (0 at first) |
 
-Write all seven in one request to be sure that no other client changes the order before it starts. A start uses every value in its request, including those after the command.
+Write all seven in one request to be sure that no other client changes the order before it starts. A start or an amendment uses every value in its request, including those after the command.
 
 | Input register | Meaning |
 |-|-|
@@ -94,7 +94,7 @@ Parked shows before any other phase, and interrupted before cooling or soaking. 
 |-|-|
 | 1 | An unknown function, or a command that the furnace isn't in a state for |
 | 2 | An address that isn't listed here |
-| 3 | A malformed request, a value out of range, or a start with a blank in the order or a quench temperature that isn't above the safe temperature |
+| 3 | A malformed request, a value out of range, a start with a blank in the order, an amendment with a blank wanted depth, or either with a quench temperature that isn't above the safe temperature |
 | 4 | For a write, saving failed, so read back to see if it took effect. For a read, the saved furnace is over 5 s behind |
 
 A write that gets exception 1, 2 or 3 changes nothing.
@@ -104,6 +104,16 @@ A write that gets exception 1, 2 or 3 changes nothing.
 A load with a quench temperature cools to it with the gas still flowing, and must then spend its soak time within 5 °C of it. Leaving that band starts the soak again. The furnace chooses when to start cooling so that the wanted depth comes as the soak ends. If the soak makes a thin skin too deep whatever it chooses, the outlook says so from the start.
 
 A load is held up while the gas supply has failed, or while it has its wanted depth and the oil isn't ready. Once that has lasted for its wait limit without a break, it parks: the gas stops, and the chamber goes to 700 °C, where carbon doesn't spread. It reheats and resumes as soon as it's no longer held up, and can be aborted meanwhile. Neither cooling nor parking counts as an interruption.
+
+## Amending an order
+
+Holding registers 0 to 2 and 4 to 6 are only a form, and writing them doesn't change a load that has started. Command 4 gives the load that's being treated the form's wanted depth, allowance, quench temperature and soak time. Its starting carbon and wait limit stay as they were, whatever the form holds. For example, writing 0, 1200, 150, 4, 8500, 1800, 0 from holding register 0 asks for 1.2 mm and a soak of 30 minutes at 850 °C. The form may have been written since the load started, so send all four values with the command.
+
+The load keeps its profile, its cycle time and its count of interruptions. The furnace plans the rest of the cycle again at once, and judges the load by its new order. An amendment is accepted even if the load will now end too deep, so read the outlook afterward.
+
+Time that the load has already soaked, up to its old soak time, counts toward the new one. A soak still has to be unbroken, so it starts again if the quench temperature changes, or if the new plan takes the load back toward 925 °C for more depth.
+
+A load can be amended any number of times, including while it's interrupted, waiting for oil or parked. A parked load resumes at once if it's no longer held up. A blank wanted depth gets exception 3. Otherwise an empty furnace, or a load that's quenching, finished or aborted, gets exception 1, and then a quench temperature that isn't above the safe temperature gets exception 3.
 
 ## How it's built
 

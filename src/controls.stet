@@ -21,7 +21,7 @@ type HoldingRegister =
 type Coil = heater | gas_supply | oil_heater | agitator | oil_level
 
 // A case's position is its code.
-type Command = nothing | start | abort | unload
+type Command = nothing | start | abort | unload | amend
 
 // The coils as README.md lists them.
 spec fn listed_coil(state: State, address: Int) -> Bool? {
@@ -161,9 +161,13 @@ pub fn apply(edit state: State, write: modbus.Write) {
         write_register(edit state.form, edit command, register, values[offset])
       }
 
-      // This comes last, so that a start uses the values that follow it in its request.
-      run(edit state, command) catch WrongState(_) {
-        fail Exception.illegal_function  // This is the standard's answer for the wrong state.
+      // This comes last, so that a command uses the values that follow it in its request.
+      run(edit state, command) catch failure {
+        fail match failure {
+          WrongState(_) => Exception.illegal_function  // This is the standard's answer.
+          TooCoolForGas(_) => Exception.illegal_data_value
+          Exception(exception) => exception
+        }
       }
     }
   }
@@ -199,11 +203,10 @@ fn write_register(
 fn run(edit state: State, command: Command) {
   match command {
     :nothing => {}
-    :start => state.controller.start(valid(state.form.order())) catch TooCoolForGas(_) {
-      fail Exception.illegal_data_value
-    }
+    :start => state.controller.start(valid(state.form.order()))
     :abort => state.controller.abort()
     :unload => state.controller.unload()
+    :amend => state.controller.amend(valid(state.form.amendment()))
   }
 }
 

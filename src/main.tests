@@ -176,7 +176,7 @@ test "a quench temperature, a soak time and a wait limit each have their range" 
 
 test "a command needs a whole order and the right state" {
   with_server(() => {
-    for command in [1, 4] { expect write("a", 3, [command]) == :exception(3) }
+    for command in [1, 4, 5] { expect write("a", 3, [command]) == :exception(3) }
     for command in [2, 3] { expect write("a", 3, [command]) == :exception(1) }
     expect write("a", 0, [200, 1_000, 150, 1]) == :done
     expect write("a", 3, [3]) == :exception(1)
@@ -735,11 +735,108 @@ test "a start whose connection is reset during a slow save still lands whole" {
   })
 }
 
+// ## Amendments
+
+const first_order: List<Int> = [200, 1_000, 150, 1, 8_500, 1_800, 0]
+
+fn order_of_load(client: Str) -> List<Int> { inputs(client, 13, 3) + inputs(client, 21, 3) }
+
+test "the form only reaches a load with command 4, and the load then ends as expected" {
+  with_server(() => {
+    expect write("a", 0, first_order) == :done
+    undisturbed = expected_total("a")
+    wait(30s)
+    expect write("a", 0, [200, 1_200, 150, 0, 8_500, 1_800, 0]) == :done
+    expect input("a", 14) == 1_000 and expected_total("a") == undisturbed
+
+    expect call("a", 6, words([3, 4])) == :done
+    expect input("a", 14) == 1_200 and holding("a", 3, 1) == :values([0])
+    expect inputs("a", 19, 2) == [1_150, 0]
+    total = expected_total("a")
+    expect (total - 39_680).abs() <= 300
+
+    wait(40s)
+    expect inputs("a", 0, 6) == [7, 1, 0, 0, 0, total]
+    expect 1_200 <= input("a", 8) <= 1_205 and input("a", 12) == 0
+  })
+}
+
+test "an amendment leaves the starting carbon and the wait limit, and survives a restart" {
+  with_server(() => {
+    expect write("a", 0, first_order) == :done
+    wait(30s)
+    expect write("a", 0, [0, 1_200, 150, 4, 8_500, 1_800, 600]) == :done
+    expect order_of_load("a") == [200, 1_200, 150, 8_500, 1_800, 0]
+    expect holding("a", 0, 7) == :values([0, 1_200, 150, 0, 8_500, 1_800, 600])
+
+    if each(true, false) { power_loss() } else { send_sigterm() }
+    start([])
+    expect order_of_load("b") == [200, 1_200, 150, 8_500, 1_800, 0]
+    expect holding("b", 0, 7) == :values([0, 1_200, 150, 0, 8_500, 1_800, 600])
+  })
+}
+
+// The furnace has to be slow enough that no tick falls between these steps.
+fn expect_refusal(client: Str, values: [Int], exception: u8) {
+  load = inputs(client, 0, 27) + inputs(client, 100, 120)
+  form = holding(client, 0, 7)
+  expect write(client, 0, values) == :exception(exception)
+  expect inputs(client, 0, 27) + inputs(client, 100, 120) == load
+  expect holding(client, 0, 7) == form
+}
+
+test "only a load that's being treated can be amended, and a blank depth is refused first" {
+  phase = each(0, 6, 7, 8)
+  with_server(() => {
+    if phase != 0 { expect write("before", 0, first_order) == :done }
+    if phase == 8 { expect write("before", 3, [2]) == :done }
+    while input("before", 0) != phase { wait(500ms) }
+
+    start_at(1, safe_celsius: 840)
+    expect input("a", 0) == phase
+    expect_refusal("a", [200, 1_200, 150, 4, 8_500, 1_800, 0], exception: 1)
+    expect_refusal("a", [200, 1_200, 150, 4, 8_400, 1_800, 0], exception: 1)
+    expect_refusal("a", [200, 0, 150, 4, 8_500, 1_800, 0], exception: 3)
+  })
+}
+
+test "an amendment needs a wanted depth, and a quench temperature above the safe temperature" {
+  with_server(() => {
+    start_at(1, safe_celsius: 840)
+    expect write("a", 0, first_order) == :done
+    expect_refusal("a", [200, 0, 150, 4, 8_500, 1_800, 0], exception: 3)
+    expect_refusal("a", [200, 1_200, 150, 5, 8_500, 1_800, 0], exception: 3)
+    expect_refusal("a", [200, 1_200, 150, 4, 8_400, 1_800, 0], exception: 3)
+    expect write("a", 0, [200, 1_200, 150, 4, 8_401, 1_800, 0]) == :done
+
+    // A restart goes by the amended temperature too.
+    send_sigterm()
+    expect run_command("--listen 127.0.0.1:8090 --safe-temperature 841").exit_code == 2
+  })
+}
+
+test "when clients amend a load at once, each succeeds, and the load has the whole of one" {
+  with_server(() => {
+    expect write("a", 0, [200, 600, 150, 1]) == :done
+    replies = simulate(only: [], () => {
+      tasks.map_index(3, i => {
+        write("client-{i}", 0, [250, 300 + i, 100 + i, 4, 8_500 + i, 600 + i, 60])
+      })
+    })
+
+    last = input("a", 14) - 300
+    expect replies == [:done, :done, :done] and 0 <= last < 3
+    expect order_of_load("a") == [200, 300 + last, 100 + last, 8_500 + last, 600 + last, 0]
+    expect holding("a", 0, 7)
+      == :values([250, 300 + last, 100 + last, 0, 8_500 + last, 600 + last, 60])
+  })
+}
+
 // ## A plain model of the writes
 
 type Address = Int where 0 <= it <= 7
 type Value = blank | low | fine | high | hot
-type Command = Int where 0 <= it <= 4
+type Command = Int where 0 <= it <= 5
 
 type Action =
   | fill_in(Address, Value)
@@ -773,7 +870,7 @@ fn Model.write(edit self, first: Int, values: [Int]) -> Reply {
   [carbon, depth, allowance, command, quench, soak, limit] = registers else panic("there are seven")
   if carbon != 0 and not 50 <= carbon <= 300 { return :exception(3) }
   if depth != 0 and not 200 <= depth <= 3_000 { return :exception(3) }
-  if not 10 <= allowance <= 1_000 or command > 3 { return :exception(3) }
+  if not 10 <= allowance <= 1_000 or command > 4 { return :exception(3) }
   if quench != 0 and not 8_300 <= quench <= 9_000 { return :exception(3) }
   if not 600 <= soak <= 7_200 { return :exception(3) }
   if limit != 0 and not 60 <= limit <= 36_000 { return :exception(3) }
@@ -786,6 +883,10 @@ fn Model.write(edit self, first: Int, values: [Int]) -> Reply {
     3 if @is_aborted => {
       @order = List.filled(6, 0)
       @is_aborted = false
+    }
+    4 if depth == 0 => return :exception(3)
+    4 if not is_empty and not @is_aborted => {
+      @order = [@order[0], depth, allowance, quench, soak, @order[5]]
     }
     0 => {}
     else => return :exception(1)
@@ -848,7 +949,7 @@ fn expect_server_follows_model(actions: [Action]) {
       reader = "reader-{step}"
       expect holding(reader, 0, 7) == :values(model.form)
       expect call(reader, 1, words([0, 5])) == :values([packed(model.coils)])
-      expect inputs(reader, 13, 3) + inputs(reader, 21, 3) == model.order
+      expect order_of_load(reader) == model.order
       expect (input(reader, 0) == 8) == model.is_aborted
     }
   })
@@ -861,11 +962,13 @@ test "confirmed writes outlast power failures, and refused ones change nothing" 
   expect_server_follows_model(actions)
 }
 
-test "a start, a fault, an abort and an unload each outlast a power failure" {
+test "a start, a fault, an amendment, an abort and an unload each outlast a power failure" {
   actions: List<Action> = [
     :command_and_rest(0, :hot, :high, :fine),
     :order_and_command(:fine, :low, 1),
     :coils(3, true, true),
+    :fill_in(1, :high),
+    :command_and_rest(4, :blank, :high, :blank),
     :command(2),
     :command(3),
   ]

@@ -60,6 +60,16 @@ pub fn OrderForm.order(self) -> Order? {
   }
 }
 
+// Returns none while the wanted depth is blank.
+pub fn OrderForm.amendment(self) -> Amendment? {
+  Amendment {
+    depth: try @depth,
+    allowance: @allowance,
+    quench_tenths: @quench_tenths,
+    soak_seconds: @soak_seconds,
+  }
+}
+
 pub fn Order.amended(self, amendment: Amendment) -> Order {
   Order {
     ..self,
