@@ -34,6 +34,7 @@
 - A load that parked for want of gas is still quenched if it becomes ready while it's hot enough and the oil is ready.
 - An amendment that leaves a load held up doesn't start its wait again. One that makes it held up, by asking for a depth that it already has, starts the wait then.
 - Shortening a soak forgets any soaked time beyond the new length, even if a later amendment makes it longer again.
+- Time that was soaked under a build without command 4 has no record of its temperatures, so it only counts while the quench temperature stays the same.
 - A load that's reheating to its quench temperature shows the phases that it would on the way to 925 °C. One whose soak is complete shows as soaking until its skin is complete too.
 - Carbon keeps spreading without gas, down to 727 °C.
 - Whatever stops the gas starts a purge of 15 minutes, including a failed heater or supply, parking, an abort, a quench and a restart. If no gas is flowing, none starts.

@@ -111,7 +111,7 @@ Holding registers 0 to 2 and 4 to 6 are only a form, and writing them doesn't ch
 
 The load keeps its profile, its cycle time and its count of interruptions. The furnace plans the rest of the cycle again at once, and judges the load by its new order. An amendment is accepted even if the load will now end too deep, so read the outlook afterward.
 
-Time that the load has already soaked, up to its old soak time, counts toward the new one. A soak still has to be unbroken, so it starts again if the quench temperature changes, or if the new plan takes the load back toward 925 °C for more depth.
+Time that the load has already soaked, up to its old soak time, counts toward the new one. A soak still has to be unbroken, so if the quench temperature changes, only the latest time that was spent within 5 °C of the new one counts. It also starts again if the new plan takes the load back toward 925 °C for more depth.
 
 A load can be amended any number of times, including while it's interrupted, waiting for oil or parked. A parked load resumes at once if it's no longer held up. A blank wanted depth gets exception 3. Otherwise an empty furnace, or a load that's quenching, finished or aborted, gets exception 1, and then a quench temperature that isn't above the safe temperature gets exception 3.
 

@@ -231,7 +231,7 @@ pub fn Furnace.amend(edit self, amendment: Amendment) {
   if not order.allows_safe_temperature(@chamber.safe_celsius) { fail TooCoolForGas {} }
 
   was_held_up = load.is_held_up(@oil, @faults)
-  load.change_order(order)
+  load.change_order(order, @chamber.temperature)
   if was_held_up and not load.is_held_up(@oil, @faults) { load.held_up_ticks = 0 }
 }
 
@@ -265,7 +265,7 @@ pub fn Furnace.enrich_for(edit self, ticks: Size) {
 pub fn Furnace.cool_after(edit self, ticks: Size) {
   edit load = @load else return
   load.ticks_to_cooling = ticks
-  if ticks > 0 { load.soaked_ticks = 0 }
+  if ticks > 0 { load.cut_soak_to(0) }
 }
 
 pub fn Furnace.set_faults(edit self, faults: Faults) {
@@ -408,6 +408,7 @@ pub fn Furnace.tick(edit self) {
         or @chamber.temperature >= min(old @chamber.temperature + 1, 700 * degree))
   }
 
+  began_at = @chamber.temperature
   was_soaking = @is_soaking()
   was_held_up = @is_held_up()
   @count_time(1)
@@ -416,8 +417,13 @@ pub fn Furnace.tick(edit self) {
   @chamber.tick(@setpoint())
 
   edit load = @load else return
-  if load.stage is not :treating { return }
+  if load.stage is not :treating {
+    load.soak_temperatures.clear()  // It can't be amended now, so there's no need to save these.
+    return
+  }
+
   load.count_tick(
+    began_at,
     has_soaked: was_soaking and load.soaks_at(@chamber.temperature),
     has_waited: was_held_up and load.is_held_up(@oil, @faults),
   )

@@ -198,6 +198,51 @@ test "whatever happens, a load only reaches the oil from a whole, unbroken soak"
   expect temperatures.last_items(61).all(it => 845 * degree <= it <= 855 * degree)
 }
 
+type NearbyTenths = Int where 8_440 <= it <= 8_560
+type ShortSoak = Int where 600 <= it <= 900
+type SoakStep = run(Ticks) | lose_heat(Blip) | amend(NearbyTenths, ShortSoak)
+type Blip = Int where 0 <= it <= 9
+
+test "an amendment keeps just the soaked time that was within 5 degrees of its temperature" (
+  steps: List<SoakStep>,
+) {
+  var furnace = about_to_cool(600)
+  var temperatures = List<Int>()
+  furnace.watch_soak(140, edit temperatures)
+
+  // The oil is low, so that a whole soak can be amended too.
+  for step in steps {
+    furnace.set_faults(Faults { oil_level: true, heater: step is :lose_heat(_) })
+    match step {
+      :run(ticks) => furnace.watch_soak(ticks, edit temperatures)
+      :lose_heat(ticks) => furnace.watch_soak(ticks, edit temperatures)
+      :amend(quench_tenths, soak_seconds) => {
+        soaked = furnace.load?.soaked_ticks else panic("it was started")
+        furnace.amend(Amendment { depth: 600, allowance: 150, quench_tenths, soak_seconds })
+
+        var kept = min(soaked, soak_seconds.ceil_div(10))
+        history = temperatures + [furnace.chamber.temperature]
+        while kept > 0
+            and history.last_items(kept + 1).any(it => (it - 100 * quench_tenths).abs() > 5_000) {
+          kept -= 1
+        }
+
+        expect furnace.load?.soaked_ticks == kept
+      }
+    }
+  }
+}
+
+test "a soak from old data, which has no temperatures, only counts at its own quench temperature" {
+  (quench_tenths, kept) = each((8_500, 30), (8_510, 0))
+  var furnace = about_to_cool(600)
+  while furnace.load?.soaked_ticks != 30 { furnace.tick() }
+  if edit furnace.load is some(load) { load.soak_temperatures = [] }
+
+  furnace.amend(Amendment { depth: 600, allowance: 150, quench_tenths, soak_seconds: 900 })
+  expect furnace.load?.soaked_ticks == kept
+}
+
 fn with_wait_limit(wait_seconds: WaitSeconds, minutes: Int) -> Furnace {
   var furnace = Furnace()
   furnace.start(Order { ..gears, wait_seconds })

@@ -7,9 +7,6 @@ import ./units { degree, Temperature, tick_seconds, ticks_per_minute, working_te
 
 pub const quench_ticks = 15 * ticks_per_minute
 
-// How close to its quench temperature a load has to stay while it soaks.
-const soak_tolerance = 5 * degree
-
 // This is too cool for carbon to spread, and below any safe temperature.
 const parking_temperature = 700 * degree
 
@@ -32,6 +29,9 @@ pub data Load {
   // These count unbroken spells. Each stops at its limit, so that a load that waits becomes idle.
   soaked_ticks: Size = 0,
   held_up_ticks: Size = 0,
+  // The temperature as each soaked tick began, with the latest last. An amendment needs these to
+  // tell how much of the soak counts at a new quench temperature. Old data may lack the earliest.
+  soak_temperatures: List<Temperature> = [],
 }
 
 pub fn Load.new(order: Order) -> Load {
@@ -69,24 +69,41 @@ pub fn Load.wanted_temperature(self) -> Temperature {
 
 // A load isn't soaking as it passes its quench temperature on the way up.
 pub fn Load.soaks_at(self, temperature: Temperature) -> Bool {
-  quench = @order.quench_temperature() else return false
-  @ticks_to_cooling == 0 and (temperature - quench).abs() <= soak_tolerance
+  @ticks_to_cooling == 0 and @order.is_in_soak_band(temperature)
 }
 
 pub fn Load.soak_ticks_left(self) -> Size { max(@order.soak_ticks() - @soaked_ticks, 0) }
 
-// A soak at one quench temperature isn't a soak at another.
-pub fn Load.change_order(edit self, order: Order) {
-  is_same_soak = order.quench_tenths == @order.quench_tenths
-  @soaked_ticks = if is_same_soak { min(@soaked_ticks, order.soak_ticks()) } else { 0 }
+// Forgets all but the latest ticks of the soak.
+pub fn Load.cut_soak_to(edit self, ticks: Size) {
+  @soaked_ticks = min(@soaked_ticks, ticks)
+  @soak_temperatures.remove_range(0, max(@soak_temperatures.size - ticks, 0))
+}
+
+// How long the load has soaked without a break in another order's band. `now` is its temperature.
+fn Load.ticks_soaked_for(self, order: Order, now: Temperature) -> Size {
+  if order.quench_tenths == @order.quench_tenths { return @soaked_ticks }
+  if not order.is_in_soak_band(now) { return 0 }
+  last_outside = @soak_temperatures.find_last_where(past => not order.is_in_soak_band(past)) else -1
+  @soak_temperatures.size - 1 - last_outside
+}
+
+pub fn Load.change_order(edit self, order: Order, temperature: Temperature) {
+  @cut_soak_to(min(@ticks_soaked_for(order, temperature), order.soak_ticks()))
   @order = order
 }
 
-// Counts a tick of treatment, given whether all of it was spent soaking, and held up.
-pub fn Load.count_tick(edit self, has_soaked: Bool, has_waited: Bool) {
+// Counts a tick of treatment, given the temperature that it began at, and whether all of it was
+// spent soaking, and held up.
+pub fn Load.count_tick(edit self, began_at: Temperature, has_soaked: Bool, has_waited: Bool) {
   if @ticks_to_cooling > 0 { @ticks_to_cooling -= 1 }
 
-  if not has_soaked { @soaked_ticks = 0 } else if @soak_ticks_left() > 0 { @soaked_ticks += 1 }
+  if has_soaked {
+    if @soak_ticks_left() > 0 { @soaked_ticks += 1 }
+    @soak_temperatures.push(began_at)
+  }
+
+  @cut_soak_to(if has_soaked { @soaked_ticks } else { 0 })
   if not has_waited { @held_up_ticks = 0 } else if not @is_parked() { @held_up_ticks += 1 }
 }
 

@@ -82,6 +82,14 @@ pub fn Order.amended(self, amendment: Amendment) -> Order {
 
 pub fn Order.quench_temperature(self) -> Temperature? { (try @quench_tenths) * (degree / 10) }
 
+// How close to its quench temperature a load has to stay while it soaks.
+const soak_tolerance = 5 * degree
+
+pub fn Order.is_in_soak_band(self, temperature: Temperature) -> Bool {
+  quench = @quench_temperature() else return false
+  (temperature - quench).abs() <= soak_tolerance
+}
+
 pub fn Order.soak_ticks(self) -> Size {
   if @quench_tenths is none { 0 } else { @soak_seconds.ceil_div(tick_seconds) }
 }

@@ -340,6 +340,26 @@ test "even a whole soak starts again at a quench temperature that the load isn't
   expect controller.finish() == [10, 6, 7] and controller.now() == soak + 1_810 + 900
 }
 
+test "soaked time counts at a nearby quench temperature, from when it was within 5 degrees of it" {
+  // The load took 90 s to cool from 855 to 850 degrees.
+  (quench_tenths, left) = each((8_550, 600), (8_501, 600), (8_480, 640), (8_450, 690))
+  var controller = with_soak_left(600)
+  controller.amend(Amendment { ..unchanged, quench_tenths })
+  expect controller.input(0) == 10 and controller.input(24) == left
+  expect controller.finish() == [10, 6, 7] and controller.input(1) == 1
+}
+
+test "small amendments can't carry a soak to a temperature that it wasn't spent near" {
+  var controller = with_soak_left(600)
+  for quench_tenths in [8_540, 8_580] {
+    controller.amend(Amendment { ..unchanged, quench_tenths })
+    controller.run_for(100)
+  }
+
+  // It has been at 853 degrees or more since 30 s after the first of them.
+  expect controller.input(0) == 10 and controller.input(24) == 1_800 - 170
+}
+
 test "a soaking load that's amended to be much deeper goes back to 925 degrees, and soaks again" {
   var controller = with_soak_left(600)
   controller.amend(Amendment { ..unchanged, depth: 1_500 })
