@@ -63,6 +63,13 @@ fn Controller.interrupt(edit self, interruption: Interruption) {
   }
 }
 
+// This counts back from the quench, since drawn numbers lean toward 0.
+fn Controller.run_until_left(edit self, percent_left: Count) {
+  forecast = @forecast else panic("a load has a forecast")
+  left = max(forecast.total_ticks - @load().elapsed_ticks - quench_ticks - 1, 0)
+  @advance(left * (100 - percent_left) / 100)
+}
+
 fn running_for(hours: Size, order: Order = gears) -> Controller {
   var controller = Controller()
   controller.start(order)
@@ -234,9 +241,7 @@ test "no other time to start cooling would finish a load much sooner, or save on
 
   expect_no_cooling_is_better(controller)
 
-  // This counts back from the quench, since drawn numbers lean toward 0.
-  forecast = controller.forecast else panic("a load has a forecast")
-  controller.advance((forecast.total_ticks - quench_ticks - 1) * (100 - percent_left) / 100)
+  controller.run_until_left(percent_left)
   controller.undergo(event)
   if controller.furnace.is_treating() { expect_no_cooling_is_better(controller) }
   expect_forecast_comes_true(controller)
@@ -325,4 +330,74 @@ test "a power cut holds a load up, but it's only parked afterward if something e
   controller.power_on(each(60, 1_000_000_000_000), 760)
   expect controller.furnace.is_parked() == gas_supply
   expect_forecast_comes_true(controller)
+}
+
+// ## Amendments
+
+// Checks that the amendment loses nothing, or that it was right to be refused.
+fn Controller.try_to_amend(edit self, amendment: Amendment) {
+  before = copy self
+  @amend(amendment) catch _ {
+    expect self == before
+    expect not @furnace.is_treating()
+      or (amendment.quench_tenths is some(tenths) and tenths <= 10 * @furnace.chamber.safe_celsius)
+    return
+  }
+
+  expect @furnace.chamber == before.furnace.chamber
+  expect @load().profile == before.load().profile
+  expect @load().elapsed_ticks == before.load().elapsed_ticks
+  expect @load().interruptions == before.load().interruptions
+}
+
+test "an order of any depth ends as forecast, however it's interrupted and amended" (
+  order: Order,
+  steps: [(Interruption, Count, Amendment); 2],
+) {
+  set_time_limit(120s)
+  var controller = running_for(0, order)
+  for (interruption, percent_left, amendment) in steps {
+    controller.interrupt(interruption)
+    controller.run_until_left(percent_left)
+    controller.try_to_amend(amendment)
+    expect_forecast_comes_true(controller)
+  }
+}
+
+// This asks for a depth near the one that the load has, where the plan has least room.
+type DepthToGo = Int where -20 <= it <= 150
+
+test "no other plan would finish an amended load much sooner, or save one that's given up" (
+  starting_carbon: StartingCarbon,
+  depth: ShallowDepth,
+  first_tenths: QuenchTenths?,
+  percent_left: Count,
+  to_go: DepthToGo,
+  quench_tenths: QuenchTenths?,
+  soak_seconds: SoakSeconds,
+) {
+  set_time_limit(120s)
+  var controller =
+    running_for(0, Order { starting_carbon, depth, allowance: 10, quench_tenths: first_tenths })
+  controller.run_until_left(percent_left)
+  wanted = max(controller.load().profile.depth() + to_go, 200)
+  controller.amend(Amendment { depth: wanted, allowance: 10, quench_tenths, soak_seconds })
+  if quench_tenths is none {
+    expect_no_plan_is_better(controller)
+  } else {
+    expect_no_cooling_is_better(controller)
+  }
+
+  expect_forecast_comes_true(controller)
+}
+
+test "amending a load to the order that it has changes nothing, at any stage" {
+  quench_tenths: QuenchTenths? = each(none, 8_500)
+  var controller = running_for(0, Order { ..gears, depth: 600, quench_tenths })
+  while controller.furnace.is_treating() {
+    var amended = copy controller
+    amended.amend(Amendment { depth: 600, allowance: 150, quench_tenths, soak_seconds: 1_800 })
+    expect amended == controller
+    controller.advance(5 * ticks_per_minute)
+  }
 }
