@@ -133,7 +133,7 @@ All of these are in src/.
 
 **The quench**
 - A load only moves to the quench when it's at 820 °C or more, and the oil is from 50 to 80 °C, stirred and not low. It does move then, if its skin and any soak are complete and it wasn't aborted.
-- A load with a quench temperature only moves to the quench straight from its whole soak time, spent without a break within 5 °C of that temperature.
+- A load with a quench temperature only moves to the quench straight from its whole soak time, spent without a break within 5 °C of that temperature. If it was amended, that's the temperature that it has by then.
 - Every quenched load's calculated profile has at least the wanted depth, and 0.70% to 0.90% at the surface.
 - A quench is spoiled if the oil is still or low as one of its ticks ends, as it is in a power cut, and not otherwise.
 - Downtime counts as at least one tick, unless the dates show that it was shorter.
@@ -141,6 +141,12 @@ All of these are in src/.
 **Parking**
 - A load parks just when it has been held up for its wait limit without a break, in whole ticks, and stops being parked as soon as it isn't held up.
 - A parked load gets no process gas. Its chamber moves toward 700 °C and stays there, unless the heater has failed. Once that's below 727 °C, its profile stays the same for as long as it's parked.
+
+**Amending**
+- Command 4 gives a load the form's wanted depth, allowance, quench temperature and soak time, with all of its own request. The load keeps its starting carbon, wait limit, profile, cycle time and count of interruptions, and the gas isn't disturbed.
+- No other write changes the order of a load that has started, and writing the form with no command doesn't change the furnace at all.
+- The furnace accepts an amendment just when its load is being treated, and any quench temperature is above the safe one.
+- Soaked time counts toward the new soak, unless the new plan first takes the load back toward 925 °C. At a new quench temperature, it counts back to the latest moment that was over 5 °C from that. That leaves out time that was soaked under a build without command 4.
 
 **Carbon**
 - Until the quench, every tick that the furnace is given works on the profile, with the heat and gas that there are then. No command changes a load's profile.
@@ -162,13 +168,13 @@ The proofs cover calls that return, so they don't rule out a panic. They also sh
 
 - The diffusion's accuracy, against a finer model of the same equations. It treats a gear as a flat slab of plain carbon steel, and hasn't been compared with a real furnace.
 - How fast the chamber and the oil heat and cool, that a load is brought to its quench temperature when it's planned to be, the gas's carbon potential, and the count of interruptions.
-- The choice of when to stop enriching and when to start cooling, and that an undisturbed load of any depth meets its order, unless its soak alone makes it too deep. For orders up to 0.7 mm, the tests also look for other times that would save a load that's expected to go too deep, or finish a soaked one much sooner.
-- That every cycle ends. The tests need it to take under a week from a repair, with drawn orders, profiles and temperatures. They also draw interruptions for orders of every depth.
+- The choice of when to stop enriching and when to start cooling, and that an undisturbed load of any depth meets its order, unless its soak alone makes it too deep. For orders up to 0.7 mm, the tests also look for other times that would save a load that's expected to go too deep, or finish a soaked one much sooner. They do that for amended orders of about that depth too.
+- That every cycle ends. The tests need it to take under a week from a repair, with drawn orders, profiles and temperatures. They also draw interruptions and amendments for orders of every depth.
 - That the furnace is given the right number of ticks, both while it runs and across restarts, and that the options reach it.
-- That a connection passes each request to the right table, that commands 2 and 3 abort and unload, and which exception a refusal gets.
+- That a connection passes each request to the right table, that commands 2 and 3 abort and unload, that command 4 is only refused as described above, and which exception a refusal gets.
 - That confirmed writes survive crashes, and that refused ones change nothing.
 
 ## What's checked at run time
 
 - The planner panics if a copy of the furnace runs for 30 days without ending its cycle.
-- A saved furnace is checked as it's read, for gas that shouldn't be flowing for a quenched load without its skin, and for a soak or a quench temperature that doesn't fit the chamber.
+- A saved furnace is checked as it's read, for gas that shouldn't be flowing, for a quenched load without its skin, and for a soak or a quench temperature that doesn't fit the chamber or the order.

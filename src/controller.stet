@@ -31,6 +31,12 @@ pub spec fn Controller.is_forecast_true(self) -> Bool {
   forecast.comes_true(planner.repaired(@furnace))
 }
 
+spec fn soaked_once_amended(furnace: Furnace, amendment: Amendment) -> Int? {
+  var next = furnace
+  next.amend(amendment) catch _ { return none }
+  next.load?.soaked_ticks
+}
+
 pub fn Controller.new() -> Controller {
   claim result.is_forecast_true()
 
@@ -43,6 +49,11 @@ pub fn Controller.start(edit self, order: Order) {
 }
 
 pub fn Controller.amend(edit self, amendment: Amendment) {
+  // The new plan only gives up any more of a soak to go back toward the working temperature.
+  claim if succeeds and @furnace.load is some(after) and after.ticks_to_cooling == 0 {
+    after.soaked_ticks == soaked_once_amended(old @furnace, amendment)
+  }
+
   @furnace.amend(amendment)
   @replan()
 }

@@ -78,6 +78,10 @@ spec fn is_in_range(address: Int, value: Int) -> Bool {
   }
 }
 
+spec fn gives_command(write: modbus.Write, code: u16) -> Bool {
+  write is :registers(first, values) and first <= 3 and values.get(3 - first) == code
+}
+
 pub fn holding_register(state: State, address: Size) -> u16? {
   claim if result is some(value) {
     listed_register(state, address) == Int(value)
@@ -131,10 +135,7 @@ pub fn apply(edit state: State, write: modbus.Write) {
   }
 
   // A start loads fresh steel, with the order that's on the form once the rest has been written.
-  claim if succeeds
-      and write is :registers(first, values)
-      and first <= 3
-      and values.get(3 - first) == 1 {
+  claim if succeeds and gives_command(write, 1) {
     state.controller.furnace.load is some(load)
       and load.stage is :treating
       and load.order.starting_carbon == state.form.starting_carbon
@@ -144,6 +145,32 @@ pub fn apply(edit state: State, write: modbus.Write) {
       and load.order.soak_seconds == state.form.soak_seconds
       and load.order.wait_seconds == state.form.wait_seconds
       and load.profile.layers.all(carbon => carbon == load.order.starting_carbon * millipercent)
+  }
+
+  // Nor does a write to the form that spans the command, and gives none.
+  claim if gives_command(write, 0) { state.controller == old state.controller }
+
+  // Only command 4 changes the order of a load that has started, and no write changes its steel.
+  claim if old state.controller.furnace.load is some(before)
+      and state.controller.furnace.load is some(after) {
+    after.profile == before.profile and (after.order == before.order or gives_command(write, 4))
+  }
+
+  // It takes four values from the form once the rest has been written, and keeps what was done.
+  claim if succeeds and gives_command(write, 4) {
+    old state.controller.furnace.load is some(before)
+      and before.stage is :treating
+      and state.controller.furnace.load is some(after)
+      and after.stage is :treating
+      and after.order.depth == state.form.depth
+      and after.order.allowance == state.form.allowance
+      and after.order.quench_tenths == state.form.quench_tenths
+      and after.order.soak_seconds == state.form.soak_seconds
+      and after.order.starting_carbon == before.order.starting_carbon
+      and after.order.wait_seconds == before.order.wait_seconds
+      and after.elapsed_ticks == before.elapsed_ticks
+      and after.interruptions == before.interruptions
+      and state.controller.furnace.chamber == old state.controller.furnace.chamber
   }
 
   match write {

@@ -68,6 +68,21 @@ pub type Furnace {
       after.soaked_ticks == 0 or after.soaked_ticks == old @load?.soaked_ticks
     }
   }
+  // Each soaked tick has its temperature recorded, unless it's from old data. However the order is
+  // amended, all of those are within 5 degrees of the quench temperature that it has now.
+  claim if @load is some(load) {
+    load.soak_temperatures.size <= load.soaked_ticks
+      and every past in load.soak_temperatures { is_near_quench(load.order, past) }
+  }
+  claim every pub method {
+    if (old self).is_soak_recorded() { @is_soak_recorded() }
+  }
+  // A command only forgets the earliest of them.
+  claim every pub method except [tick] {
+    if old @load is some(before) and @load is some(after) {
+      after.soak_temperatures == before.soak_temperatures.last_items(after.soaked_ticks)
+    }
+  }
   // A parked load gets no process gas.
   claim if @has_parked() { @chamber.atmosphere is not :process_gas }
   // A command that ends a hold-up ends the wait, and so any parking, at once. No other changes it.
@@ -135,9 +150,17 @@ pub proof fn quenched_skins_are_hard(furnace: Furnace) {
 spec fn Furnace.has_quenched(self) -> Bool { @load is some(load) and load.has_reached_oil() }
 
 pub spec fn Furnace.is_at_quench_temperature(self) -> Bool {
-  @load is some(load)
-    and load.order.quench_tenths is some(tenths)
-    and 100 * tenths - 5_000 <= @chamber.temperature <= 100 * tenths + 5_000
+  @load is some(load) and is_near_quench(load.order, @chamber.temperature)
+}
+
+spec fn is_near_quench(order: Order, temperature: Int) -> Bool {
+  order.quench_tenths is some(tenths)
+    and 100 * tenths - 5_000 <= temperature <= 100 * tenths + 5_000
+}
+
+spec fn Furnace.is_soak_recorded(self) -> Bool {
+  load = @load else return true
+  load.stage is not :treating or load.soak_temperatures.size == load.soaked_ticks
 }
 
 // A load with a wait limit is held up, in the words of README.md.
@@ -225,6 +248,30 @@ pub fn Furnace.start(edit self, order: Order) {
 }
 
 pub fn Furnace.amend(edit self, amendment: Amendment) {
+  claim (fails WrongState) == (old @load?.stage != :treating)
+  claim succeeds
+    == (old @load?.stage == :treating
+      and (amendment.quench_tenths is none
+        or (amendment.quench_tenths is some(tenths) and tenths > 10 * @chamber.safe_celsius)))
+  claim if fails { self == old self }
+
+  // The soaked time counts toward the new soak. At a new quench temperature, it counts back as far
+  // as the latest moment that was over 5 degrees from that.
+  claim if succeeds and old @load is some(before) and @load is some(after) {
+    if after.order.quench_tenths is none {
+      after.soaked_ticks == 0
+    } else if after.order.quench_tenths == before.order.quench_tenths {
+      10 * after.soaked_ticks == min(10 * before.soaked_ticks, amendment.soak_seconds.round_up(10))
+    } else {
+      after.soak_temperatures.size == after.soaked_ticks
+        and (has_whole_soak(after)
+          or not @is_at_quench_temperature()
+          or after.soak_temperatures == before.soak_temperatures
+          or before.soak_temperatures.last_items(after.soaked_ticks + 1)
+            .any(past => { not is_near_quench(after.order, past) }))
+    }
+  }
+
   edit load = @load else fail WrongState {}
   if load.stage is not :treating { fail WrongState {} }
   order = load.order.amended(amendment)
@@ -386,6 +433,12 @@ pub fn Furnace.tick(edit self) {
     } else {
       after.soaked_ticks == 0
     }
+  }
+
+  // The temperatures that are recorded for it are the chamber's.
+  claim if old @load is some(before) and @load is some(after) and after.stage is :treating {
+    after.soak_temperatures
+      == (before.soak_temperatures + [old @chamber.temperature]).last_items(after.soaked_ticks)
   }
 
   // In the same way, a wait grows by each tick that's spent held up, until the load parks.
