@@ -776,6 +776,17 @@ test "an amendment leaves the starting carbon and the wait limit, and survives a
   })
 }
 
+test "soaked time still counts at a nearby quench temperature after a restart" {
+  with_server(() => {
+    expect write("before", 0, [200, 600, 100, 1, 8_500, 7_200, 0]) == :done
+    while input("before", 24) > 3_600 {}
+    start_at(1)
+    left = input("after", 24)
+    expect write("after", 3, [4, 8_510]) == :done
+    expect left <= 3_600 and inputs("after", 21, 4) == [8_510, 7_200, 0, left]
+  })
+}
+
 // The furnace has to be slow enough that no tick falls between these steps.
 fn expect_refusal(client: Str, values: [Int], exception: u8) {
   load = inputs(client, 0, 27) + inputs(client, 100, 120)

@@ -108,6 +108,26 @@ def the_slowest_soaked_order_is_met_after_parking():
         assert plant.read(4, 1, 8) == [1, 0, 0, *divmod(total, 1 << 16), 0, 0, 3000]
 
 
+def the_slowest_order_is_met_when_it_comes_as_an_amendment():
+    with server("--data", "amended", "--speed", "50000"):
+        plant = Client()
+        plant.set_coil(4, True)
+        plant.write(0, [50, 200, 10, 1, 9000, 7200, 36000])
+        plant.wait_for_phase(11)
+        plant.write(0, [0, 3000, 10, 4, 8300, 7200, 0])
+        assert plant.read(4, 0, 1) != [11]
+
+    with server("--data", "amended", "--speed", "50000"):
+        plant = Client()
+        assert plant.read(4, 13, 3) + plant.read(4, 21, 3) == [50, 3000, 10, 8300, 7200, 36000]
+        plant.set_coil(4, False)
+        left_high, left_low, done_high, done_low = plant.read(4, 2, 4)
+        total = ((left_high + done_high) << 16) + left_low + done_low
+
+        plant.wait_for_phase(7)
+        assert plant.read(4, 1, 8) == [1, 0, 0, *divmod(total, 1 << 16), 0, 0, 3000]
+
+
 def every_function_is_answered_at_every_size():
     rng = random.Random(1)
     with server("--data", "sizes"):
@@ -132,5 +152,6 @@ def unsafe_settings_are_refused():
 an_order_survives_a_restart()
 the_slowest_order_is_met_after_losing_heat()
 the_slowest_soaked_order_is_met_after_parking()
+the_slowest_order_is_met_when_it_comes_as_an_amendment()
 every_function_is_answered_at_every_size()
 unsafe_settings_are_refused()
