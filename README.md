@@ -111,7 +111,7 @@ Holding registers 0 to 2 and 4 to 6 are only a form, and writing them doesn't ch
 
 The load keeps its profile, its cycle time and its count of interruptions. The furnace plans the rest of the cycle again at once, and judges the load by its new order. An amendment is accepted even if the load will now end too deep, so read the outlook afterward.
 
-Time that the load has already soaked, up to its old soak time, counts toward the new one. A soak still has to be unbroken, so if the quench temperature changes, only the latest time that was spent within 5 °C of the new one counts. It also starts again if the new plan takes the load back toward 925 °C for more depth.
+Time that the load has already soaked, up to its old soak time, counts toward the new one. A soak still has to be unbroken, so if the quench temperature changes, only the latest time that was spent within 5 °C of the new one counts. If the amendment asks for more depth, the load may go back toward 925 °C because that's quicker, and then its soak starts again.
 
 A load can be amended any number of times, including while it's interrupted, waiting for oil or parked. A parked load resumes at once if it's no longer held up. A blank wanted depth gets exception 3. Otherwise an empty furnace, or a load that's quenching, finished or aborted, gets exception 1, and then a quench temperature that isn't above the safe temperature gets exception 3.
 
@@ -146,7 +146,7 @@ All of these are in src/.
 - Command 4 gives a load the form's wanted depth, allowance, quench temperature and soak time, with all of its own request. The load keeps its starting carbon, wait limit, profile, cycle time and count of interruptions, and the gas isn't disturbed.
 - No other write changes the order of a load that has started, and writing the form with no command doesn't change the furnace at all.
 - The furnace accepts an amendment just when its load is being treated, and any quench temperature is above the safe one.
-- Soaked time counts toward the new soak, unless the new plan first takes the load back toward 925 °C. At a new quench temperature, it counts back to the latest moment that was over 5 °C from that. That leaves out time that was soaked under a build without command 4.
+- Soaked time counts toward the new soak, unless more depth was asked for and the new plan takes the load back toward 925 °C. At a new quench temperature, it counts back to the latest moment that was over 5 °C from that. That leaves out time that was soaked under a build without command 4.
 
 **Carbon**
 - Until the quench, every tick that the furnace is given works on the profile, with the heat and gas that there are then. No command changes a load's profile.
@@ -168,7 +168,7 @@ The proofs cover calls that return, so they don't rule out a panic. They also sh
 
 - The diffusion's accuracy, against a finer model of the same equations. It treats a gear as a flat slab of plain carbon steel, and hasn't been compared with a real furnace.
 - How fast the chamber and the oil heat and cool, that a load is brought to its quench temperature when it's planned to be, the gas's carbon potential, and the count of interruptions.
-- The choice of when to stop enriching and when to start cooling, and that an undisturbed load of any depth meets its order, unless its soak alone makes it too deep. For orders up to 0.7 mm, the tests also look for other times that would save a load that's expected to go too deep, or finish a soaked one much sooner. They do that for amended orders of about that depth too.
+- The choice of when to stop enriching and when to start cooling, and that an undisturbed load of any depth meets its order, unless its soak alone makes it too deep. For orders up to 0.7 mm, the tests also look for other times that would save a load that's expected to go too deep, or finish a soaked one much sooner. They do that for amended orders of about that depth too, but don't ask that a soak that was carried over be the quickest way.
 - That every cycle ends. The tests need it to take under a week from a repair, with drawn orders, profiles and temperatures. They also draw interruptions and amendments for orders of every depth.
 - That the furnace is given the right number of ticks, both while it runs and across restarts, and that the options reach it.
 - That a connection passes each request to the right table, that commands 2 and 3 abort and unload, that command 4 is only refused as described above, and which exception a refusal gets.

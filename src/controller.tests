@@ -207,7 +207,7 @@ fn expect_no_cooling_is_better(controller: Controller) {
         other = controller.quenched_with(left * thirds / 3, cool_ticks)
         expect forecast.depth <= other.profile.depth()
       }
-    } else {
+    } else if not load.keeps_soak {
       other = controller.quenched_with(load.enrich_ticks_left, cool_ticks)
       expect forecast.total_ticks <= other.elapsed_ticks + quench_ticks + 3 * ticks_per_minute
     }
@@ -391,13 +391,14 @@ test "no other plan would finish an amended load much sooner, or save one that's
   expect_forecast_comes_true(controller)
 }
 
-test "amending a load to the order that it has changes nothing, at any stage" {
+test "amending a load to the order that it has changes neither its plan nor its soak" {
   quench_tenths: QuenchTenths? = each(none, 8_500)
   var controller = running_for(0, Order { ..gears, depth: 600, quench_tenths })
   while controller.furnace.is_treating() {
     var amended = copy controller
     amended.amend(Amendment { depth: 600, allowance: 150, quench_tenths, soak_seconds: 1_800 })
-    expect amended == controller
+    expect amended.forecast == controller.forecast
+    expect Load { ..amended.load(), keeps_soak: false } == controller.load()
     controller.advance(5 * ticks_per_minute)
   }
 }

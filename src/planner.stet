@@ -43,6 +43,12 @@ pub fn plan(edit furnace: Furnace) -> Forecast? {
     furnace.load is none
   }
 
+  // A soak is only given up to go back toward the working temperature, and not if it's to be kept.
+  claim if old furnace.load is some(before) and furnace.load is some(after) {
+    after.soaked_ticks == before.soaked_ticks
+      or (before.soaked_ticks > 0 and not before.keeps_soak and after.ticks_to_cooling > 0)
+  }
+
   if furnace.load is none { return none }
   if furnace.is_treating() {
     furnace.enrich_for(best_enrich_ticks(repaired(furnace)))
@@ -103,9 +109,11 @@ data Cooling { after_ticks: Size, furnace: Furnace }
 // Finds the latest time that leaves the load short of its depth until it may be quenched, or now if
 // there's none. The depth then comes moments after the soak ends, and isn't overshot. A hotter load
 // always deepens faster, so any earlier time would finish later, even one that kept a soak going.
+// But a soak that an amendment has carried over is never given up.
 fn best_cooling(furnace: Furnace) -> Cooling {
+  load = load_in(furnace)
   var best = cooling_after(furnace, 0)
-  if load_in(furnace).order.quench_tenths is none or not ends_soak_short(best.furnace) {
+  if load.order.quench_tenths is none or load.keeps_soak or not ends_soak_short(best.furnace) {
     return best
   }
 

@@ -313,6 +313,32 @@ test "time that has been soaked counts toward a longer soak" {
   expect controller.has_depth_of_about(1_018) and controller.input(1) == 1
 }
 
+test "time that has been soaked counts toward a shorter soak, even though the depth is to come" {
+  (left_before, soak_seconds, left) = each((600, 600, 0), (900, 900, 0), (1_500, 600, 300))
+  var controller = with_soak_left(left_before)
+  finish = controller.expected_finish()
+  controller.set_faults(each(Faults {}, Faults { oil_level: true }))
+  controller.amend(Amendment { ..unchanged, soak_seconds })
+  expect controller.input(24) == left
+
+  // A fault that lasts makes the furnace plan again.
+  controller.run_for(10)
+  controller.set_faults(Faults {})
+  expect controller.input(24) == max(left - 10, 0)
+  expect controller.finish() == [10, 6, 7] and controller.now() == finish
+}
+
+test "once a soak that was carried over is broken, the load may go back toward 925 degrees" {
+  var controller = running_until(0, Order { ..soaked_gears, soak_seconds: 7_200 })
+  while controller.input(24) > 6_000 { controller.advance(1) }
+  controller.amend(unchanged)
+  expect controller.input(24) == 600 and controller.time(25) == 0
+
+  controller.set_faults(Faults { heater: true })
+  controller.run_for(600)
+  expect controller.input(24) == 1_800 and controller.time(25) > 0
+}
+
 test "soaked time only counts up to the old soak time" {
   var controller = with_soak_left(600)
   controller.set_faults(Faults { oil_level: true })
