@@ -126,14 +126,16 @@ All of these are in src/.
 
 ## What's proved
 
+The furnace moves in ticks of 10 furnace seconds.
+
 **Gas**
 - Process gas only flows above the safe temperature, and never while the heater has failed. Only a restart changes the safe temperature.
-- Losing heat or the gas supply while gas flows starts a purge at once. A purge lasts 90 ticks of 10 furnace seconds, counting the one that it starts in, and nothing cuts it short.
-- Cooling to a quench temperature doesn't stop the gas. That temperature is above the safe one throughout a load's treatment, and a restart is refused just when it wouldn't be.
+- Losing heat or the gas supply while gas flows starts a purge at once. A purge lasts 90 ticks, counting the one that it starts in, and nothing cuts it short.
+- Cooling to a quench temperature doesn't stop the gas. That temperature is above the safe one throughout a load's treatment. A restart's new safe temperature is only refused if it would break that.
 
 **The quench**
 - A load only moves to the quench when it's at 820 °C or more, and the oil is from 50 to 80 °C, stirred and not low. It does move then, if its skin and any soak are complete and it wasn't aborted.
-- A load with a quench temperature only moves to the quench straight from its whole soak time, spent without a break within 5 °C of that temperature. If it was amended, that's the temperature that it has by then.
+- A load with a quench temperature only moves to the quench straight from its whole soak time, spent without a break within 5 °C of that temperature. For an amended load, those are the latest soak time and temperature that were ordered.
 - Every quenched load's calculated profile has at least the wanted depth, and 0.70% to 0.90% at the surface.
 - A quench is spoiled if the oil is still or low as one of its ticks ends, as it is in a power cut, and not otherwise.
 - Downtime counts as at least one tick, unless the dates show that it was shorter.
@@ -143,26 +145,30 @@ All of these are in src/.
 - A parked load gets no process gas. Its chamber moves toward 700 °C and stays there, unless the heater has failed. Once that's below 727 °C, its profile stays the same for as long as it's parked.
 
 **Amending**
-- Command 4 gives a load the form's wanted depth, allowance, quench temperature and soak time, with all of its own request. The load keeps its starting carbon, wait limit, profile, cycle time and count of interruptions, and the gas isn't disturbed.
+- Command 4 gives a load the form's wanted depth, allowance, quench temperature and soak time, including any that are in the same request. The load keeps its starting carbon, wait limit, profile, cycle time and count of interruptions, and no purge starts.
 - No other write changes the order of a load that has started, and writing the form with no command doesn't change the furnace at all.
-- The furnace accepts an amendment just when its load is being treated, and any quench temperature is above the safe one.
-- Soaked time counts toward the new soak, unless more depth was asked for and the new plan takes the load back toward 925 °C. At a new quench temperature, it counts back to the latest moment that was over 5 °C from that. That leaves out time that was soaked under a build without command 4.
+- An amendment is only accepted if it has a wanted depth, the load is being treated, and any quench temperature is above the safe one.
+- An amendment keeps the time that has been soaked, up to the new soak time, unless it asks for more depth and the load goes back toward 925 °C.
+- If it changes the quench temperature, it keeps just the latest part of the soak that was within 5 °C of the new one. That leaves out time that was soaked under a build without command 4.
+
+Each amendment starts from what the one before it kept. So soaked time that's dropped doesn't come back, even if the old order is put back at once.
 
 **Carbon**
 - Until the quench, every tick that the furnace is given works on the profile, with the heat and gas that there are then. No command changes a load's profile.
 - A load's total carbon only changes while process gas flows. During a power cut, a load gains none and isn't moved to the oil.
 
 **The forecast**
-- After any commands, faults and power cuts, the expected finish, depth, surface and outlook come true exactly, if the faults are repaired now and nothing else happens. That leaves out an aborted load's depth and surface.
+- After any commands, faults and power cuts, the expected finish, depth, surface and outlook come true exactly, if the furnace follows its present plan with no faults from now on. That leaves out an aborted load's depth and surface. A repair makes the furnace plan again, and it's only tested that this gives the forecast that was shown just before it.
 - A load whose cycle has ended reads as meeting its order if it was quenched without being spoiled and is within its allowance, and never otherwise. A spoiled quench stops reading as good at once.
 
 **Modbus**
 - Each input shows the part of the furnace that the tables above list, in their units. Each coil sets and shows its own fault.
-- The order form accepts just the listed values and holds what was written, and a start uses that order, with all of its own request.
-- A request's body is accepted just when it's well formed, and its addresses and values are read as they were sent. A reply's bits and registers are packed as they were given.
+- The order form only takes the listed values, and holds what was written. A write of such values is accepted if it leaves out the command register.
+- A start uses the form's order, including any values that are in the same request.
+- A request's body is read just when it's well formed, with its addresses and values as they were sent. A reply's bits and registers are packed as they were given.
 - A write is only confirmed after the store has reported a saved change. This relies on Stet's store, which isn't proved.
 
-The proofs cover calls that return, so they don't rule out a panic. They also share `Profile.depth` with the code, though no layer whose middle is inside a quenched load's wanted depth is under 0.40%, which is proved from the layers themselves.
+The proofs don't rule out a panic. They also measure depth with the program's own `Profile.depth`. As a check on that, it's proved that a quenched load has at least 0.40% carbon in every layer whose middle is inside its wanted depth.
 
 ## What's only tested
 
@@ -171,7 +177,9 @@ The proofs cover calls that return, so they don't rule out a panic. They also sh
 - The choice of when to stop enriching and when to start cooling, and that an undisturbed load of any depth meets its order, unless its soak alone makes it too deep. For orders up to 0.7 mm, the tests also look for other times that would save a load that's expected to go too deep, or finish a soaked one much sooner. They do that for amended orders of about that depth too, but don't ask that a soak that was carried over be the quickest way.
 - That every cycle ends. The tests need it to take under a week from a repair, with drawn orders, profiles and temperatures. They also draw interruptions and amendments for orders of every depth.
 - That the furnace is given the right number of ticks, both while it runs and across restarts, and that the options reach it.
-- That a connection passes each request to the right table, that commands 2 and 3 abort and unload, that command 4 is only refused as described above, and which exception a refusal gets.
+- That later plans don't give up a soak that an amendment kept, unless it asked for more depth.
+- That a request's header is read rightly, and that the request reaches the right table and addresses.
+- That a write that includes the command register is accepted when it should be, as with a start or an amendment. Also that commands 2 and 3 abort and unload, and which exception a refusal gets.
 - That confirmed writes survive crashes, and that refused ones change nothing.
 
 ## What's checked at run time
