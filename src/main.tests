@@ -511,6 +511,25 @@ test "a restart takes up a new safe temperature" {
   })
 }
 
+fn start_without_safe_temperature() { start(["--listen", "127.0.0.1:8090", "--speed", "600"]) }
+
+test "a restart without the option keeps the safe temperature that the furnace last ran with" {
+  with_server(() => {
+    start_at(600, safe_celsius: 900)
+    expect write("before", 0, [200, 1_000, 150, 1, 0, 1_800, 0]) == :done
+    while input("before", 16) < 7_800 {}
+
+    start_without_safe_temperature()
+    expect input("after", 17) == 9_000
+    while input("after", 19) == 0 {}
+    expect input("after", 16) > 9_000
+
+    start_at(600, safe_celsius: 800)
+    start_without_safe_temperature()
+    expect input("last", 17) == 8_000
+  })
+}
+
 test "a start is refused unless its quench temperature is above the safe temperature" {
   with_server(() => {
     start_at(1, safe_celsius: 850)
