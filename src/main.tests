@@ -530,6 +530,35 @@ test "a restart without the option keeps the safe temperature that the furnace l
   })
 }
 
+data Restart { safe_celsius: SafeCelsius?, follows_crash: Bool }
+
+test "however it's restarted, gas only flows above the safe temperature that was last given" (
+  restarts: [Restart; 4],
+) {
+  set_time_limit(120s)
+  with_server(() => {
+    expect write("before", 0, [200, 3_000, 150, 1]) == :done
+    wait(12s)
+    var last_given = 800
+    for step, restart in restarts {
+      if restart.follows_crash { power_loss() } else { send_sigterm() }
+      if restart.safe_celsius is some(celsius) {
+        start_at(600, celsius)
+        last_given = celsius
+      } else {
+        start_without_safe_temperature()
+      }
+
+      for _ in 0..4 {
+        status = inputs("plant-{step}", 0, 20)
+        expect status[17] == 10 * last_given
+        expect status[19] == 0 or status[16] > 10 * last_given
+        wait(500ms)
+      }
+    }
+  })
+}
+
 test "a start is refused unless its quench temperature is above the safe temperature" {
   with_server(() => {
     start_at(1, safe_celsius: 850)
