@@ -6,7 +6,7 @@
 - **What answers an amendment whose quench temperature isn't above the safe temperature?** The ticket doesn't refuse it, but rule 10 does. It gets exception 3, as a start does, or exception 1 if no load is being treated.
 
 ## Rules that must always hold
-1. Process gas never flows unless the furnace is above the configured safe temperature.
+1. Process gas never flows unless the furnace is above the safe temperature that was last given.
 2. Losing heat shuts off the gas and starts a purge at once, and nothing cuts a purge short. Cooling to a quench temperature isn't losing heat.
 3. No load moves to the quench unless the oil is ready.
 4. No load is quenched until its calculated profile has the wanted depth, whatever interrupted it.

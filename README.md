@@ -14,7 +14,7 @@ An order can also ask for the load to be cooled and soaked before its quench, so
 | Option | Meaning |
 |-|-|
 | `--listen HOST:PORT` | Where plant software connects. Modbus has no sign-in, so anyone who can reach it can command the furnace |
-| `--safe-temperature N` | Process gas only flows above this, from 750 to 924 °C (760 by default). If it isn't below the quench temperature of a load that's being treated, the server says so and exits with 2 |
+| `--safe-temperature N` | Process gas only flows above this, from 750 to 924 °C. Without it, the furnace keeps the one that it last ran with, and a new furnace gets 760. If it isn't below the quench temperature of a load that's being treated, the server says so and exits with 2 |
 | `--speed N` | Furnace seconds for each real second, up to 100,000 (1 by default) |
 | `--data PATH` | The folder to save in (`data` by default). Time that the server is down counts as a power cut |
 

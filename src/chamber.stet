@@ -13,7 +13,7 @@ const cooling_time_constant = 4 * ticks_per_hour
 
 // Below 750 degrees, process gas can collect unburnt and then explode.
 pub type SafeCelsius = Int where 750 <= it < working_temperature / degree
-pub const default_safe_celsius = 760
+const default_safe_celsius = 760
 
 pub type PurgeTicks = Int where 1 <= it <= purge_ticks
 pub type Atmosphere = nitrogen | process_gas | purging(ticks_left: PurgeTicks)

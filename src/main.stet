@@ -6,7 +6,7 @@ import tasks
 import server/config
 import server/listener
 import server/saved_state
-import ./chamber { default_safe_celsius, SafeCelsius }
+import ./chamber { SafeCelsius }
 import ./furnace { TooCoolForGas }
 import ./pace { Pace, power_on }
 import ./state { database }
@@ -15,10 +15,10 @@ import ./units { Speed }
 
 // Simulates a gear hardening furnace, which is commanded over Modbus TCP.
 data Options is cli.Cli {
-  listen: net.Address,                                   // where plant software connects
-  data: cli.File?,                                       // the folder to save in (data by default)
-  safe_temperature: SafeCelsius = default_safe_celsius,  // gas only flows above this, in Celsius
-  speed: Speed = 1,                                      // furnace seconds for each real second
+  listen: net.Address,             // where plant software connects
+  data: cli.File?,                 // the folder to save in (data by default)
+  safe_temperature: SafeCelsius?,  // gas only flows above this, in Celsius (as last run, or 760)
+  speed: Speed = 1,                // furnace seconds for each real second
 }
 
 fn serve(address: net.Address, pace: Pace) {

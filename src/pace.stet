@@ -49,12 +49,14 @@ fn downtime(last: LastSave, now: Moment) -> FurnaceTime {
 }
 
 // Treats the time since the last saved tick as a power cut, and starts the furnace's clock. That
-// starts partway through a tick, so that short outages add up.
-pub fn power_on(speed: Speed, safe_celsius: SafeCelsius) -> Pace {
+// starts partway through a tick, so that short outages add up. The furnace keeps its safe
+// temperature unless it's given a new one.
+pub fn power_on(speed: Speed, new_safe_celsius: SafeCelsius?) -> Pace {
   database.change(rules.no_caller(), (state, tx) => {
     off = state.last_save.map(last => downtime(last, tx.now)) else FurnaceTime {}
     since_tick = off.since_tick(speed)
     started = Clock.monotonic() - since_tick
+    safe_celsius = new_safe_celsius else state.controller.furnace.chamber.safe_celsius
     state.controller.power_on(off.ticks, safe_celsius)
     state.last_save = LastSave { at: tx.now - since_tick, speed }
     Pace { speed, started, first_tick: state.controller.ticks }
