@@ -328,6 +328,20 @@ test "time that has been soaked counts toward a shorter soak, even though the de
   expect controller.finish() == [10, 6, 7] and controller.now() == finish
 }
 
+test "a load whose soak is shortened goes back toward 925 degrees if that's quicker" {
+  var controller =
+    running_until(27_780, Order { ..gears, quench_tenths: 8_300, soak_seconds: 7_200 })
+  expect controller.input(0) == 10
+  controller.amend(Amendment { ..unchanged, quench_tenths: 8_300, soak_seconds: 600 })
+  expect controller.input(24) == 600 and controller.time(25) > 0
+
+  _ = controller.run_to_phase(9)
+  expect controller.input(16) == 9_250
+  expect controller.run_to_phase(10) == [9, 10] and controller.input(24) == 600
+  expect controller.finish() == [10, 6, 7] and is_about(controller.now(), 32_250)
+  expect 1_000 <= controller.input(8) <= 1_005 and controller.input(1) == 1
+}
+
 test "once a soak that was carried over is broken, the load may go back toward 925 degrees" {
   var controller = running_until(0, Order { ..soaked_gears, soak_seconds: 7_200 })
   while controller.input(24) > 6_000 { controller.advance(1) }
