@@ -207,7 +207,7 @@ fn expect_no_cooling_is_better(controller: Controller) {
         other = controller.quenched_with(left * thirds / 3, cool_ticks)
         expect forecast.depth <= other.profile.depth()
       }
-    } else if not load.keeps_soak {
+    } else {
       other = controller.quenched_with(load.enrich_ticks_left, cool_ticks)
       expect forecast.total_ticks <= other.elapsed_ticks + quench_ticks + 3 * ticks_per_minute
     }
@@ -389,6 +389,55 @@ test "no other plan would finish an amended load much sooner, or save one that's
   }
 
   expect_forecast_comes_true(controller)
+}
+
+// This stops once the load has had that share of its soak, and at least a tick.
+fn soaking(order: Order, percent: Count) -> Controller {
+  var controller = running_for(0, order)
+  while controller.load().soaked_ticks == 0 { controller.advance(1) }
+  controller.advance((order.soak_ticks() - 1) * percent / 100)
+  controller
+}
+
+type DepthChange = Int where -30 <= it <= 30
+type TenthsChange = Int where -40 <= it <= 40
+
+test "a soaking load that's amended soaks again if that's quicker, and otherwise keeps its soak" (
+  starting_carbon: StartingCarbon,
+  depth: ShallowDepth,
+  first_tenths: QuenchTenths,
+  first_seconds: SoakSeconds,
+  percent: Count,
+  depth_change: DepthChange,
+  tenths_change: TenthsChange,
+  soak_seconds: SoakSeconds,
+) {
+  set_time_limit(120s)
+  order = Order {
+    starting_carbon,
+    depth,
+    allowance: 10,
+    quench_tenths: first_tenths,
+    soak_seconds: first_seconds,
+  }
+
+  amendment = Amendment {
+    depth: max(depth + depth_change, 200),
+    allowance: 10,
+    quench_tenths: (first_tenths + tenths_change).clamp(8_300, 9_000),
+    soak_seconds,
+  }
+
+  var controller = soaking(order, percent)
+  var unplanned = copy controller
+  unplanned.furnace.amend(amendment)
+  controller.amend(amendment)
+  expect_no_cooling_is_better(controller)
+
+  if unplanned.load().soaked_ticks > 0 and controller.load().ticks_to_cooling > 0 {
+    kept = unplanned.quenched_with(controller.load().enrich_ticks_left, cool_ticks: 0)
+    expect controller.forecast is some(it) and it.total_ticks < kept.elapsed_ticks + quench_ticks
+  }
 }
 
 test "amending a load to the order that it has changes neither its plan nor its soak" {
