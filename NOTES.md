@@ -2,8 +2,6 @@
 
 ## Open questions
 - **Does soaked time count toward a different quench temperature?** The ticket says that soaked time counts, but rule 8 needs a whole, unbroken soak, and the rule wins. So only the latest unbroken time within 5 °C of the new temperature counts. Going from 850 to 852 °C loses little or nothing, and going to 830 °C starts the soak again.
-- **May an amended load give up its soak to finish sooner?** Only if the amendment asks for more depth. It then goes back toward 925 °C if that's quicker, and soaks again, since gaining the depth at the quench temperature can take days longer. Any other amendment keeps the soak, so shortening a soak that has begun doesn't bring the finish forward if the depth is still to come.
-- **What answers an amendment whose quench temperature isn't above the safe temperature?** The ticket doesn't refuse it, but rule 10 does. It gets exception 3, as a start does, or exception 1 if no load is being treated.
 
 ## Rules that must always hold
 1. Process gas never flows unless the furnace is above the safe temperature that was last given.
@@ -27,7 +25,7 @@
 - Enriching is at a carbon potential of 1.15%. Diffusing is at 0.80%, raised as needed to keep the surface from going lean.
 - Enriching stops early if the wanted depth would otherwise come before the oil is warm enough.
 - A load cools to its quench temperature as fast as an unheated chamber does. Its soak time is rounded up to a tick. Passing that temperature on the way to 925 °C isn't soaking, and going back toward 925 °C starts the soak again.
-- Cooling starts as late as it can without the wanted depth coming before the soak ends, or before the oil is warm enough. That's chosen again after an interruption or an amendment, and the load goes back toward 925 °C if that's quicker. But an unbroken soak goes on if the load was amended during it without asking for more depth.
+- Cooling starts as late as it can without the wanted depth coming before the soak ends, or before the oil is warm enough. That's chosen again after an interruption or an amendment, and the load goes back toward 925 °C if that's quicker. A soak is kept if going back would finish no sooner.
 - If going to 925 °C would make a thin skin too deep, it's only heated part of the way, or straight to its quench temperature, and may never show as cooling.
 - A load can be held up, and park, during its soak. Its wait limit is rounded up to a tick. Any break starts the wait again, however short it is.
 - A power cut holds a load up, so one that's still held up when the power comes back may be parked at once.

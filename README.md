@@ -111,7 +111,7 @@ Holding registers 0 to 2 and 4 to 6 are only a form, and writing them doesn't ch
 
 The load keeps its profile, its cycle time and its count of interruptions. The furnace plans the rest of the cycle again at once, and judges the load by its new order. An amendment is accepted even if the load will now end too deep, so read the outlook afterward.
 
-Time that the load has already soaked, up to its old soak time, counts toward the new one. A soak still has to be unbroken, so if the quench temperature changes, only the latest time that was spent within 5 °C of the new one counts. If the amendment asks for more depth, the load may go back toward 925 °C because that's quicker, and then its soak starts again.
+Time that the load has already soaked, up to its old soak time, counts toward the new one. A soak still has to be unbroken, so if the quench temperature changes, only the latest time that was spent within 5 °C of the new one counts. After any amendment, the load goes back toward 925 °C and soaks again if that's quicker, and otherwise keeps its soak.
 
 A load can be amended any number of times, including while it's interrupted, waiting for oil or parked. A parked load resumes at once if it's no longer held up. A blank wanted depth gets exception 3. Otherwise an empty furnace, or a load that's quenching, finished or aborted, gets exception 1, and then a quench temperature that isn't above the safe temperature gets exception 3.
 
@@ -148,7 +148,7 @@ The furnace moves in ticks of 10 furnace seconds.
 - Command 4 gives a load the form's wanted depth, allowance, quench temperature and soak time, including any that are in the same request. The load keeps its starting carbon, wait limit, profile, cycle time and count of interruptions, and no purge starts.
 - No other write changes the order of a load that has started, and writing the form with no command doesn't change the furnace at all.
 - An amendment is only accepted if it has a wanted depth, the load is being treated, and any quench temperature is above the safe one.
-- An amendment keeps the time that has been soaked, up to the new soak time, unless it asks for more depth and the load goes back toward 925 °C.
+- An amendment keeps the time that has been soaked, up to the new soak time, unless the load goes back toward 925 °C.
 - If it changes the quench temperature, it keeps just the latest part of the soak that was within 5 °C of the new one. That leaves out time that was soaked under a build without command 4.
 
 Each amendment starts from what the one before it kept. So soaked time that's dropped doesn't come back, even if the old order is put back at once.
@@ -174,10 +174,10 @@ The proofs don't rule out a panic. They also measure depth with the program's ow
 
 - The diffusion's accuracy, against a finer model of the same equations. It treats a gear as a flat slab of plain carbon steel, and hasn't been compared with a real furnace.
 - How fast the chamber and the oil heat and cool, that a load is brought to its quench temperature when it's planned to be, the gas's carbon potential, and the count of interruptions.
-- The choice of when to stop enriching and when to start cooling, and that an undisturbed load of any depth meets its order, unless its soak alone makes it too deep. For orders up to 0.7 mm, the tests also look for other times that would save a load that's expected to go too deep, or finish a soaked one much sooner. They do that for amended orders of about that depth too, but don't ask that a soak that was carried over be the quickest way.
+- The choice of when to stop enriching and when to start cooling, and that an undisturbed load of any depth meets its order, unless its soak alone makes it too deep. For orders up to 0.7 mm, the tests also look for other times that would save a load that's expected to go too deep, or finish a soaked one much sooner. They do that for amended orders of about that depth too.
 - That every cycle ends. The tests need it to take under a week from a repair, with drawn orders, profiles and temperatures. They also draw interruptions and amendments for orders of every depth.
 - That the furnace is given the right number of ticks, both while it runs and across restarts, and that the options reach it.
-- That later plans don't give up a soak that an amendment kept, unless it asked for more depth.
+- That a load only gives up its soak to go back toward 925 °C if that finishes it sooner.
 - That a request's header is read rightly, and that the request reaches the right table and addresses.
 - That a write that includes the command register is accepted when it should be, as with a start or an amendment. Also that commands 2 and 3 abort and unload, and which exception a refusal gets.
 - That confirmed writes survive crashes, and that refused ones change nothing.

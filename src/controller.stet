@@ -49,10 +49,9 @@ pub fn Controller.start(edit self, order: Order) {
 }
 
 pub fn Controller.amend(edit self, amendment: Amendment) {
-  // The new plan only gives up a soak to go back toward the working temperature for more depth.
-  claim if succeeds and old @furnace.load is some(before) and @furnace.load is some(after) {
-    after.soaked_ticks == soaked_once_amended(old @furnace, amendment)
-      or (after.order.depth > before.order.depth and after.ticks_to_cooling > 0)
+  // The new plan only gives up a soak to go back toward the working temperature.
+  claim if succeeds and @furnace.load is some(after) {
+    after.soaked_ticks == soaked_once_amended(old @furnace, amendment) or after.ticks_to_cooling > 0
   }
 
   @furnace.amend(amendment)

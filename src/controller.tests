@@ -447,7 +447,7 @@ test "amending a load to the order that it has changes neither its plan nor its 
     var amended = copy controller
     amended.amend(Amendment { depth: 600, allowance: 150, quench_tenths, soak_seconds: 1_800 })
     expect amended.forecast == controller.forecast
-    expect Load { ..amended.load(), keeps_soak: false } == controller.load()
+    expect amended.load() == controller.load()
     controller.advance(5 * ticks_per_minute)
   }
 }

@@ -1,4 +1,5 @@
 // A load of gears, from the start of its cycle until it's unloaded.
+import bytes { Bytes }
 import ./carbon { Carbon, max_carbon, Profile }
 import ./faults { Faults }
 import ./oil { Oil }
@@ -32,8 +33,9 @@ pub data Load {
   // The temperature as each soaked tick began, with the latest last. An amendment needs these to
   // tell how much of the soak counts at a new quench temperature. Old data may lack the earliest.
   soak_temperatures: List<Temperature> = [],
-  keeps_soak: Bool = false,  // An amendment carried this soak over, so no plan may give it up.
 }
+
+pub Load is Bytes { removed = ["keeps_soak"] }
 
 pub fn Load.new(order: Order) -> Load {
   Load { order, profile: Profile.uniform(order.starting_carbon) }
@@ -79,7 +81,6 @@ pub fn Load.soak_ticks_left(self) -> Size { max(@order.soak_ticks() - @soaked_ti
 pub fn Load.cut_soak_to(edit self, ticks: Size) {
   @soaked_ticks = min(@soaked_ticks, ticks)
   @soak_temperatures.remove_range(0, max(@soak_temperatures.size - ticks, 0))
-  if @soaked_ticks == 0 { @keeps_soak = false }
 }
 
 // How long the load has soaked without a break in another order's band. `now` is its temperature.
@@ -92,9 +93,6 @@ fn Load.ticks_soaked_for(self, order: Order, now: Temperature) -> Size {
 
 pub fn Load.change_order(edit self, order: Order, temperature: Temperature) {
   @cut_soak_to(min(@ticks_soaked_for(order, temperature), order.soak_ticks()))
-
-  // More depth could take days longer at the quench temperature, so that may need a new soak.
-  @keeps_soak = @soaked_ticks > 0 and order.depth <= @order.depth
   @order = order
 }
 

@@ -43,18 +43,13 @@ pub fn plan(edit furnace: Furnace) -> Forecast? {
     furnace.load is none
   }
 
-  // A soak is only given up to go back toward the working temperature, and not if it's to be kept.
+  // A soak is only given up to go back toward the working temperature.
   claim if old furnace.load is some(before) and furnace.load is some(after) {
-    after.soaked_ticks == before.soaked_ticks
-      or (before.soaked_ticks > 0 and not before.keeps_soak and after.ticks_to_cooling > 0)
+    after.soaked_ticks == before.soaked_ticks or after.ticks_to_cooling > 0
   }
 
   if furnace.load is none { return none }
-  if furnace.is_treating() {
-    furnace.enrich_for(best_enrich_ticks(repaired(furnace)))
-    furnace.cool_after(best_cooling(repaired(furnace)).after_ticks)
-  }
-
+  if furnace.is_treating() { follow(edit furnace, best_schedule(repaired(furnace))) }
   forecast(repaired(furnace))
 }
 
@@ -74,18 +69,54 @@ pub fn repaired(take furnace: Furnace) -> Furnace {
   furnace
 }
 
+// How much longer to enrich, and to head for the working temperature.
+data Schedule { enrich_ticks: Size, cool_ticks: Size }
+
+fn follow(edit furnace: Furnace, schedule: Schedule) {
+  furnace.enrich_for(schedule.enrich_ticks)
+  furnace.cool_after(schedule.cool_ticks)
+}
+
+// A load only gives up its soak if that finishes it sooner.
+fn best_schedule(furnace: Furnace) -> Schedule {
+  best = search(furnace, may_reheat: true)
+  if best.cool_ticks == 0 or load_in(furnace).soaked_ticks == 0 { return best }
+  finish = total_ticks(furnace, best)
+  if not could_have_depth_by(furnace, finish) { return best }
+  kept = search(furnace, may_reheat: false)
+  if finish < total_ticks(furnace, kept) { best } else { kept }
+}
+
+// This stays at the quench temperature, and enriches all the way. It saves a search through days
+// there, when a load is amended to be much deeper.
+fn could_have_depth_by(take furnace: Furnace, finish: Size) -> Bool {
+  follow(edit furnace, Schedule { enrich_ticks: horizon_ticks, cool_ticks: 0 })
+  has_depth(run_until(furnace, ahead => has_depth(ahead) or load_in(ahead).elapsed_ticks >= finish))
+}
+
+fn total_ticks(take furnace: Furnace, schedule: Schedule) -> Size {
+  follow(edit furnace, schedule)
+  forecast(furnace).total_ticks
+}
+
+fn search(take furnace: Furnace, may_reheat: Bool) -> Schedule {
+  enrich_ticks = best_enrich_ticks(furnace, may_reheat)
+  furnace.enrich_for(enrich_ticks)
+  Schedule { enrich_ticks, cool_ticks: best_cooling(furnace, may_reheat).after_ticks }
+}
+
 // Enriching is the quickest way to gain depth, but it leaves the surface too rich. The time to stop
 // is when the surface will have fallen to its ideal just as the wanted depth is reached. But stop
 // sooner if that depth would come before the load can be quenched, since it deepens while it waits.
 // A later stop always gives a richer surface and an earlier depth, so bisection finds the time.
-fn best_enrich_ticks(furnace: Furnace) -> Size {
+fn best_enrich_ticks(furnace: Furnace, may_reheat: Bool) -> Size {
   // A shallow skin may be ready before its surface is ideal, and is then enriched to the end.
-  most_needed = horizon_ticks - load_in(trial(furnace, horizon_ticks)).enrich_ticks_left
+  most_needed = horizon_ticks - load_in(trial(furnace, horizon_ticks, may_reheat)).enrich_ticks_left
 
   var low = 0, high = most_needed
   while low < high {
     middle = (low + high) / 2
-    at_depth = trial(furnace, middle)
+    at_depth = trial(furnace, middle, may_reheat)
     is_enough = load_in(at_depth).profile.surface() >= ideal_surface or not at_depth.may_quench()
     if is_enough { high = middle } else { low = middle + 1 }
   }
@@ -94,10 +125,10 @@ fn best_enrich_ticks(furnace: Furnace) -> Size {
 }
 
 // Returns the furnace as it would be when its load first has enough carbon.
-fn trial(furnace: Furnace, enrich_ticks: Size) -> Furnace {
+fn trial(furnace: Furnace, enrich_ticks: Size, may_reheat: Bool) -> Furnace {
   var candidate = copy furnace
   candidate.enrich_for(enrich_ticks)
-  run_until(best_cooling(candidate).furnace, ahead => {
+  run_until(best_cooling(candidate, may_reheat).furnace, ahead => {
     load = load_in(ahead)
     load.order.has_enough_carbon(load.profile)
   })
@@ -108,14 +139,11 @@ data Cooling { after_ticks: Size, furnace: Furnace }
 
 // Finds the latest time that leaves the load short of its depth until it may be quenched, or now if
 // there's none. The depth then comes moments after the soak ends, and isn't overshot. A hotter load
-// always deepens faster, so any earlier time would finish later, even one that kept a soak going.
-// But a soak that an amendment has carried over is never given up.
-fn best_cooling(furnace: Furnace) -> Cooling {
-  load = load_in(furnace)
+// always deepens faster, so no earlier time would finish sooner.
+fn best_cooling(furnace: Furnace, may_reheat: Bool) -> Cooling {
   var best = cooling_after(furnace, 0)
-  if load.order.quench_tenths is none or load.keeps_soak or not ends_soak_short(best.furnace) {
-    return best
-  }
+  has_choice = may_reheat and load_in(furnace).order.quench_tenths is not none
+  if not has_choice or not ends_soak_short(best.furnace) { return best }
 
   var stride = first_stride_ticks
   while stride > 0 {
@@ -139,8 +167,12 @@ fn cooling_after(furnace: Furnace, ticks: Size) -> Cooling {
 }
 
 fn ends_soak_short(furnace: Furnace) -> Bool {
-  soaked = load_in(run_until(furnace, ahead => ahead.may_quench()))
-  not soaked.order.has_depth(soaked.profile)
+  not has_depth(run_until(furnace, ahead => ahead.may_quench()))
+}
+
+fn has_depth(furnace: Furnace) -> Bool {
+  load = load_in(furnace)
+  load.order.has_depth(load.profile)
 }
 
 fn forecast(furnace: Furnace) -> Forecast {

@@ -314,7 +314,7 @@ test "time that has been soaked counts toward a longer soak" {
 }
 
 test "time that has been soaked counts toward a shorter soak, even though the depth is to come" {
-  (left_before, soak_seconds, left) = each((600, 600, 0), (900, 900, 0), (1_500, 600, 300))
+  (left_before, soak_seconds, left) = each((600, 600, 0), (900, 900, 0), (1_500, 1_500, 1_200))
   var controller = with_soak_left(left_before)
   finish = controller.expected_finish()
   controller.set_faults(each(Faults {}, Faults { oil_level: true }))
@@ -342,15 +342,14 @@ test "a load whose soak is shortened goes back toward 925 degrees if that's quic
   expect 1_000 <= controller.input(8) <= 1_005 and controller.input(1) == 1
 }
 
-test "once a soak that was carried over is broken, the load may go back toward 925 degrees" {
-  var controller = running_until(0, Order { ..soaked_gears, soak_seconds: 7_200 })
-  while controller.input(24) > 6_000 { controller.advance(1) }
-  controller.amend(unchanged)
-  expect controller.input(24) == 600 and controller.time(25) == 0
-
-  controller.set_faults(Faults { heater: true })
-  controller.run_for(600)
-  expect controller.input(24) == 1_800 and controller.time(25) > 0
+test "a shorter soak is done again if the depth is further off than that takes" {
+  (first_seconds, left, soak_seconds) = each((1_800, 1_500, 600), (7_200, 6_000, 1_800))
+  var controller = started(Order { ..soaked_gears, soak_seconds: first_seconds })
+  while controller.input(24) > left { controller.advance(1) }
+  finish = controller.expected_finish()
+  controller.amend(Amendment { ..unchanged, soak_seconds })
+  expect controller.input(24) == soak_seconds and controller.time(25) > 0
+  expect controller.finish().last_items(4) == [9, 10, 6, 7] and controller.now() < finish
 }
 
 test "soaked time only counts up to the old soak time" {
