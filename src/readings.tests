@@ -366,6 +366,55 @@ test "soaked time only counts up to the old soak time" {
   expect controller.input(0) == 10 and controller.input(24) == 1_200
 }
 
+const thin_gears = Order { ..soaked_gears, depth: 600, allowance: 50, soak_seconds: 7_200 }
+const thin_again = Amendment { ..unchanged, depth: 600, allowance: 50, soak_seconds: 7_200 }
+
+// Returns the load once the slip has been put back, and the soak time that was left before it.
+fn after_slip(slip: Amendment, seconds: Int) -> (Controller, Int) {
+  var controller = running_until(20_520, thin_gears)
+  left = controller.input(24)
+  controller.amend(slip)
+  controller.run_for(seconds)
+  controller.amend(thin_again)
+  (controller, left)
+}
+
+test "a slip that's put back before the chamber leaves the band costs nothing" {
+  (slip, seconds) = each(
+    (Amendment { ..thin_again, quench_tenths: 8_600 }, 30),
+    (Amendment { ..thin_again, quench_tenths: 8_300 }, 30),
+    (Amendment { ..thin_again, quench_tenths: none }, 30),
+    (Amendment { ..thin_again, depth: 900 }, 30),
+    (Amendment { ..thin_again, soak_seconds: 720 }, 30),
+    (Amendment { ..thin_again, soak_seconds: 720 }, 300),
+  )
+
+  (after, left) = after_slip(slip, seconds)
+  var controller = copy after
+  expect left == 570 and controller.input(24) == left - seconds
+  expect controller.finish() == [10, 6, 7] and is_about(controller.now(), 22_020)
+  expect 600 <= controller.input(8) <= 605 and controller.input(1) == 1
+}
+
+test "a slip that takes the chamber out of the band starts the soak again" {
+  var controller = after_slip(Amendment { ..thin_again, quench_tenths: 8_600 }, 300).0
+  expect controller.input(16) == 8_600 and controller.input(24) == 7_200
+  expect controller.finish() == [9, 10, 6, 7] and is_about(controller.now(), 29_020)
+  expect controller.has_depth_of_about(689) and controller.input(1) == 2
+}
+
+test "time in the band beyond the soak time counts toward a longer soak" {
+  var controller = running_until(4 * hour)
+  controller.set_faults(Faults { oil_level: true })
+  controller.run_until(10 * hour)
+  controller.amend(Amendment { ..unchanged, soak_seconds: 3_600 })
+  expect controller.input(24) == 0 and controller.input(0) == 5
+
+  controller.set_faults(Faults {})
+  expect controller.finish().last_items(2) == [6, 7] and is_about(controller.now(), 36_910)
+  expect controller.has_depth_of_about(1_050) and controller.input(1) == 1
+}
+
 test "even a whole soak starts again at a quench temperature that the load isn't near" {
   (quench_tenths, phase) = each((8_300, 9), (8_449, 9), (8_551, 3), (9_000, 3))
   var controller = with_soak_left(600)
