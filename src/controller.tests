@@ -451,3 +451,124 @@ test "amending a load to the order that it has changes neither its plan nor its 
     controller.advance(5 * ticks_per_minute)
   }
 }
+
+// What a plant could work out from the chamber's temperature, with no help from the load's record.
+type SoakWatch { controller: Controller, temperatures: List<Int> = [] }
+
+fn SoakWatch.temperature(self) -> Int { @controller.furnace.chamber.temperature }
+
+fn SoakWatch.is_in_band(self, temperature: Int) -> Bool {
+  tenths = @controller.load().order.quench_tenths else return false
+  (temperature - 100 * tenths).abs() <= 5_000
+}
+
+fn SoakWatch.run(edit self, ticks: Size) {
+  for _ in 0..ticks {
+    began_at = @temperature()
+    may_begin = @controller.load().ticks_to_cooling == 0 and @is_in_band(began_at)
+    @controller.advance(1)
+    if not @temperatures.is_empty() or (may_begin and @is_in_band(@temperature())) {
+      @temperatures.push(began_at)
+    }
+
+    if not 825_000 <= @temperature() <= 905_000 { @temperatures.clear() }
+    @expect_soak_is_counted()
+  }
+}
+
+fn SoakWatch.expect_soak_is_counted(self) {
+  load = @controller.load()
+  history = @temperatures + [@temperature()]
+  var soaked = 0
+  while soaked < @temperatures.size and history.last_items(soaked + 2).all(it => @is_in_band(it)) {
+    soaked += 1
+  }
+
+  // A load that's going back toward 925 degrees has its whole soak to come.
+  counted = if load.ticks_to_cooling > 0 { 0 } else { soaked }
+  expect load.soak_ticks_left() == max(load.order.soak_ticks() - counted, 0)
+}
+
+type NearbyTenths = Int where 8_380 <= it <= 8_620
+type ShortSoak = Int where 600 <= it <= 1_200
+type Blip = Int where 0 <= it <= 12
+
+type SoakStep =
+  | run(Count)
+  | lose_heat(Blip)
+  | amend(is_deeper: Bool, NearbyTenths?, ShortSoak, then_run: Blip)
+
+test "a soak counts back to when the chamber was last outside the band that's now ordered" (
+  percent: Count,
+  steps: [SoakStep; 8],
+) {
+  set_time_limit(120s)
+  order = Order {
+    ..gears,
+    starting_carbon: 300,
+    depth: 400,
+    quench_tenths: 8_500,
+    soak_seconds: 600,
+  }
+
+  var watch = SoakWatch { controller: running_for(0, order) }
+  watch.controller.advance(watch.controller.load().ticks_to_cooling)
+  while watch.temperatures.size <= percent / 2 { watch.run(1) }
+
+  // The oil is low, so that a whole soak can be amended too.
+  for step in steps {
+    watch.controller.set_faults(Faults { oil_level: true, heater: step is :lose_heat(_) })
+    match step {
+      :run(ticks) => watch.run(ticks)
+      :lose_heat(ticks) => watch.run(ticks)
+      :amend(is_deeper, quench_tenths, soak_seconds, ticks) => {
+        depth = if is_deeper { 470 } else { 400 }
+        watch.controller.amend(Amendment { depth, allowance: 150, quench_tenths, soak_seconds })
+        watch.expect_soak_is_counted()
+        watch.run(ticks)
+      }
+    }
+  }
+}
+
+fn Order.as_amendment(self) -> Amendment {
+  Amendment {
+    depth: @depth,
+    allowance: @allowance,
+    quench_tenths: @quench_tenths,
+    soak_seconds: @soak_seconds,
+  }
+}
+
+// Makes the slip, and puts it back after that many ticks, or in time to stay in the band.
+fn expect_slip_costs_nothing(take controller: Controller, slip: Amendment, ticks: Size) {
+  load = controller.load()
+  var left = load.soak_ticks_left()
+  controller.amend(slip)
+  for _ in 0..ticks {
+    var next = copy controller
+    next.advance(1)
+    if not next.furnace.is_treating() { break }
+    if not load.order.is_in_soak_band(next.furnace.chamber.temperature) { break }
+    controller = next
+    left = max(left - 1, 0)
+  }
+
+  controller.amend(load.order.as_amendment())
+  expect controller.load().soak_ticks_left() == left
+  expect_forecast_comes_true(controller)
+}
+
+test "no amendment that's put back before the chamber leaves the band costs any soaked time" (
+  starting_carbon: StartingCarbon,
+  depth: ShallowDepth,
+  quench_tenths: QuenchTenths,
+  soak_seconds: SoakSeconds,
+  percent: Count,
+  slip: Amendment,
+  ticks: Count,
+) {
+  set_time_limit(120s)
+  order = Order { starting_carbon, depth, allowance: 10, quench_tenths, soak_seconds }
+  expect_slip_costs_nothing(soaking(order, percent), slip, ticks)
+}
