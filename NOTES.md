@@ -1,8 +1,5 @@
 # Notes
 
-## Open questions
-- **Does soaked time count toward a different quench temperature?** The ticket says that soaked time counts, but rule 8 needs a whole, unbroken soak, and the rule wins. So only the latest unbroken time within 5 °C of the new temperature counts. Going from 850 to 852 °C loses little or nothing, and going to 830 °C starts the soak again.
-
 ## Rules that must always hold
 1. Process gas never flows unless the furnace is above the safe temperature that was last given.
 2. Losing heat shuts off the gas and starts a purge at once, and nothing cuts a purge short. Cooling to a quench temperature isn't losing heat.
@@ -16,6 +13,7 @@
 10. The quench temperature of a load that's being treated is above the safe temperature. A command or a restart that would break this is refused.
 11. An amendment never changes the carbon that's already in the steel.
 12. Writing the form without command 4 never changes a load that has started.
+13. An amendment that's put back before the chamber leaves the band costs no soaked time.
 
 ## Other rules
 - The furnace moves in ticks of 10 furnace seconds. A write takes effect at once, and a tick goes by the faults that there are as it ends. So still or low oil, or a power cut, that comes and goes inside one tick doesn't spoil a quench, and a purge or a wait that starts partway through a tick is up to 10 s short.
@@ -24,14 +22,14 @@
 - The chamber is only heated while it treats a load, at 6 °C a minute. A cold load takes half of its heat.
 - Enriching is at a carbon potential of 1.15%. Diffusing is at 0.80%, raised as needed to keep the surface from going lean.
 - Enriching stops early if the wanted depth would otherwise come before the oil is warm enough.
-- A load cools to its quench temperature as fast as an unheated chamber does. Its soak time is rounded up to a tick. Passing that temperature on the way to 925 °C isn't soaking, and going back toward 925 °C starts the soak again.
-- Cooling starts as late as it can without the wanted depth coming before the soak ends, or before the oil is warm enough. That's chosen again after an interruption or an amendment, and the load goes back toward 925 °C if that's quicker. A soak is kept if going back would finish no sooner.
+- A load cools to its quench temperature as fast as an unheated chamber does. Its soak time is rounded up to a tick. Passing that temperature on the way to 925 °C doesn't begin a soak.
+- Cooling starts as late as it can without the wanted depth coming before the soak ends, or before the oil is warm enough. That's chosen again after an interruption or an amendment, and the load goes back toward 925 °C if that's quicker. A soak is kept if going back would gain only one tick, which may be rounding.
 - If going to 925 °C would make a thin skin too deep, it's only heated part of the way, or straight to its quench temperature, and may never show as cooling.
 - A load can be held up, and park, during its soak. Its wait limit is rounded up to a tick. Any break starts the wait again, however short it is.
 - A power cut holds a load up, so one that's still held up when the power comes back may be parked at once.
 - A load that parked for want of gas is still quenched if it becomes ready while it's hot enough and the oil is ready.
 - An amendment that leaves a load held up doesn't start its wait again. One that makes it held up, by asking for a depth that it already has, starts the wait then.
-- Shortening a soak forgets any soaked time beyond the new length, even if a later amendment makes it longer again.
+- A soak is over for good once the chamber is outside 825 to 905 °C, where no order's band reaches. The next begins as the first did, so an amendment doesn't count the time on the way to it.
 - Time that was soaked under a build without command 4 has no record of its temperatures, so it only counts while the quench temperature stays the same.
 - A load that's reheating to its quench temperature shows the phases that it would on the way to 925 °C. One whose soak is complete shows as soaking until its skin is complete too.
 - Carbon keeps spreading without gas, down to 727 °C.

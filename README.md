@@ -111,7 +111,7 @@ Holding registers 0 to 2 and 4 to 6 are only a form, and writing them doesn't ch
 
 The load keeps its profile, its cycle time and its count of interruptions. The furnace plans the rest of the cycle again at once, and judges the load by its new order. An amendment is accepted even if the load will now end too deep, so read the outlook afterward.
 
-Time that the load has already soaked, up to its old soak time, counts toward the new one. A soak still has to be unbroken, so if the quench temperature changes, only the latest time that was spent within 5 °C of the new one counts. After any amendment, the load goes back toward 925 °C and soaks again if that's quicker, and otherwise keeps its soak.
+The time since a soak began counts toward the new one, back to when the chamber was last more than 5 °C from the quench temperature that's now ordered. That includes time beyond an earlier soak time, and it doesn't matter what was ordered in between. So a slip that's put back before the chamber leaves that band costs no soaked time, though register 24 may read the whole soak meanwhile. After any amendment, the load goes back toward 925 °C and soaks again if that's quicker, and otherwise keeps its soak.
 
 A load can be amended any number of times, including while it's interrupted, waiting for oil or parked. A parked load resumes at once if it's no longer held up. A blank wanted depth gets exception 3. Otherwise an empty furnace, or a load that's quenching, finished or aborted, gets exception 1, and then a quench temperature that isn't above the safe temperature gets exception 3.
 
@@ -148,10 +148,7 @@ The furnace moves in ticks of 10 furnace seconds.
 - Command 4 gives a load the form's wanted depth, allowance, quench temperature and soak time, including any that are in the same request. The load keeps its starting carbon, wait limit, profile, cycle time and count of interruptions, and no purge starts.
 - No other write changes the order of a load that has started, and writing the form with no command doesn't change the furnace at all.
 - An amendment is only accepted if it has a wanted depth, the load is being treated, and any quench temperature is above the safe one.
-- An amendment keeps the time that has been soaked, up to the new soak time, unless the load goes back toward 925 °C.
-- If it changes the quench temperature, it keeps just the latest part of the soak that was within 5 °C of the new one. That leaves out time that was soaked under a build without command 4.
-
-Each amendment starts from what the one before it kept. So soaked time that's dropped doesn't come back, even if the old order is put back at once.
+- A load's soaked time is the time since a soak began, back to when the chamber was last outside the band that's now ordered. No amendment or plan changes the record of temperatures that it's counted from. At a new quench temperature, that leaves out time that was soaked under a build without command 4.
 
 **Carbon**
 - Until the quench, every tick that the furnace is given works on the profile, with the heat and gas that there are then. No command changes a load's profile.

@@ -49,9 +49,10 @@ pub fn Controller.start(edit self, order: Order) {
 }
 
 pub fn Controller.amend(edit self, amendment: Amendment) {
-  // The new plan only gives up a soak to go back toward the working temperature.
-  claim if succeeds and @furnace.load is some(after) {
-    after.soaked_ticks == soaked_once_amended(old @furnace, amendment) or after.ticks_to_cooling > 0
+  // Neither the amendment nor its plan changes the record that the soak is counted from.
+  claim @furnace.load?.soak_temperatures == old @furnace.load?.soak_temperatures
+  claim if succeeds {
+    @furnace.load?.soaked_ticks == soaked_once_amended(old @furnace, amendment)
   }
 
   @furnace.amend(amendment)

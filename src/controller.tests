@@ -572,3 +572,16 @@ test "no amendment that's put back before the chamber leaves the band costs any 
   order = Order { starting_carbon, depth, allowance: 10, quench_tenths, soak_seconds }
   expect_slip_costs_nothing(soaking(order, percent), slip, ticks)
 }
+
+test "a soak that has just begun isn't given up for a tick that only rounding would gain" {
+  order = Order {
+    starting_carbon: 290,
+    depth: 286,
+    allowance: 10,
+    quench_tenths: 8_501,
+    soak_seconds: 651,
+  }
+
+  slip = Amendment { ..order.as_amendment(), depth: 336 }
+  expect_slip_costs_nothing(soaking(order, percent: 0), slip, ticks: 0)
+}

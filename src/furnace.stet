@@ -49,7 +49,7 @@ pub type Furnace {
     }
   }
   // It also has to have had its whole soak, which is only counted within 5 degrees of its quench
-  // temperature. No command adds to that count, or changes the temperature of a load.
+  // temperature. Only an amendment counts it again, and no command changes a load's temperature.
   claim every method {
     if @has_quenched() and not (old self).has_quenched() {
       old @load is some(load) and has_whole_soak(load)
@@ -59,28 +59,33 @@ pub type Furnace {
     @is_at_quench_temperature()
   }
   claim every pub method except [tick] {
-    if @load is some(after) { after.soaked_ticks <= (old @load?.soaked_ticks else 0) }
-      and (old @load is none or @chamber.temperature == old @chamber.temperature)
+    old @load is none or @chamber.temperature == old @chamber.temperature
   }
-  // Only an amendment keeps a part of a soak.
   claim every pub method except [amend, tick] {
-    if @load is some(after) {
-      after.soaked_ticks == 0 or after.soaked_ticks == old @load?.soaked_ticks
-    }
+    if @load is some(after) { after.soaked_ticks == (old @load?.soaked_ticks else 0) }
   }
   // Each soaked tick has its temperature recorded, unless it's from old data. However the order is
   // amended, all of those are within 5 degrees of the quench temperature that it has now.
   claim if @load is some(load) {
-    load.soak_temperatures.size <= load.soaked_ticks
-      and every past in load.soak_temperatures { is_near_quench(load.order, past) }
+    every at, past in load.soak_temperatures {
+      if load.soak_temperatures.size - at <= load.soaked_ticks { is_near_quench(load.order, past) }
+    }
   }
   claim every pub method {
     if (old self).is_soak_recorded() { @is_soak_recorded() }
   }
-  // A command only forgets the earliest of them.
+  // No recorded time is left out of the soak, unless the chamber has been outside that band since.
+  claim if @load is some(load) and load.stage is :treating and @is_at_quench_temperature() {
+    load.soaked_ticks >= load.soak_temperatures.size
+      or not is_near_quench(
+        load.order,
+        load.soak_temperatures[load.soak_temperatures.size - 1 - load.soaked_ticks],
+      )
+  }
+  // No command changes the record.
   claim every pub method except [tick] {
-    if old @load is some(before) and @load is some(after) {
-      after.soak_temperatures == before.soak_temperatures.last_items(after.soaked_ticks)
+    if @load is some(after) {
+      after.soak_temperatures == (old @load?.soak_temperatures else [])
     }
   }
   // A parked load gets no process gas.
@@ -160,7 +165,7 @@ spec fn is_near_quench(order: Order, temperature: Int) -> Bool {
 
 spec fn Furnace.is_soak_recorded(self) -> Bool {
   load = @load else return true
-  load.stage is not :treating or load.soak_temperatures.size == load.soaked_ticks
+  load.stage is not :treating or load.soak_temperatures.size >= load.soaked_ticks
 }
 
 // A load with a wait limit is held up, in the words of README.md.
@@ -185,8 +190,13 @@ spec fn has_wanted_skin(load: Load) -> Bool {
     and 700 * millipercent <= load.profile.layers[0] <= 900 * millipercent
 }
 
+spec fn has_begun_soak(load: Load) -> Bool {
+  load.soaked_ticks > 0 or load.soak_temperatures.size > 0
+}
+
 spec fn has_whole_soak(load: Load) -> Bool {
-  load.order.quench_tenths is none or 10 * load.soaked_ticks >= load.order.soak_seconds
+  load.order.quench_tenths is none
+    or (load.ticks_to_cooling == 0 and 10 * load.soaked_ticks >= load.order.soak_seconds)
 }
 
 pub spec fn can_soak_in_gas(order: Order, safe_celsius: Int) -> Bool {
@@ -255,21 +265,10 @@ pub fn Furnace.amend(edit self, amendment: Amendment) {
         or (amendment.quench_tenths is some(tenths) and tenths > 10 * @chamber.safe_celsius)))
   claim if fails { self == old self }
 
-  // The soaked time counts toward the new soak. At a new quench temperature, it counts back as far
-  // as the latest moment that was over 5 degrees from that.
-  claim if succeeds and old @load is some(before) and @load is some(after) {
-    if after.order.quench_tenths is none {
-      after.soaked_ticks == 0
-    } else if after.order.quench_tenths == before.order.quench_tenths {
-      10 * after.soaked_ticks == min(10 * before.soaked_ticks, amendment.soak_seconds.round_up(10))
-    } else {
-      after.soak_temperatures.size == after.soaked_ticks
-        and (has_whole_soak(after)
-          or not @is_at_quench_temperature()
-          or after.soak_temperatures == before.soak_temperatures
-          or before.soak_temperatures.last_items(after.soaked_ticks + 1)
-            .any(past => { not is_near_quench(after.order, past) }))
-    }
+  // At the same quench temperature, even soaked time that old data didn't record is kept.
+  claim if old @load is some(before) and @load is some(after) {
+    after.order.quench_tenths != before.order.quench_tenths
+      or after.soaked_ticks == before.soaked_ticks
   }
 
   edit load = @load else fail WrongState {}
@@ -308,11 +307,9 @@ pub fn Furnace.enrich_for(edit self, ticks: Size) {
   if edit @load is some(load) { load.enrich_ticks_left = ticks }
 }
 
-// Any time above 0 sends the load toward the working temperature first, so its soak starts again.
+// Any time above 0 sends the load toward the working temperature first.
 pub fn Furnace.cool_after(edit self, ticks: Size) {
-  edit load = @load else return
-  load.ticks_to_cooling = ticks
-  if ticks > 0 { load.cut_soak_to(0) }
+  if edit @load is some(load) { load.ticks_to_cooling = ticks }
 }
 
 pub fn Furnace.set_faults(edit self, faults: Faults) {
@@ -423,25 +420,30 @@ pub fn Furnace.tick(edit self) {
         or (before.stage is :quenching(_) and (@faults.agitator or @faults.oil_level)))
   }
 
-  // Once it's time to cool, a soak grows by each tick that's spent at the quench temperature, until
-  // it's whole. Any other tick starts it again.
+  // A soak begins once it's time to cool. It grows by each tick that's spent at the quench
+  // temperature, up to the longest that can be ordered, and any other tick starts it again.
   claim if old @load is some(before) and @load is some(after) and after.stage is :treating {
-    if before.ticks_to_cooling == 0
+    if (before.ticks_to_cooling == 0 or has_begun_soak(before))
         and (old self).is_at_quench_temperature()
         and @is_at_quench_temperature() {
-      after.soaked_ticks == before.soaked_ticks + if has_whole_soak(before) { 0 } else { 1 }
+      after.soaked_ticks == min(before.soaked_ticks + 1, 720)
     } else {
       after.soaked_ticks == 0
     }
   }
 
-  // The temperatures that are recorded for it are the chamber's.
+  // From then on the chamber's temperatures are recorded, until it's outside every possible band.
   claim if old @load is some(before) and @load is some(after) and after.stage is :treating {
-    after.soak_temperatures
-      == (before.soak_temperatures + [old @chamber.temperature]).last_items(after.soaked_ticks)
+    if (has_begun_soak(before) or after.soaked_ticks > 0)
+        and 825 * degree <= @chamber.temperature <= 905 * degree {
+      after.soak_temperatures
+        == (before.soak_temperatures + [old @chamber.temperature]).last_items(720)
+    } else {
+      after.soak_temperatures.is_empty()
+    }
   }
 
-  // In the same way, a wait grows by each tick that's spent held up, until the load parks.
+  // A wait grows by each tick that's spent held up, until the load parks.
   claim if old @load is some(before) and @load is some(after) and after.stage is :treating {
     if (old self).is_kept_waiting() and @is_kept_waiting() {
       after.held_up_ticks == before.held_up_ticks + if (old self).has_parked() { 0 } else { 1 }
@@ -462,7 +464,6 @@ pub fn Furnace.tick(edit self) {
   }
 
   began_at = @chamber.temperature
-  was_soaking = @is_soaking()
   was_held_up = @is_held_up()
   @count_time(1)
   @tick_load()
@@ -477,7 +478,7 @@ pub fn Furnace.tick(edit self) {
 
   load.count_tick(
     began_at,
-    has_soaked: was_soaking and load.soaks_at(@chamber.temperature),
+    @chamber.temperature,
     has_waited: was_held_up and load.is_held_up(@oil, @faults),
   )
 

@@ -203,24 +203,33 @@ type ShortSoak = Int where 600 <= it <= 900
 type SoakStep = run(Ticks) | lose_heat(Blip) | amend(NearbyTenths, ShortSoak)
 type Blip = Int where 0 <= it <= 9
 
-test "an amendment keeps just the soaked time that was within 5 degrees of its temperature" (
-  steps: List<SoakStep>,
-) {
+// This keeps the temperatures since a soak began. One that has cooled below every band is over.
+fn Furnace.watch_since_soak(edit self, ticks: Int, edit temperatures: List<Int>) {
+  tenths = @load?.order.quench_tenths else panic("it has a quench temperature")
+  for _ in 0..ticks {
+    began_at = @chamber.temperature
+    @tick()
+    is_in_band = [began_at, @chamber.temperature].all(it => (it - 100 * tenths).abs() <= 5_000)
+    if is_in_band or not temperatures.is_empty() { temperatures.push(began_at) }
+    if @chamber.temperature < 825 * degree { temperatures.clear() }
+  }
+}
+
+fn expect_amendments_count_the_soak(steps: [SoakStep]) {
   var furnace = about_to_cool(600)
   var temperatures = List<Int>()
-  furnace.watch_soak(140, edit temperatures)
+  furnace.watch_since_soak(140, edit temperatures)
 
   // The oil is low, so that a whole soak can be amended too.
   for step in steps {
     furnace.set_faults(Faults { oil_level: true, heater: step is :lose_heat(_) })
     match step {
-      :run(ticks) => furnace.watch_soak(ticks, edit temperatures)
-      :lose_heat(ticks) => furnace.watch_soak(ticks, edit temperatures)
+      :run(ticks) => furnace.watch_since_soak(ticks, edit temperatures)
+      :lose_heat(ticks) => furnace.watch_since_soak(ticks, edit temperatures)
       :amend(quench_tenths, soak_seconds) => {
-        soaked = furnace.load?.soaked_ticks else panic("it was started")
         furnace.amend(Amendment { depth: 600, allowance: 150, quench_tenths, soak_seconds })
 
-        var kept = min(soaked, soak_seconds.ceil_div(10))
+        var kept = min(temperatures.size, 720)
         history = temperatures + [furnace.chamber.temperature]
         while kept > 0
             and history.last_items(kept + 1).any(it => (it - 100 * quench_tenths).abs() > 5_000) {
@@ -231,6 +240,17 @@ test "an amendment keeps just the soaked time that was within 5 degrees of its t
       }
     }
   }
+}
+
+test "an amendment keeps just the soaked time that was within 5 degrees of its temperature" (
+  steps: List<SoakStep>,
+) {
+  expect_amendments_count_the_soak(steps)
+}
+
+test "once a soak is over, an amendment doesn't count the time on the way to the next" {
+  cooling = List.filled(6, SoakStep.lose_heat(9))
+  expect_amendments_count_the_soak(cooling + [:run(30), :amend(8_460, 600)])
 }
 
 test "a soak from old data, which has no temperatures, only counts at its own quench temperature" {

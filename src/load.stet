@@ -3,7 +3,7 @@ import bytes { Bytes }
 import ./carbon { Carbon, max_carbon, Profile }
 import ./faults { Faults }
 import ./oil { Oil }
-import ./order { ideal_surface, Order }
+import ./order { ideal_surface, is_in_any_soak_band, longest_soak_ticks, Order }
 import ./units { degree, Temperature, tick_seconds, ticks_per_minute, working_temperature }
 
 pub const quench_ticks = 15 * ticks_per_minute
@@ -27,11 +27,11 @@ pub data Load {
   interruptions: Size = 0,
   is_quench_spoiled: Bool = false,
   ticks_to_cooling: Size = 0,
-  // These count unbroken spells. Each stops at its limit, so that a load that waits becomes idle.
-  soaked_ticks: Size = 0,
+  // These count unbroken spells. Each stops at a limit, so that a load that waits becomes idle.
+  soaked_ticks: Size = 0,  // in the band that's now ordered
   held_up_ticks: Size = 0,
-  // The temperature as each soaked tick began, with the latest last. An amendment needs these to
-  // tell how much of the soak counts at a new quench temperature. Old data may lack the earliest.
+  // The temperature as each tick began since a soak did, with the latest last, whatever was ordered
+  // then. An amendment counts the soak again from these. Old data may lack the earliest.
   soak_temperatures: List<Temperature> = [],
 }
 
@@ -75,12 +75,17 @@ pub fn Load.soaks_at(self, temperature: Temperature) -> Bool {
   @ticks_to_cooling == 0 and @order.is_in_soak_band(temperature)
 }
 
-pub fn Load.soak_ticks_left(self) -> Size { max(@order.soak_ticks() - @soaked_ticks, 0) }
+// A load that's going back toward the working temperature has its whole soak to come. The time that
+// it has soaked isn't lost until it leaves the band, since the plan may change before then.
+pub fn Load.usable_soak_ticks(self) -> Size {
+  if @ticks_to_cooling > 0 { 0 } else { @soaked_ticks }
+}
 
-// Forgets all but the latest ticks of the soak.
-pub fn Load.cut_soak_to(edit self, ticks: Size) {
-  @soaked_ticks = min(@soaked_ticks, ticks)
-  @soak_temperatures.remove_range(0, max(@soak_temperatures.size - ticks, 0))
+pub fn Load.soak_ticks_left(self) -> Size { max(@order.soak_ticks() - @usable_soak_ticks(), 0) }
+
+pub fn Load.forget_soak(edit self) {
+  @soaked_ticks = 0
+  @soak_temperatures.clear()
 }
 
 // How long the load has soaked without a break in another order's band. `now` is its temperature.
@@ -92,22 +97,31 @@ fn Load.ticks_soaked_for(self, order: Order, now: Temperature) -> Size {
 }
 
 pub fn Load.change_order(edit self, order: Order, temperature: Temperature) {
-  @cut_soak_to(min(@ticks_soaked_for(order, temperature), order.soak_ticks()))
+  @soaked_ticks = @ticks_soaked_for(order, temperature)
   @order = order
 }
 
-// Counts a tick of treatment, given the temperature that it began at, and whether all of it was
-// spent soaking, and held up.
-pub fn Load.count_tick(edit self, began_at: Temperature, has_soaked: Bool, has_waited: Bool) {
+// Counts a tick of treatment, given the temperatures that it began and ended at, and whether all of
+// it was spent held up.
+pub fn Load.count_tick(edit self, began_at: Temperature, ended_at: Temperature, has_waited: Bool) {
+  @count_soak(began_at, ended_at)
   if @ticks_to_cooling > 0 { @ticks_to_cooling -= 1 }
+  if not has_waited { @held_up_ticks = 0 } else if not @is_parked() { @held_up_ticks += 1 }
+}
 
-  if has_soaked {
-    if @soak_ticks_left() > 0 { @soaked_ticks += 1 }
-    @soak_temperatures.push(began_at)
+fn Load.count_soak(edit self, began_at: Temperature, ended_at: Temperature) {
+  has_begun = @soaked_ticks > 0
+    or not @soak_temperatures.is_empty()
+    or (@soaks_at(began_at) and @soaks_at(ended_at))
+  if not has_begun or not is_in_any_soak_band(ended_at) {
+    @forget_soak()
+    return
   }
 
-  @cut_soak_to(if has_soaked { @soaked_ticks } else { 0 })
-  if not has_waited { @held_up_ticks = 0 } else if not @is_parked() { @held_up_ticks += 1 }
+  is_in_band = @order.is_in_soak_band(began_at) and @order.is_in_soak_band(ended_at)
+  @soaked_ticks = if is_in_band { min(@soaked_ticks + 1, longest_soak_ticks) } else { 0 }
+  @soak_temperatures.push(began_at)
+  @soak_temperatures.remove_range(0, max(@soak_temperatures.size - longest_soak_ticks, 0))
 }
 
 // Returns none until the cycle has ended.

@@ -13,9 +13,13 @@ pub type WantedDepth = Int where 200 <= it <= 3_000
 pub type Allowance = Int where 10 <= it <= 1_000
 
 // The temperature to soak at and quench from, in tenths of a degree Celsius.
-pub type QuenchTenths = Int where 8_300 <= it <= 9_000
+pub type QuenchTenths = Int where coolest_quench_tenths <= it <= hottest_quench_tenths
+const coolest_quench_tenths = 8_300
+const hottest_quench_tenths = 9_000
 
-pub type SoakSeconds = Int where 600 <= it <= 7_200
+pub type SoakSeconds = Int where 600 <= it <= longest_soak_seconds
+const longest_soak_seconds = 7_200
+pub const longest_soak_ticks = longest_soak_seconds / tick_seconds
 const default_soak_seconds = 1_800
 
 // How long a load may be held up before it parks.
@@ -88,6 +92,12 @@ const soak_tolerance = 5 * degree
 pub fn Order.is_in_soak_band(self, temperature: Temperature) -> Bool {
   quench = @quench_temperature() else return false
   (temperature - quench).abs() <= soak_tolerance
+}
+
+pub fn is_in_any_soak_band(temperature: Temperature) -> Bool {
+  coolest_quench_tenths * (degree / 10) - soak_tolerance
+    <= temperature
+    <= hottest_quench_tenths * (degree / 10) + soak_tolerance
 }
 
 pub fn Order.soak_ticks(self) -> Size {

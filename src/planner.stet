@@ -43,10 +43,8 @@ pub fn plan(edit furnace: Furnace) -> Forecast? {
     furnace.load is none
   }
 
-  // A soak is only given up to go back toward the working temperature.
-  claim if old furnace.load is some(before) and furnace.load is some(after) {
-    after.soaked_ticks == before.soaked_ticks or after.ticks_to_cooling > 0
-  }
+  // No plan takes soaked time away. Only leaving the band does.
+  claim furnace.load?.soaked_ticks == old furnace.load?.soaked_ticks
 
   if furnace.load is none { return none }
   if furnace.is_treating() { follow(edit furnace, best_schedule(repaired(furnace))) }
@@ -77,14 +75,15 @@ fn follow(edit furnace: Furnace, schedule: Schedule) {
   furnace.cool_after(schedule.cool_ticks)
 }
 
-// A load only gives up its soak if that finishes it sooner.
+// A load only gives up its soak if that finishes it sooner. A gain of one tick may just be
+// rounding, which mustn't cost the soak of a load whose order is as it was.
 fn best_schedule(furnace: Furnace) -> Schedule {
   best = search(furnace, may_reheat: true)
   if best.cool_ticks == 0 or load_in(furnace).soaked_ticks == 0 { return best }
   finish = total_ticks(furnace, best)
   if not could_have_depth_by(furnace, finish) { return best }
   kept = search(furnace, may_reheat: false)
-  if finish < total_ticks(furnace, kept) { best } else { kept }
+  if finish + 1 < total_ticks(furnace, kept) { best } else { kept }
 }
 
 // This stays at the quench temperature, and enriches all the way. It saves a search through days
@@ -154,6 +153,9 @@ fn best_cooling(furnace: Furnace, may_reheat: Bool) -> Cooling {
       stride /= 2
     }
   }
+
+  // Heating that doesn't even leave the band would only make a soak look lost for a moment.
+  if load_in(best.furnace).soaked_ticks >= best.after_ticks { return cooling_after(furnace, 0) }
 
   best
 }

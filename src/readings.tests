@@ -352,18 +352,17 @@ test "a shorter soak is done again if the depth is further off than that takes" 
   expect controller.finish().last_items(4) == [9, 10, 6, 7] and controller.now() < finish
 }
 
-test "soaked time only counts up to the old soak time" {
+test "a whole soak stays whole however its time is amended, if it has been that long in the band" {
   var controller = with_soak_left(600)
   controller.set_faults(Faults { oil_level: true })
-  controller.run_for(2 * hour)
-  expect controller.input(0) == 5
-  controller.amend(Amendment { ..unchanged, soak_seconds: 3_600 })
-  expect controller.input(0) == 10 and controller.input(24) == 1_800
+  controller.run_for(hour)
+  for soak_seconds in [3_600, 600, 1_800, 4_800] {
+    controller.amend(Amendment { ..unchanged, soak_seconds })
+    expect controller.input(0) == 5 and controller.input(24) == 0
+  }
 
-  controller.amend(Amendment { ..unchanged, soak_seconds: 600 })
-  expect controller.input(0) == 5 and controller.input(24) == 0
-  controller.amend(unchanged)
-  expect controller.input(0) == 10 and controller.input(24) == 1_200
+  controller.amend(Amendment { ..unchanged, soak_seconds: 7_200 })
+  expect controller.input(0) == 10 and controller.input(24) == 2_400
 }
 
 const thin_gears = Order { ..soaked_gears, depth: 600, allowance: 50, soak_seconds: 7_200 }

@@ -26,7 +26,8 @@ spec fn shows_temperature(controller: Controller, address: Size, temperature: In
 
 spec fn soak_seconds_left(load: Load) -> Int {
   if load.order.quench_tenths is none { return 0 }
-  max(load.order.soak_seconds.round_up(10) - 10 * load.soaked_ticks, 0)
+  soaked = if load.ticks_to_cooling > 0 { 0 } else { load.soaked_ticks }
+  max(load.order.soak_seconds.round_up(10) - 10 * soaked, 0)
 }
 
 // How far the chamber is above the load's quench temperature, once it's time to cool.
