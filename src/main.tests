@@ -629,6 +629,29 @@ test "a soak goes on through a restart that's too short to cool it" {
   })
 }
 
+test "a soak starts again if the machine comes back with an earlier date" {
+  with_server(() => {
+    expect write("before", 0, [300, 400, 50, 1, 8_500, 1_800, 0]) == :done
+    while input("before", 24) > 760 {}
+    power_loss()
+    wait(17s)
+    move_clock(-1h)
+    start_at(1)
+    expect input("after", 24) == 1_800
+    for tenths in [8_510, 8_500] {
+      expect write("after", 0, [300, 400, 50, 4, tenths, 1_800, 0]) == :done
+      expect input("after", 24) == 1_800
+    }
+
+    total = input("after", 5) + 2_710
+    expect expected_total("after") == total
+    start_at(600)
+    wait(5s)
+    expect inputs("last", 0, 6) == [7, 1, 0, 0, 0, total]
+    expect (input("last", 8) - 438).abs() <= 10
+  })
+}
+
 // Starts a load, and returns within two minutes of its reaching the oil.
 fn start_quenching(client: Str) {
   start_enriching(client)
