@@ -652,6 +652,42 @@ test "a soak starts again if the machine comes back with an earlier date" {
   })
 }
 
+type SoakMillis = Int where 0 <= it <= 5_000
+type MinutesBack = Int where 1 <= it <= 1_000_000
+type NearbyTenths = Int where 8_460 <= it <= 8_540
+
+// The oil is low, so the outage can come after the whole soak too. A slip hides the soak meanwhile.
+test "after an outage of unknown length, no amendment gets a load to the oil without a new soak" (
+  soak_ms: SoakMillis,
+  has_slipped: Bool,
+  ends_cleanly: Bool,
+  minutes_back: MinutesBack,
+  tenths: [NearbyTenths; 2],
+) {
+  set_time_limit(120s)
+  with_server(() => {
+    expect set_coil("before", 4, true) == :done
+    expect write("before", 0, [300, 300, 50, 1, 8_500, 1_800, 0]) == :done
+    while input("before", 0) != 10 { wait(500ms) }
+    wait(Duration.from_ms(soak_ms))
+    start_at(1)
+    if has_slipped { expect write("during", 3, [4, 0]) == :done }
+
+    if ends_cleanly { send_sigterm() } else { power_loss() }
+    wait(20s)
+    move_clock(Duration.from_seconds(-60 * minutes_back))
+    start_at(1)
+    back_at = input("after", 5)
+    for quench_tenths in tenths {
+      expect write("after", 3, [4, quench_tenths]) == :done
+      expect input("after", 24) == 1_800
+    }
+
+    expect set_coil("after", 4, false) == :done
+    expect expected_total("after") > back_at + 1_800 + 900
+  })
+}
+
 // Starts a load, and returns within two minutes of its reaching the oil.
 fn start_quenching(client: Str) {
   start_enriching(client)
