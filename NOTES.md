@@ -39,6 +39,6 @@
 - A load that's both spoiled and too deep is reported as spoiled.
 - The oil's cooler has no fault, and goes on working in a power cut.
 - A load can't be aborted once it's in the oil. It can only be unloaded when it's finished or aborted and the purge has ended, and the next can't start until then.
-- Downtime passes at the speed that the furnace last ran at, and outages of under a tick add up. If the date was set back, it counts as one tick, which spoils a quench. Faults and the order form survive a restart. The server doesn't start if it can't save, and a start that can't listen changes nothing.
+- Downtime passes at the speed that the furnace last ran at, and outages of under a tick add up. Faults and the order form survive a restart. The server doesn't start if it can't save, and a start that can't listen changes nothing.
 - Writes are done one at a time. One that makes the furnace plan again takes up to about 0.2 s on the deepest order, so a hundred at once can hold up the next for 20 s. The longest soak makes that two and a half times as long. Reads don't wait for them.
 - A connection is closed after a bad header, or ten idle minutes.

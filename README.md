@@ -18,6 +18,8 @@ An order can also ask for the load to be cooled and soaked before its quench, so
 | `--speed N` | Furnace seconds for each real second, up to 100,000 (1 by default) |
 | `--data PATH` | The folder to save in (`data` by default). Time that the server is down counts as a power cut |
 
+If a restart finds the date earlier than when the server stopped, there's no telling how long the power was off. That counts as one tick, but it spoils a quench, and any soak starts again. No amendment brings that soaked time back. A smaller change of date can't be noticed, and makes an outage look shorter.
+
 This Python program orders 1 mm of skin on 0.20% steel, to be soaked for 30 minutes at 850 °C and parked after a wait of 10 minutes. It fails the gas supply for two hours on the way:
 
 ```python
@@ -139,6 +141,7 @@ The furnace moves in ticks of 10 furnace seconds.
 - Every quenched load's calculated profile has at least the wanted depth, and 0.70% to 0.90% at the surface.
 - A quench is spoiled if the oil is still or low as one of its ticks ends, as it is in a power cut, and not otherwise.
 - Downtime counts as at least one tick, unless the dates show that it was shorter.
+- Downtime has an unknown length just when the date is earlier than at the last saved tick. Such a power cut leaves no soaked time, and no record for an amendment to count.
 
 **Parking**
 - A load parks just when it has been held up for its wait limit without a break, in whole ticks, and stops being parked as soon as it isn't held up.

@@ -92,8 +92,9 @@ pub fn Controller.advance(edit self, ticks: Size) {
   if @furnace.faults != Faults {} { @replan() }
 }
 
-// Accounts for a power cut that has just ended, and takes up the new setting.
-pub fn Controller.power_on(edit self, ticks_off: Size, safe_celsius: SafeCelsius) {
+// Accounts for a power cut that has just ended, and takes up the new setting. One whose length
+// isn't known counts as one tick.
+pub fn Controller.power_on(edit self, ticks_off: Size?, safe_celsius: SafeCelsius) {
   // It only refuses a setting that would keep gas from a load's soak, and then changes nothing.
   claim fails
     == (old @furnace.load is some(load)
@@ -113,21 +114,28 @@ pub fn Controller.power_on(edit self, ticks_off: Size, safe_celsius: SafeCelsius
     @furnace.load is some(after)
       and after.stage is :treating
       and after.profile.layers.sum() == before.profile.layers.sum()
-      and after.elapsed_ticks == before.elapsed_ticks + ticks_off
+      and after.elapsed_ticks == before.elapsed_ticks + (ticks_off else 1)
   }
 
   // The agitator stops too, which spoils a quench.
-  claim if old @furnace.load is some(before) and before.stage is :quenching(_) and ticks_off > 0 {
+  claim if old @furnace.load is some(before) and before.stage is :quenching(_) and ticks_off != 0 {
     @furnace.load is some(after) and after.is_quench_spoiled
+  }
+
+  // Nothing is left of a soak that may have been broken, so no amendment can bring it back.
+  claim if succeeds and ticks_off is none and @furnace.load is some(after) {
+    after.soaked_ticks == 0 and after.soak_temperatures.is_empty()
   }
 
   if not @furnace.allows_safe_temperature(safe_celsius) { fail TooCoolForGas {} }
 
   faults = @furnace.faults
+  ticks = ticks_off else 1
   @furnace.set_faults(faults.without_power())
-  proof future.a_load_waits_out_a_power_cut(@furnace, ticks_off)
-  proof future.still_oil_spoils_a_quench(@furnace, ticks_off)
-  @pass_time(ticks_off)
+  proof future.a_load_waits_out_a_power_cut(@furnace, ticks)
+  proof future.still_oil_spoils_a_quench(@furnace, ticks)
+  @pass_time(ticks)
+  if ticks_off is none { @furnace.forget_soak() }
 
   @furnace.set_safe_temperature(safe_celsius)
   @furnace.set_faults(faults)

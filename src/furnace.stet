@@ -61,7 +61,7 @@ pub type Furnace {
   claim every pub method except [tick] {
     old @load is none or @chamber.temperature == old @chamber.temperature
   }
-  claim every pub method except [amend, tick] {
+  claim every pub method except [amend, forget_soak, tick] {
     if @load is some(after) { after.soaked_ticks == (old @load?.soaked_ticks else 0) }
   }
   // Each soaked tick has its temperature recorded, unless it's from old data. However the order is
@@ -82,8 +82,8 @@ pub type Furnace {
         load.soak_temperatures[load.soak_temperatures.size - 1 - load.soaked_ticks],
       )
   }
-  // No command changes the record.
-  claim every pub method except [tick] {
+  // No other command changes the record.
+  claim every pub method except [forget_soak, tick] {
     if @load is some(after) {
       after.soak_temperatures == (old @load?.soak_temperatures else [])
     }
@@ -310,6 +310,12 @@ pub fn Furnace.enrich_for(edit self, ticks: Size) {
 // Any time above 0 sends the load toward the working temperature first.
 pub fn Furnace.cool_after(edit self, ticks: Size) {
   if edit @load is some(load) { load.ticks_to_cooling = ticks }
+}
+
+pub fn Furnace.forget_soak(edit self) {
+  claim if @load is some(load) { load.soaked_ticks == 0 and load.soak_temperatures.is_empty() }
+
+  if edit @load is some(load) { load.forget_soak() }
 }
 
 pub fn Furnace.set_faults(edit self, faults: Faults) {

@@ -38,14 +38,16 @@ fn Pace.run_time_at(self, time: MonotonicTime) -> FurnaceTime {
 
 fn Pace.tick_at(self, time: MonotonicTime) -> Size { @first_tick + @run_time_at(time).ticks }
 
-fn downtime(last: LastSave, now: Moment) -> FurnaceTime {
+// Returns none if the date was set back. The power was off, but there's no telling for how long.
+fn downtime(last: LastSave, now: Moment) -> FurnaceTime? {
+  claim (result is none) == (now < last.at)
+
   // An outage of no ticks doesn't spoil a quench, so it has to be known to be that short.
-  claim if result.ticks == 0 {
+  claim if result?.ticks == 0 {
     0s <= now - last.at and (now - last.at).ms() * last.speed < 10_000
   }
 
-  // If the date was set back, the power was off, but there's no telling for how long.
-  if now < last.at { FurnaceTime { ticks: 1 } } else { furnace_time(now - last.at, last.speed) }
+  if now < last.at { none } else { furnace_time(now - last.at, last.speed) }
 }
 
 // Treats the time since the last saved tick as a power cut, and starts the furnace's clock. That
@@ -53,11 +55,11 @@ fn downtime(last: LastSave, now: Moment) -> FurnaceTime {
 // temperature unless it's given a new one.
 pub fn power_on(speed: Speed, new_safe_celsius: SafeCelsius?) -> Pace {
   database.change(rules.no_caller(), (state, tx) => {
-    off = state.last_save.map(last => downtime(last, tx.now)) else FurnaceTime {}
-    since_tick = off.since_tick(speed)
+    off = if state.last_save is some(last) { downtime(last, tx.now) } else { FurnaceTime {} }
+    since_tick = off?.since_tick(speed) else 0s
     started = Clock.monotonic() - since_tick
     safe_celsius = new_safe_celsius else state.controller.furnace.chamber.safe_celsius
-    state.controller.power_on(off.ticks, safe_celsius)
+    state.controller.power_on(off?.ticks, safe_celsius)
     state.last_save = LastSave { at: tx.now - since_tick, speed }
     Pace { speed, started, first_tick: state.controller.ticks }
   })
