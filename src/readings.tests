@@ -4,6 +4,7 @@ import ./order { Amendment, Order }
 
 const gears = Order { starting_carbon: 200, depth: 1_000, allowance: 150 }
 const soaked_gears = Order { ..gears, quench_tenths: 8_500 }
+const thin_gears = Order { ..soaked_gears, depth: 600, allowance: 50, soak_seconds: 7_200 }
 const hour = 3_600
 
 fn started(order: Order) -> Controller {
@@ -238,6 +239,43 @@ test "a load that parks after its soak gets the whole soak again" {
   expect controller.has_depth_of_about(656) and controller.input(1) == 1
 }
 
+test "a load doesn't park late in its soak if that would scrap it, and a repair saves it" {
+  (wait_seconds, faults, from, to, finish, depth) = each(
+    (600, Faults { oil_level: true }, 21_000, 21_900, 22_820, 613),
+    (60, Faults { gas_supply: true }, 20_520, 20_700, 22_020, 600),
+  )
+
+  var controller = running_until(from, Order { ..thin_gears, wait_seconds })
+  controller.set_faults(faults)
+  while controller.now() < to {
+    controller.advance(1)
+    expect controller.input(0) != 11
+  }
+
+  controller.set_faults(Faults {})
+  expect not controller.finish().has(11) and is_about(controller.now(), finish)
+  expect depth <= controller.input(8) <= depth + 5 and controller.input(1) == 1
+}
+
+test "in a long fault, a soaked load parks once it's too deep, or at its limit if it has room" {
+  (allowance, parks_at, depth, outlook) = each((50, 24_640, 736, 2), (150, 21_710, 711, 1))
+  var controller = running_until(21_000, Order { ..thin_gears, allowance, wait_seconds: 600 })
+  controller.set_faults(Faults { oil_level: true })
+  var in_one_step = copy controller
+  expect controller.run_to_phase(11) == [10, 5, 11] and is_about(controller.now(), parks_at)
+  expect allowance == 150 or controller.input(8) == 651
+  expect controller.inputs(19, 2) == [0, 900]
+
+  controller.run_until(10 * hour)
+  in_one_step.run_until(10 * hour)
+  expect in_one_step == controller
+
+  controller.set_faults(Faults {})
+  _ = controller.finish()
+  expect is_about(controller.now(), 45_560)
+  expect controller.has_depth_of_about(depth) and controller.input(1) == outlook
+}
+
 // ## Amendments
 
 const unchanged = Amendment {
@@ -365,7 +403,6 @@ test "a whole soak stays whole however its time is amended, if it has been that 
   expect controller.input(0) == 10 and controller.input(24) == 2_400
 }
 
-const thin_gears = Order { ..soaked_gears, depth: 600, allowance: 50, soak_seconds: 7_200 }
 const thin_again = Amendment { ..unchanged, depth: 600, allowance: 50, soak_seconds: 7_200 }
 
 // Returns the load once the slip has been put back, and the soak time that was left before it.
