@@ -267,6 +267,71 @@ test "a load that can't help parking for cold oil loses its soak, and its outloo
   expect_forecast_comes_true(controller)
 }
 
+type TightAllowance = Int where 10 <= it <= 200
+type HoldUp = low_oil | no_gas | cold_oil | cold_oil_and_no_gas
+
+// The oil is cold from the start if it's to be, and warms up once the soak has got this far.
+fn held_up_in_soak(order: Order, percent: Count, hold_up: HoldUp) -> Controller {
+  var controller = Controller()
+  controller.set_faults(Faults { oil_heater: hold_up is :cold_oil | :cold_oil_and_no_gas })
+  controller.advance(48 * ticks_per_hour)
+  controller.start(order)
+
+  var ahead = copy controller.furnace
+  while not ahead.is_soaking() { ahead.tick() }
+  soak_begins = ahead.load?.elapsed_ticks else panic("a load was started")
+  controller.advance(soak_begins + order.soak_ticks() * percent / 100)
+  controller.set_faults(Faults {
+    oil_level: hold_up is :low_oil,
+    gas_supply: hold_up is :no_gas | :cold_oil_and_no_gas,
+  })
+
+  controller
+}
+
+fn Controller.is_soaked_and_good(self) -> Bool {
+  @furnace.is_treating() and @load().usable_soak_ticks() > 0 and @forecast?.verdict == :meets_order
+}
+
+// With room to spare, a load whose limit has run out parks as any other does.
+fn depth_after_parking(take controller: Controller) -> Int {
+  controller.amend(Amendment { ..controller.load().order.as_amendment(), allowance: 1_000 })
+  expect controller.furnace.is_parked()
+  controller.set_faults(Faults { gas_supply: true, oil_level: true })
+  controller.advance(2 * ticks_per_hour)
+  controller.forecast?.depth else panic("a load has a forecast")
+}
+
+test "a soaked load never parks if that scraps it while waiting wouldn't, and otherwise does" (
+  starting_carbon: StartingCarbon,
+  depth: ShallowDepth,
+  allowance: TightAllowance,
+  quench_tenths: QuenchTenths,
+  soak_seconds: SoakSeconds,
+  wait_seconds: ShortWait,
+  percent_left: Count,
+  hold_up: HoldUp,
+) {
+  set_time_limit(120s)
+  order = Order { starting_carbon, depth, allowance, quench_tenths, soak_seconds }
+  var waiting = held_up_in_soak(order, 100 - percent_left, hold_up)
+  var limited = held_up_in_soak(Order { ..order, wait_seconds }, 100 - percent_left, hold_up)
+  var would_be_saved = waiting.is_soaked_and_good() and not limited.furnace.is_parked()
+  for _ in 0..9 {
+    waiting.advance(10 * ticks_per_minute)
+    limited.advance(10 * ticks_per_minute)
+    would_be_saved = would_be_saved and waiting.is_soaked_and_good()
+    expect not would_be_saved or limited.forecast?.verdict == :meets_order
+
+    has_run_out = 10 * limited.load().held_up_ticks >= wait_seconds
+    if limited.furnace.is_treating() and has_run_out and not limited.furnace.is_parked() {
+      expect limited.is_soaked_and_good() and depth_after_parking(limited) > depth + allowance
+    }
+  }
+
+  expect_forecast_comes_true(limited)
+}
+
 test "a soaked load that's ahead of oil that's warming up cools early, and doesn't park" {
   var controller = Controller()
   controller.set_faults(Faults { oil_heater: true })
