@@ -1,5 +1,8 @@
 # Notes
 
+## Open questions
+- **Should a load that parked before its soak resume as it cools through the band?** For those three minutes it has soaked time, and finishing the parking may leave it too deep. The ticket only says when a load must not park, so it stays parked. An amendment has it judged again, since rule 13 needs that when a slip has parked it.
+
 ## Rules that must always hold
 1. Process gas never flows unless the furnace is above the safe temperature that was last given.
 2. Losing heat shuts off the gas and starts a purge at once, and nothing cuts a purge short. Cooling to a quench temperature isn't losing heat.
@@ -26,6 +29,8 @@
 - Cooling starts as late as it can without the wanted depth coming before the soak ends, or before the oil is warm enough. That's chosen again after an interruption or an amendment, and the load goes back toward 925 °C if that's quicker. A soak is kept if going back would gain only one tick, which may be rounding.
 - If going to 925 °C would make a thin skin too deep, it's only heated part of the way, or straight to its quench temperature, and may never show as cooling.
 - A load can be held up, and park, during its soak. Its wait limit is rounded up to a tick. Any break starts the wait again, however short it is.
+- A load that's waiting past its limit also parks once parking would no longer leave it too deep, as after an amendment to its allowance. One that's going back toward 925 °C has no soaked time to keep it from parking.
+- When the furnace runs many ticks at once, such a load is judged every 10 furnace minutes, and parks from the tick that its reason to wait ended. A reason that ends and comes back within those minutes may be missed.
 - A power cut holds a load up, so one that's still held up when the power comes back may be parked at once.
 - A load that parked for want of gas is still quenched if it becomes ready while it's hot enough and the oil is ready.
 - An amendment that leaves a load held up doesn't start its wait again. One that makes it held up, by asking for a depth that it already has, starts the wait then.

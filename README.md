@@ -107,6 +107,8 @@ A load with a quench temperature cools to it with the gas still flowing, and mus
 
 A load is held up while the gas supply has failed, or while it has its wanted depth and the oil isn't ready. Once that has lasted for its wait limit without a break, it parks: the gas stops, and the chamber goes to 700 °C, where carbon doesn't spread. It reheats and resumes as soon as it's no longer held up, and can be aborted meanwhile. Neither cooling nor parking counts as an interruption.
 
+Parking costs a load its soak. So one that has soaked time and outlook 1 doesn't park if cooling to 700 °C, reheating and soaking again would leave it too deep. It waits as it would with no limit, and parks at once if it loses its soak or its outlook becomes 2, provided its limit has run out. A long fault still scraps such a load, since it goes on deepening while it waits.
+
 ## Amending an order
 
 Holding registers 0 to 2 and 4 to 6 are only a form, and writing them doesn't change a load that has started. Command 4 gives the load that's being treated the form's wanted depth, allowance, quench temperature and soak time. Its starting carbon and wait limit stay as they were, whatever the form holds. For example, writing 0, 1200, 150, 4, 8500, 1800, 0 from holding register 0 asks for 1.2 mm and a soak of 30 minutes at 850 °C. The form may have been written since the load started, so send all four values with the command.

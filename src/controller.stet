@@ -7,6 +7,10 @@ import ./furnace { can_soak_in_gas, Furnace, TooCoolForGas }
 import ./future
 import ./order { Amendment, Order }
 import ./planner { Forecast }
+import ./units { ticks_per_minute }
+
+// A spared load is judged at least this often, however fast the furnace runs.
+const review_ticks = 10 * ticks_per_minute
 
 pub type Controller {
   pub readonly furnace: Furnace = Furnace.new(),
@@ -29,6 +33,15 @@ pub Controller is Bytes
 pub spec fn Controller.is_forecast_true(self) -> Bool {
   forecast = @forecast else return @furnace.load is none
   forecast.comes_true(planner.repaired(@furnace))
+}
+
+spec fn has_run(first: Furnace, ticks: Int, last: Furnace) -> Bool {
+  future.after(first, ticks) is some(later)
+    and last.chamber.temperature == later.chamber.temperature
+    and (last.chamber == later.chamber or (later.is_spared() and first.faults != Faults {}))
+    and last.oil == later.oil
+    and last.load?.profile == later.load?.profile
+    and last.load?.stage == later.load?.stage
 }
 
 spec fn soaked_once_amended(furnace: Furnace, amendment: Amendment) -> Int? {
@@ -77,19 +90,48 @@ pub fn Controller.set_faults(edit self, faults: Faults) {
 }
 
 pub fn Controller.advance(edit self, ticks: Size) {
-  // Every tick is run, with or without a fault. Planning only changes what comes next.
+  // Every tick is run, with or without a fault. Planning only changes what comes next, except that
+  // it may park a load partway through a fault.
   claim @ticks == old @ticks + ticks
-  claim future.after(old @furnace, ticks) is some(later)
-    and @furnace.chamber == later.chamber
-    and @furnace.oil == later.oil
-    and @furnace.load?.profile == later.load?.profile
-    and @furnace.load?.stage == later.load?.stage
+  claim if old @furnace.faults == Faults {} or old @furnace.load?.order.wait_seconds is none {
+    has_run(old @furnace, ticks, @furnace)
+  }
 
-  @pass_time(ticks)
-  proof the_plan_holds_without_faults(old self, ticks)
+  var left = ticks
+  while left > 0 { left -= @follow_plan(@ticks_to_review(left)) }
+}
+
+// Runs up to this many ticks, and returns how many it ran.
+fn Controller.follow_plan(edit self, ticks: Size) -> Size {
+  claim result <= ticks and @ticks == old @ticks + result
+  claim has_run(old @furnace, result, @furnace)
+
+  done = @pass_time(ticks)
+  proof the_plan_holds_without_faults(old self, done)
 
   // The plan assumed an immediate repair, so it's out of date if a fault has lasted.
   if @furnace.faults != Faults {} { @replan() }
+  done
+}
+
+// A spared load has to park on the tick that it stops being worth sparing. Planning after every
+// tick would be too slow, so this tries a longer run, and halves it if that would go past the tick.
+fn Controller.ticks_to_review(self, most: Size) -> Size {
+  if not awaits_planner(@furnace) { return most }
+  var ticks = min(most, review_ticks)
+  while ticks > 1 {
+    var ahead = copy self
+    _ = ahead.follow_plan(ticks)
+    if ahead.furnace.is_spared() { break }
+    ticks /= 2
+  }
+
+  ticks
+}
+
+// Whether the plan can't say how long the load should wait. With no heat, it cools either way.
+fn awaits_planner(furnace: Furnace) -> Bool {
+  furnace.is_spared() and furnace.faults != Faults {} and not furnace.faults.heater
 }
 
 // Accounts for a power cut that has just ended, and takes up the new setting. One whose length
@@ -134,7 +176,7 @@ pub fn Controller.power_on(edit self, ticks_off: Size?, safe_celsius: SafeCelsiu
   @furnace.set_faults(faults.without_power())
   proof future.a_load_waits_out_a_power_cut(@furnace, ticks)
   proof future.still_oil_spoils_a_quench(@furnace, ticks)
-  @pass_time(ticks)
+  _ = @pass_time(ticks)
   if ticks_off is none { @furnace.forget_soak() }
 
   @furnace.set_safe_temperature(safe_celsius)
@@ -142,11 +184,13 @@ pub fn Controller.power_on(edit self, ticks_off: Size?, safe_celsius: SafeCelsiu
   @replan()
 }
 
-fn Controller.pass_time(edit self, ticks: Size) {
+// Returns how many ticks passed. That's fewer if the planner has to decide whether to park a load.
+fn Controller.pass_time(edit self, ticks: Size) -> Size {
   // Skipping idle ticks gives the same furnace as running them all.
-  claim future.after(old @furnace, ticks) == @furnace
+  claim future.after(old @furnace, result) == @furnace
+  claim result == ticks or (0 < result < ticks and awaits_planner(@furnace))
 
-  @ticks += ticks
+  var passed = ticks
   for done in 1..=ticks {
     invariant future.after(old @furnace, done - 1) == @furnace
 
@@ -161,9 +205,17 @@ fn Controller.pass_time(edit self, ticks: Size) {
       @furnace.count_time(ticks - done)
       proof future.idle_stays_idle(previous, ticks - done + 1)
       proof future.ticks_add_up(old @furnace, done - 1, ticks - done + 1)
-      return
+      break
+    }
+
+    if awaits_planner(@furnace) and not unchanged.is_spared() {
+      passed = done
+      break
     }
   }
+
+  @ticks += passed
+  passed
 }
 
 fn Controller.replan(edit self) { @forecast = planner.plan(edit @furnace) }

@@ -332,6 +332,21 @@ test "a soaked load never parks if that scraps it while waiting wouldn't, and ot
   expect_forecast_comes_true(limited)
 }
 
+test "a soaked load waits for cold oil if parking would scrap it, and its outlook allows for that" {
+  (allowance, parks) = each((50, false), (150, true))
+  order = Order { ..gears, depth: 600, allowance, quench_tenths: 8_500, soak_seconds: 7_200 }
+  var controller = held_up_in_soak(
+    Order { ..order, wait_seconds: 60 },
+    percent: 95,
+    each(HoldUp.cold_oil, HoldUp.cold_oil_and_no_gas),
+  )
+
+  for _ in 0..6 { controller.advance(1) }
+
+  expect controller.forecast?.verdict == :meets_order and controller.will_park() == parks
+  expect_forecast_comes_true(controller)
+}
+
 test "a soaked load that's ahead of oil that's warming up cools early, and doesn't park" {
   var controller = Controller()
   controller.set_faults(Faults { oil_heater: true })
@@ -368,7 +383,9 @@ test "skipping the ticks that change nothing gives the same furnace" {
   var furnace = copy controller.furnace
   for _ in 0..100 * ticks_per_hour { furnace.tick() }
 
-  controller.pass_time(100 * ticks_per_hour)
+  var left = 100 * ticks_per_hour
+  while left > 0 { left -= controller.pass_time(left) }
+
   expect controller.furnace == furnace
 }
 
@@ -410,6 +427,7 @@ fn Controller.try_to_amend(edit self, amendment: Amendment) {
   }
 
   expect @furnace.chamber == before.furnace.chamber
+    or (before.furnace.is_spared() and @furnace.is_parked())
   expect @load().profile == before.load().profile
   expect @load().elapsed_ticks == before.load().elapsed_ticks
   expect @load().interruptions == before.load().interruptions

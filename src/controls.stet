@@ -170,7 +170,8 @@ pub fn apply(edit state: State, write: modbus.Write) {
       and after.order.wait_seconds == before.order.wait_seconds
       and after.elapsed_ticks == before.elapsed_ticks
       and after.interruptions == before.interruptions
-      and state.controller.furnace.chamber == old state.controller.furnace.chamber
+      and (state.controller.furnace.chamber == old state.controller.furnace.chamber
+        or ((old state).controller.furnace.is_spared() and state.controller.furnace.has_parked()))
   }
 
   match write {

@@ -101,6 +101,10 @@ pub type Furnace {
         }
     }
   }
+  // Only these spare a load or park it, while its wait goes on.
+  claim every pub method except [amend, stop_sparing, tick] {
+    if @has_run_out_of_time() { @has_parked() == (old self).has_parked() }
+  }
   // No command cuts a purge short.
   claim every method except [tick] {
     if old @chamber.atmosphere is :purging(_) { @chamber.atmosphere == old @chamber.atmosphere }
@@ -178,11 +182,19 @@ spec fn Furnace.is_kept_waiting(self) -> Bool {
     and (@faults.gas_supply or (load.profile.depth() >= load.order.depth and not is_oil_ready))
 }
 
-pub spec fn Furnace.has_parked(self) -> Bool {
+pub spec fn Furnace.has_run_out_of_time(self) -> Bool {
   @load is some(load)
     and load.stage is :treating
     and load.order.wait_seconds is some(limit)
     and 10 * load.held_up_ticks >= limit
+}
+
+pub spec fn Furnace.has_parked(self) -> Bool {
+  @has_run_out_of_time() and @load?.is_spared == false
+}
+
+pub spec fn Furnace.has_soaked_time(self) -> Bool {
+  @load is some(load) and load.ticks_to_cooling == 0 and load.soaked_ticks > 0
 }
 
 spec fn has_wanted_skin(load: Load) -> Bool {
@@ -215,6 +227,10 @@ pub fn Furnace.new() -> Furnace { Furnace {} }
 pub fn Furnace.is_treating(self) -> Bool { @load is some(load) and load.stage is :treating }
 
 pub fn Furnace.is_parked(self) -> Bool { @load is some(load) and load.is_parked() }
+
+pub fn Furnace.is_spared(self) -> Bool {
+  @load is some(load) and load.has_reached_wait_limit() and load.is_spared
+}
 
 pub fn Furnace.is_soaking(self) -> Bool {
   @load is some(load) and load.soaks_at(@chamber.temperature)
@@ -278,7 +294,10 @@ pub fn Furnace.amend(edit self, amendment: Amendment) {
 
   was_held_up = load.is_held_up(@oil, @faults)
   load.change_order(order, @chamber.temperature)
-  if was_held_up and not load.is_held_up(@oil, @faults) { load.held_up_ticks = 0 }
+  if was_held_up and not load.is_held_up(@oil, @faults) { load.end_wait() }
+
+  // This may put back a slip that parked the load, so the planner has to decide again.
+  if load.has_reached_wait_limit() and load.soaked_ticks > 0 { load.is_spared = true }
 }
 
 // Gives up on the load, which cools under nitrogen and is never quenched.
@@ -312,6 +331,19 @@ pub fn Furnace.cool_after(edit self, ticks: Size) {
   if edit @load is some(load) { load.ticks_to_cooling = ticks }
 }
 
+pub fn Furnace.plan_to_spare(edit self, is_to_be_spared: Bool) {
+  if edit @load is some(load) { load.is_to_be_spared = is_to_be_spared }
+}
+
+// Parks a load whose wait limit has run out.
+pub fn Furnace.stop_sparing(edit self) {
+  claim @has_parked() == (old self).has_run_out_of_time()
+
+  edit load = @load else return
+  load.is_spared = false
+  if load.is_parked() { @chamber.shut_off_gas() }
+}
+
 pub fn Furnace.forget_soak(edit self) {
   claim if @load is some(load) { load.soaked_ticks == 0 and load.soak_temperatures.is_empty() }
 
@@ -334,7 +366,7 @@ pub fn Furnace.set_faults(edit self, faults: Faults) {
 
   was_held_up = @is_held_up()
   @faults = faults
-  if was_held_up and not @is_held_up() and edit @load is some(load) { load.held_up_ticks = 0 }
+  if was_held_up and not @is_held_up() and edit @load is some(load) { load.end_wait() }
 }
 
 pub fn Furnace.set_safe_temperature(edit self, celsius: SafeCelsius) {
@@ -449,13 +481,23 @@ pub fn Furnace.tick(edit self) {
     }
   }
 
-  // A wait grows by each tick that's spent held up, until the load parks.
+  // A wait grows by each tick that's spent held up, until its limit.
   claim if old @load is some(before) and @load is some(after) and after.stage is :treating {
     if (old self).is_kept_waiting() and @is_kept_waiting() {
-      after.held_up_ticks == before.held_up_ticks + if (old self).has_parked() { 0 } else { 1 }
+      after.held_up_ticks
+        == before.held_up_ticks + if (old self).has_run_out_of_time() { 0 } else { 1 }
     } else {
       after.held_up_ticks == 0
     }
+  }
+
+  // From then on a load is parked, unless it has soaked time and is spared. Time alone never
+  // spares a parked load, and during a fault it never parks one that has soaked time.
+  claim if @has_run_out_of_time() and old @load is some(before) {
+    @has_parked()
+      == (not @has_soaked_time()
+        or (old self).has_parked()
+        or not ((old self).has_run_out_of_time() or before.is_to_be_spared or @faults != Faults {}))
   }
 
   // A parked load's chamber gets nearer to 700 degrees, and then stays there.
@@ -482,11 +524,12 @@ pub fn Furnace.tick(edit self) {
     return
   }
 
-  load.count_tick(
-    began_at,
-    @chamber.temperature,
-    has_waited: was_held_up and load.is_held_up(@oil, @faults),
-  )
+  load.count_tick(began_at, ended_at: @chamber.temperature)
+  if was_held_up and load.is_held_up(@oil, @faults) {
+    load.count_wait(@faults)
+  } else {
+    load.end_wait()
+  }
 
   if load.is_parked() {
     @chamber.shut_off_gas()

@@ -9,7 +9,7 @@ import ./units { degree, Temperature, tick_seconds, ticks_per_minute, working_te
 pub const quench_ticks = 15 * ticks_per_minute
 
 // This is too cool for carbon to spread, and below any safe temperature.
-const parking_temperature = 700 * degree
+pub const parking_temperature = 700 * degree
 
 // How much richer the gas is made for each part of carbon that the surface lacks.
 const surface_gain = 10
@@ -33,6 +33,9 @@ pub data Load {
   // The temperature as each tick began since a soak did, with the latest last, whatever was ordered
   // then. An amendment counts the soak again from these. Old data may lack the earliest.
   soak_temperatures: List<Temperature> = [],
+  // A load is spared if it waits on past its wait limit, because parking would scrap it.
+  is_spared: Bool = false,
+  is_to_be_spared: Bool = false,  // This is the plan for a wait that comes with no fault.
 }
 
 pub Load is Bytes { removed = ["keeps_soak"] }
@@ -51,9 +54,16 @@ pub fn Load.is_held_up(self, oil: Oil, faults: Faults) -> Bool {
   faults.gas_supply or (not oil.is_ready(faults) and @order.has_depth(@profile))
 }
 
-pub fn Load.is_parked(self) -> Bool {
+pub fn Load.has_reached_wait_limit(self) -> Bool {
   limit = @order.wait_seconds else return false
   @stage is :treating and @held_up_ticks >= limit.ceil_div(tick_seconds)
+}
+
+pub fn Load.is_parked(self) -> Bool { @has_reached_wait_limit() and not @is_spared }
+
+pub fn Load.end_wait(edit self) {
+  @held_up_ticks = 0
+  @is_spared = false
 }
 
 // The carbon potential that the load wants of the gas. Once enriching has stopped, that's just
@@ -101,12 +111,21 @@ pub fn Load.change_order(edit self, order: Order, temperature: Temperature) {
   @order = order
 }
 
-// Counts a tick of treatment, given the temperatures that it began and ended at, and whether all of
-// it was spent held up.
-pub fn Load.count_tick(edit self, began_at: Temperature, ended_at: Temperature, has_waited: Bool) {
+// Counts a tick of treatment, given the temperatures that it began and ended at.
+pub fn Load.count_tick(edit self, began_at: Temperature, ended_at: Temperature) {
   @count_soak(began_at, ended_at)
   if @ticks_to_cooling > 0 { @ticks_to_cooling -= 1 }
-  if not has_waited { @held_up_ticks = 0 } else if not @is_parked() { @held_up_ticks += 1 }
+}
+
+// Counts a tick that was all spent held up. No plan foresees a fault that lasts, so during one a
+// load with soaked time is spared until the planner has decided.
+pub fn Load.count_wait(edit self, faults: Faults) {
+  if not @has_reached_wait_limit() {
+    @held_up_ticks += 1
+    @is_spared = @has_reached_wait_limit() and (@is_to_be_spared or faults != Faults {})
+  }
+
+  if @usable_soak_ticks() == 0 { @is_spared = false }
 }
 
 fn Load.count_soak(edit self, began_at: Temperature, ended_at: Temperature) {

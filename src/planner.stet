@@ -4,7 +4,7 @@ import ./carbon { Carbon, Depth }
 import ./faults { Faults }
 import ./furnace { Furnace }
 import ./future
-import ./load { Load, Verdict }
+import ./load { Load, parking_temperature, Verdict }
 import ./order { ideal_surface }
 import ./units { ticks_per_hour }
 
@@ -34,8 +34,8 @@ pub spec fn Forecast.describes(self, ended: Load) -> Bool {
       or (ended.profile.depth() == @depth and ended.profile.surface() == @surface))
 }
 
-// Sets when to stop enriching and when to start cooling, and returns what will come of that, or
-// none if there's no load.
+// Sets when to stop enriching, when to start cooling and whether to park, and returns what will
+// come of that, or none if there's no load.
 pub fn plan(edit furnace: Furnace) -> Forecast? {
   claim if result is some(expected) {
     expected.comes_true(repaired(furnace))
@@ -46,8 +46,28 @@ pub fn plan(edit furnace: Furnace) -> Forecast? {
   // No plan takes soaked time away. Only leaving the band does.
   claim furnace.load?.soaked_ticks == old furnace.load?.soaked_ticks
 
+  // A load only waits past its limit while it has soaked time and can still meet its order.
+  claim if furnace.has_run_out_of_time() and not furnace.has_parked() {
+    furnace.has_soaked_time() and result?.verdict == :meets_order
+  }
+
   if furnace.load is none { return none }
-  if furnace.is_treating() { follow(edit furnace, best_schedule(repaired(furnace))) }
+  expected = plan_ahead(edit furnace)
+  if not furnace.is_spared() or should_spare(furnace, expected) { return expected }
+  furnace.stop_sparing()
+  plan_ahead(edit furnace)
+}
+
+// Plans all that will follow a repair.
+fn plan_ahead(edit furnace: Furnace) -> Forecast {
+  claim result.comes_true(repaired(furnace))
+
+  if furnace.is_treating() {
+    furnace.plan_to_spare(false)  // so that the last plan has no say in this one
+    follow(edit furnace, best_schedule(repaired(furnace)))
+    furnace.plan_to_spare(should_spare_later(repaired(furnace)))
+  }
+
   forecast(repaired(furnace))
 }
 
@@ -58,7 +78,7 @@ pub fn repaired(take furnace: Furnace) -> Furnace {
     and result.chamber == old furnace.chamber
     and result.oil == old furnace.oil
     and if old furnace.load is some(before) {
-      result.load == before or result.load == Load { ..before, held_up_ticks: 0 }
+      result.load == before or result.load == Load { ..before, held_up_ticks: 0, is_spared: false }
     } else {
       result.load is none
     }
@@ -66,6 +86,34 @@ pub fn repaired(take furnace: Furnace) -> Furnace {
   furnace.set_faults(Faults {})
   furnace
 }
+
+// ## Parking
+
+// Whether a load that has reached its wait limit should wait on, given what's expected if it does.
+fn should_spare(furnace: Furnace, expected: Forecast) -> Bool {
+  load_in(furnace).usable_soak_ticks() > 0
+    and expected.verdict is :meets_order
+    and forecast_after_parking(furnace).verdict is :too_deep
+}
+
+// Even with no faults, a load may reach its wait limit while the oil warms up.
+fn should_spare_later(take furnace: Furnace) -> Bool {
+  furnace.plan_to_spare(true)
+  later = run_until(furnace, ahead => ahead.is_spared() or ahead.oil.is_ready(ahead.faults))
+  later.is_spared() and should_spare(later, forecast(later))
+}
+
+// What would come of parking now, and resuming once the load has cooled all the way.
+fn forecast_after_parking(take furnace: Furnace) -> Forecast {
+  furnace.set_faults(Faults { gas_supply: true, oil_level: true })  // These keep it parked.
+  furnace.stop_sparing()
+  var cooled =
+    repaired(run_until(furnace, ahead => ahead.chamber.temperature <= parking_temperature))
+  follow(edit cooled, best_schedule(cooled))
+  forecast(cooled)
+}
+
+// ## Enriching and cooling
 
 // How much longer to enrich, and to head for the working temperature.
 data Schedule { enrich_ticks: Size, cool_ticks: Size }
@@ -176,6 +224,8 @@ fn has_depth(furnace: Furnace) -> Bool {
   load = load_in(furnace)
   load.order.has_depth(load.profile)
 }
+
+// ## Running ahead
 
 fn forecast(furnace: Furnace) -> Forecast {
   claim result.comes_true(furnace)

@@ -276,6 +276,44 @@ test "in a long fault, a soaked load parks once it's too deep, or at its limit i
   expect controller.has_depth_of_about(depth) and controller.input(1) == outlook
 }
 
+// Its limit ran out about five minutes ago.
+fn waiting_past_its_limit() -> Controller {
+  var controller = running_until(21_000, Order { ..thin_gears, wait_seconds: 600 })
+  controller.set_faults(Faults { oil_level: true })
+  controller.run_until(22_000)
+  expect controller.inputs(0, 2) == [5, 1] and controller.input(19) > 0
+  controller
+}
+
+test "a load that's waiting past its limit parks as soon as it loses its soak" {
+  var controller = waiting_past_its_limit()
+  controller.set_faults(Faults { oil_level: true, heater: true })
+  while controller.input(24) == 0 {
+    expect controller.input(0) == 4
+    controller.advance(1)
+  }
+
+  expect controller.input(0) == 11
+}
+
+test "it waits on through a short power cut, but not through one that may have broken its soak" {
+  (ticks_off, phase): (Size?, Int) = each((0, 5), (3, 5), (60, 11), (none, 11))
+  var controller = waiting_past_its_limit()
+  controller.power_on(ticks_off, 760)
+  expect controller.input(0) == phase
+}
+
+test "a load that parked before its soak stays parked as it cools through the band" {
+  var controller = started(Order { ..thin_gears, wait_seconds: 60 })
+  _ = controller.run_to_phase(9)
+  controller.set_faults(Faults { gas_supply: true })
+  expect controller.run_to_phase(11) == [4, 11]
+  while controller.input(16) > 8_400 {
+    controller.run_for(60)
+    expect controller.input(0) == 11
+  }
+}
+
 // ## Amendments
 
 const unchanged = Amendment {
@@ -430,6 +468,27 @@ test "a slip that's put back before the chamber leaves the band costs nothing" {
   expect left == 570 and controller.input(24) == left - seconds
   expect controller.finish() == [10, 6, 7] and is_about(controller.now(), 22_020)
   expect 600 <= controller.input(8) <= 605 and controller.input(1) == 1
+}
+
+test "a slip may park a load that's waiting past its limit, and putting it back saves the soak" {
+  var controller = waiting_past_its_limit()
+  controller.amend(
+    each(
+      Amendment { ..thin_again, allowance: 10 },
+      Amendment { ..thin_again, allowance: 500 },
+      Amendment { ..thin_again, quench_tenths: 8_600 },
+      Amendment { ..thin_again, quench_tenths: none },
+    )
+  )
+
+  expect controller.input(0) == 11 and controller.inputs(19, 2) == [0, 900]
+  controller.run_for(30)
+  controller.amend(thin_again)
+  controller.run_for(600)
+  expect controller.inputs(0, 2) == [5, 1] and controller.input(24) == 0
+
+  controller.set_faults(Faults {})
+  expect controller.finish().last_items(2) == [6, 7] and controller.input(1) == 1
 }
 
 test "a slip that takes the chamber out of the band starts the soak again" {

@@ -49,7 +49,7 @@ pub proof fn the_phase_is_shown(controller: Controller) {
   spec furnace = controller.furnace
   claim if furnace.load is some(load) {
     input_register(controller, 0) == match load.stage {
-      :treating if load.order.wait_seconds is some(limit) and 10 * load.held_up_ticks >= limit => 11
+      :treating if furnace.has_parked() => 11
       :treating if furnace.faults.heater or furnace.faults.gas_supply => 4
       :treating
         if load.order.is_skin_complete(load.profile)
