@@ -35,10 +35,14 @@ pub spec fn Controller.is_forecast_true(self) -> Bool {
   forecast.comes_true(planner.repaired(@furnace))
 }
 
+spec fn may_park_in_fault(furnace: Furnace) -> Bool {
+  furnace.faults != Faults {} and furnace.load is some(load) and load.order.wait_seconds is not none
+}
+
 spec fn has_run(first: Furnace, ticks: Int, last: Furnace) -> Bool {
   future.after(first, ticks) is some(later)
     and last.chamber.temperature == later.chamber.temperature
-    and (last.chamber == later.chamber or (later.is_spared() and first.faults != Faults {}))
+    and (last.chamber == later.chamber or (may_park_in_fault(first) and last.has_parked()))
     and last.oil == later.oil
     and last.load?.profile == later.load?.profile
     and last.load?.stage == later.load?.stage
@@ -68,6 +72,10 @@ pub fn Controller.amend(edit self, amendment: Amendment) {
     @furnace.load?.soaked_ticks == soaked_once_amended(old @furnace, amendment)
   }
 
+  // It only starts a purge by parking a load that was spared.
+  claim @furnace.chamber == old @furnace.chamber
+    or ((old @furnace).is_spared() and @furnace.has_parked())
+
   @furnace.amend(amendment)
   @replan()
 }
@@ -93,21 +101,30 @@ pub fn Controller.advance(edit self, ticks: Size) {
   // Every tick is run, with or without a fault. Planning only changes what comes next, except that
   // it may park a load partway through a fault.
   claim @ticks == old @ticks + ticks
-  claim if old @furnace.faults == Faults {} or old @furnace.load?.order.wait_seconds is none {
-    has_run(old @furnace, ticks, @furnace)
-  }
+  claim if not may_park_in_fault(old @furnace) { has_run(old @furnace, ticks, @furnace) }
 
   var left = ticks
-  while left > 0 { left -= @follow_plan(@ticks_to_review(left)) }
+  while left > 0 {
+    invariant @ticks == old @ticks + ticks - left
+    invariant if (old self).is_forecast_true() { @is_forecast_true() }
+    invariant if not may_park_in_fault(old @furnace) {
+      (left == ticks and self == old self) or (left == 0 and has_run(old @furnace, ticks, @furnace))
+    }
+
+    left -= @follow_plan(@ticks_to_review(left))
+  }
 }
 
 // Runs up to this many ticks, and returns how many it ran.
 fn Controller.follow_plan(edit self, ticks: Size) -> Size {
   claim result <= ticks and @ticks == old @ticks + result
+  claim result == ticks or may_park_in_fault(old @furnace)
   claim has_run(old @furnace, result, @furnace)
+  claim if (old self).is_forecast_true() { @is_forecast_true() }
 
   done = @pass_time(ticks)
   proof the_plan_holds_without_faults(old self, done)
+  proof future.time_brings_no_load_or_fault(old @furnace, done)
 
   // The plan assumed an immediate repair, so it's out of date if a fault has lasted.
   if @furnace.faults != Faults {} { @replan() }

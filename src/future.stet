@@ -40,7 +40,7 @@ pub proof fn an_ended_cycle_stays_ended(furnace: Furnace, ticks: Int) {
 
 pub proof fn time_brings_no_load_or_fault(furnace: Furnace, ticks: Int) {
   claim if after(furnace, ticks) is some(later) {
-    later.faults == furnace.faults and (later.load is none) == (furnace.load is none)
+    later.faults == furnace.faults and later.load?.order == furnace.load?.order
   }
 }
 

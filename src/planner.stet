@@ -43,8 +43,25 @@ pub fn plan(edit furnace: Furnace) -> Forecast? {
     furnace.load is none
   }
 
-  // No plan takes soaked time away. Only leaving the band does.
-  claim furnace.load?.soaked_ticks == old furnace.load?.soaked_ticks
+  // It changes nothing else of a load, so no plan takes soaked time away.
+  claim if old furnace.load is some(before) {
+    furnace.load is some(after)
+      and after == Load {
+        ..before,
+        enrich_ticks_left: after.enrich_ticks_left,
+        ticks_to_cooling: after.ticks_to_cooling,
+        is_spared: after.is_spared,
+        is_to_be_spared: after.is_to_be_spared,
+      }
+  } else {
+    furnace.load is none
+  }
+
+  // It only stops the gas by parking a load that was spared.
+  claim furnace.chamber == old furnace.chamber
+    or (old furnace.chamber.atmosphere is :process_gas
+      and (old furnace).is_spared()
+      and furnace.has_parked())
 
   // A load only waits past its limit while it has soaked time and can still meet its order.
   claim if furnace.has_run_out_of_time() and not furnace.has_parked() {
@@ -240,12 +257,12 @@ fn forecast(furnace: Furnace) -> Forecast {
 }
 
 fn run_until(furnace: Furnace, is_done: fn(Furnace) -> Bool) -> Furnace {
-  claim result.load is not none and is_done(result)
+  claim (result.load is none) == (furnace.load is none) and is_done(result)
 
   // If it stops by the end of the cycle, the load's own count says how many ticks were run.
-  claim if every other: Furnace { other.load?.is_running() != false or is_done(other) } {
-    furnace.load is some(first)
-      and result.load is some(last)
+  claim if every other: Furnace { other.load?.is_running() != false or is_done(other) }
+      and furnace.load is some(first) {
+    result.load is some(last)
       and last.elapsed_ticks >= first.elapsed_ticks
       and future.after(furnace, last.elapsed_ticks - first.elapsed_ticks) == result
   }
