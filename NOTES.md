@@ -30,7 +30,7 @@
 - If going to 925 °C would make a thin skin too deep, it's only heated part of the way, or straight to its quench temperature, and may never show as cooling.
 - A load can be held up, and park, during its soak. Its wait limit is rounded up to a tick. Any break starts the wait again, however short it is.
 - A load that's waiting past its limit also parks once parking would no longer leave it too deep, as after an amendment to its allowance. One that's going back toward 925 °C has no soaked time to keep it from parking.
-- When the furnace runs many ticks at once, such a load is judged every 10 furnace minutes, and parks from the tick that its reason to wait ended. A reason that ends and comes back within those minutes may be missed.
+- When the furnace runs many ticks at once, such a load is judged after 10 furnace minutes of them, and then at gaps that double. It parks from the tick that its reason to wait ended, but a reason that ends and comes back inside one gap is missed.
 - A power cut holds a load up, so one that's still held up when the power comes back may be parked at once.
 - A load that parked for want of gas is still quenched if it becomes ready while it's hot enough and the oil is ready.
 - An amendment that leaves a load held up doesn't start its wait again. One that makes it held up, by asking for a depth that it already has, starts the wait then.

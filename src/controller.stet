@@ -9,8 +9,9 @@ import ./order { Amendment, Order }
 import ./planner { Forecast }
 import ./units { ticks_per_minute }
 
-// A spared load is judged at least this often, however fast the furnace runs.
-const review_ticks = 10 * ticks_per_minute
+// When many ticks are run at once, a spared load is judged after this many, and then ever less
+// often. Without gas a thin skin can be spared for good, and it changes ever more slowly.
+const first_review_ticks = 10 * ticks_per_minute
 
 pub type Controller {
   pub readonly furnace: Furnace = Furnace.new(),
@@ -103,7 +104,7 @@ pub fn Controller.advance(edit self, ticks: Size) {
   claim @ticks == old @ticks + ticks
   claim if not may_park_in_fault(old @furnace) { has_run(old @furnace, ticks, @furnace) }
 
-  var left = ticks
+  var left = ticks, stride = first_review_ticks
   while left > 0 {
     invariant @ticks == old @ticks + ticks - left
     invariant if (old self).is_forecast_true() { @is_forecast_true() }
@@ -111,7 +112,13 @@ pub fn Controller.advance(edit self, ticks: Size) {
       (left == ticks and self == old self) or (left == 0 and has_run(old @furnace, ticks, @furnace))
     }
 
-    left -= @follow_plan(@ticks_to_review(left))
+    if awaits_planner(@furnace) {
+      done = @follow_plan(@ticks_to_review(min(left, stride)))
+      left -= done
+      stride += done
+    } else {
+      left -= @follow_plan(left)
+    }
   }
 }
 
@@ -132,18 +139,24 @@ fn Controller.follow_plan(edit self, ticks: Size) -> Size {
 }
 
 // A spared load has to park on the tick that it stops being worth sparing. Planning after every
-// tick would be too slow, so this tries a longer run, and halves it if that would go past the tick.
+// tick would be too slow, so this only looks for that tick if the whole run would go past it.
 fn Controller.ticks_to_review(self, most: Size) -> Size {
-  if not awaits_planner(@furnace) { return most }
-  var ticks = min(most, review_ticks)
-  while ticks > 1 {
-    var ahead = copy self
-    _ = ahead.follow_plan(ticks)
-    if ahead.furnace.is_spared() { break }
-    ticks /= 2
+  claim result <= most
+
+  if most == 1 or @is_spared_after(most) { return most }
+  var low = 1, high = most
+  while low < high {
+    middle = (low + high) / 2
+    if @is_spared_after(middle) { low = middle + 1 } else { high = middle }
   }
 
-  ticks
+  high
+}
+
+fn Controller.is_spared_after(self, ticks: Size) -> Bool {
+  var ahead = copy self
+  _ = ahead.follow_plan(ticks)
+  ahead.furnace.is_spared()
 }
 
 // Whether the plan can't say how long the load should wait. With no heat, it cools either way.

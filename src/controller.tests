@@ -347,6 +347,23 @@ test "a soaked load waits for cold oil if parking would scrap it, and its outloo
   expect_forecast_comes_true(controller)
 }
 
+test "a thin skin that's spared through a week without gas still ends as forecast" {
+  set_time_limit(120s)
+  order = Order {
+    starting_carbon: 124,
+    depth: 333,
+    allowance: 25,
+    quench_tenths: 8_806,
+    soak_seconds: 6_976,
+    wait_seconds: 1_622,
+  }
+
+  var controller = held_up_in_soak(order, percent: 50, :no_gas)
+  controller.advance(7 * 24 * ticks_per_hour)
+  expect controller.furnace.is_spared() and controller.forecast?.verdict == :meets_order
+  expect_forecast_comes_true(controller)
+}
+
 test "a soaked load that's ahead of oil that's warming up cools early, and doesn't park" {
   var controller = Controller()
   controller.set_faults(Faults { oil_heater: true })
