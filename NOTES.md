@@ -34,7 +34,7 @@
 - A power cut holds a load up, so one that's still held up when the power comes back may be parked at once.
 - A load that parked for want of gas is still quenched if it becomes ready while it's hot enough and the oil is ready.
 - An amendment that leaves a load held up doesn't start its wait again. One that makes it held up, by asking for a depth that it already has, starts the wait then.
-- A soak is over for good once the chamber is outside 825 to 905 °C, where no order's band reaches. The next begins as the first did, so an amendment doesn't count the time on the way to it.
+- A soak begins with its first whole tick in the band. It's over for good once the chamber is outside 825 to 905 °C, where no order's band reaches. The next begins as the first did, so an amendment doesn't count the time on the way to it.
 - Time that was soaked under a build without command 4 has no record of its temperatures, so it only counts while the quench temperature stays the same.
 - A load that's reheating to its quench temperature shows the phases that it would on the way to 925 °C. One whose soak is complete shows as soaking until its skin is complete too.
 - Carbon keeps spreading without gas, down to 727 °C.

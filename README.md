@@ -124,7 +124,7 @@ A load can be amended any number of times, including while it's interrupted, wai
 All of these are in src/.
 - **carbon** is the diffusion, **chamber** has the heat and gas valves, and **oil** is the quench tank.
 - **furnace** joins them around a **load** and its **order**, and has the interlocks.
-- **planner** runs copies of the furnace ahead, **controller** decides when to plan again, and **pace** keeps time.
+- **planner** runs copies of the furnace ahead, to choose when to enrich, cool and park, **controller** decides when to plan again, and **pace** keeps time.
 - **modbus** is the wire format, **controls** and **readings** are the addresses, and **talk** serves a connection.
 - **future** and **register_map** only serve the proofs. One says what a furnace does when it's left alone, and the other has the tables of inputs above as claims.
 
@@ -146,17 +146,18 @@ The furnace moves in ticks of 10 furnace seconds.
 - Downtime has an unknown length just when the date is earlier than at the last saved tick. Such a power cut leaves no soaked time, and no record for an amendment to count.
 
 **Parking**
-- A load parks just when it has been held up for its wait limit without a break, in whole ticks, and stops being parked as soon as it isn't held up.
+- A load only parks once it has been held up for its wait limit without a break, in whole ticks, and stops being parked as soon as it isn't held up.
+- It does park then, unless it has soaked time, and it parks on the tick that it loses that. Each new plan leaves it waiting only if it has soaked time and outlook 1. Whether parking would leave it too deep is only tested.
 - A parked load gets no process gas. Its chamber moves toward 700 °C and stays there, unless the heater has failed. Once that's below 727 °C, its profile stays the same for as long as it's parked.
 
 **Amending**
-- Command 4 gives a load the form's wanted depth, allowance, quench temperature and soak time, including any that are in the same request. The load keeps its starting carbon, wait limit, profile, cycle time and count of interruptions, and no purge starts.
+- Command 4 gives a load the form's wanted depth, allowance, quench temperature and soak time, including any that are in the same request. The load keeps its starting carbon, wait limit, profile, cycle time and count of interruptions. No purge starts, unless it parks a load that was waiting past its limit.
 - No other write changes the order of a load that has started, and writing the form with no command doesn't change the furnace at all.
 - An amendment is only accepted if it has a wanted depth, the load is being treated, and any quench temperature is above the safe one.
-- A load's soaked time is the time since a soak began, back to when the chamber was last outside the band that's now ordered. No amendment or plan changes the record of temperatures that it's counted from. At a new quench temperature, that leaves out time that was soaked under a build without command 4.
+- A load's soaked time is the time since a soak began, back to when the chamber was last outside the band that's now ordered, up to the longest soak. A soak is over once the chamber is outside 825 to 905 °C. No amendment or plan changes the record of temperatures that it's counted from. At a new quench temperature, that leaves out time that was soaked under a build without command 4.
 
 **Carbon**
-- Until the quench, every tick that the furnace is given works on the profile, with the heat and gas that there are then. No command changes a load's profile.
+- Until the quench, every tick that the furnace is given works on the profile, with the heat and gas that there are then. For a load with a wait limit during a fault, that's proved of each run of ticks between two plans. No command changes a load's profile.
 - A load's total carbon only changes while process gas flows. During a power cut, a load gains none and isn't moved to the oil.
 
 **The forecast**
@@ -178,8 +179,9 @@ The proofs don't rule out a panic. They also measure depth with the program's ow
 - How fast the chamber and the oil heat and cool, that a load is brought to its quench temperature when it's planned to be, the gas's carbon potential, and the count of interruptions.
 - The choice of when to stop enriching and when to start cooling, and that an undisturbed load of any depth meets its order, unless its soak alone makes it too deep. For orders up to 0.7 mm, the tests also look for other times that would save a load that's expected to go too deep, or finish a soaked one much sooner. They do that for amended orders of about that depth too.
 - That every cycle ends. The tests need it to take under a week from a repair, with drawn orders, profiles and temperatures. They also draw interruptions and amendments for orders of every depth.
-- That the furnace is given the right number of ticks, both while it runs and across restarts, and that the options reach it.
-- That a load only gives up its soak to go back toward 925 °C if that finishes it sooner.
+- That the furnace is given the right number of ticks, both while it runs and across restarts, and that the options reach it. That includes keeping the safe temperature when none is given, and telling the furnace that an outage's length is unknown.
+- That a load only gives up its soak to go back toward 925 °C if that finishes it sooner, and that a slip that's put back in time doesn't make it do so.
+- That a soaked load waits past its limit just while parking would leave it too deep and its outlook is 1, at any speed. Drawn loads of up to 0.7 mm are compared with ones that have no limit.
 - That a request's header is read rightly, and that the request reaches the right table and addresses.
 - That a write that includes the command register is accepted when it should be, as with a start or an amendment. Also that commands 2 and 3 abort and unload, and which exception a refusal gets.
 - That confirmed writes survive crashes, and that refused ones change nothing.

@@ -281,10 +281,13 @@ pub fn Furnace.amend(edit self, amendment: Amendment) {
         or (amendment.quench_tenths is some(tenths) and tenths > 10 * @chamber.safe_celsius)))
   claim if fails { self == old self }
 
-  // At the same quench temperature, even soaked time that old data didn't record is kept.
+  // Soaked time that old data didn't record only counts at the same quench temperature.
   claim if old @load is some(before) and @load is some(after) {
-    after.order.quench_tenths != before.order.quench_tenths
-      or after.soaked_ticks == before.soaked_ticks
+    if after.order.quench_tenths == before.order.quench_tenths {
+      after.soaked_ticks == before.soaked_ticks
+    } else {
+      after.soaked_ticks <= after.soak_temperatures.size
+    }
   }
 
   edit load = @load else fail WrongState {}

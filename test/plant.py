@@ -128,6 +128,18 @@ def the_slowest_order_is_met_when_it_comes_as_an_amendment():
         assert plant.read(4, 1, 8) == [1, 0, 0, *divmod(total, 1 << 16), 0, 0, 3000]
 
 
+def the_slowest_order_waits_past_its_limit_until_it_is_too_deep():
+    with server("--data", "spared", "--speed", "100000", "--safe-temperature", "829"):
+        plant = Client()
+        plant.set_coil(4, True)
+        plant.write(0, [50, 3000, 10, 1, 8300, 7200, 60])
+        plant.wait_for_phase(11)
+        assert plant.read(4, 8, 1)[0] > 3010
+
+    with server("--data", "spared"):
+        assert Client().read(4, 17, 1) == [8290]
+
+
 def every_function_is_answered_at_every_size():
     rng = random.Random(1)
     with server("--data", "sizes"):
@@ -153,5 +165,6 @@ an_order_survives_a_restart()
 the_slowest_order_is_met_after_losing_heat()
 the_slowest_soaked_order_is_met_after_parking()
 the_slowest_order_is_met_when_it_comes_as_an_amendment()
+the_slowest_order_waits_past_its_limit_until_it_is_too_deep()
 every_function_is_answered_at_every_size()
 unsafe_settings_are_refused()
