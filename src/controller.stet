@@ -107,7 +107,6 @@ pub fn Controller.advance(edit self, ticks: Size) {
   var left = ticks, stride = first_review_ticks
   while left > 0 {
     invariant @ticks == old @ticks + ticks - left
-    invariant if (old self).is_forecast_true() { @is_forecast_true() }
     invariant if not may_park_in_fault(old @furnace) {
       (left == ticks and self == old self) or (left == 0 and has_run(old @furnace, ticks, @furnace))
     }

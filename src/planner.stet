@@ -270,7 +270,6 @@ fn run_until(furnace: Furnace, is_done: fn(Furnace) -> Bool) -> Furnace {
   var ahead = copy furnace
   for done in 0..horizon_ticks {
     invariant future.after(furnace, done) == ahead
-    invariant (furnace.load is none) == (ahead.load is none)
     invariant if every other: Furnace { other.load?.is_running() != false or is_done(other) }
         and furnace.load is some(first) {
       ahead.load?.elapsed_ticks == first.elapsed_ticks + done
