@@ -666,9 +666,9 @@ test "after an outage of unknown length, no amendment gets a load to the oil wit
 ) {
   set_time_limit(120s)
   with_server(() => {
-    expect set_coil("before", 4, true) == :done
     expect write("before", 0, [300, 300, 50, 1, 8_500, 1_800, 0]) == :done
     while input("before", 0) != 10 { wait(500ms) }
+    expect set_coil("before", 4, true) == :done
     wait(Duration.from_ms(soak_ms))
     start_at(1)
     if has_slipped { expect write("during", 3, [4, 0]) == :done }
