@@ -1,8 +1,5 @@
 # Notes
 
-## Open questions
-- **Should a load that parked before its soak resume as it cools through the band?** For those three minutes it has soaked time, and finishing the parking may leave it too deep. The ticket only says when a load must not park, so it stays parked. An amendment has it judged again, since rule 13 needs that when a slip has parked it.
-
 ## Rules that must always hold
 1. Process gas never flows unless the furnace is above the safe temperature that was last given.
 2. Losing heat shuts off the gas and starts a purge at once, and nothing cuts a purge short. Cooling to a quench temperature isn't losing heat.
@@ -29,6 +26,7 @@
 - Cooling starts as late as it can without the wanted depth coming before the soak ends, or before the oil is warm enough. That's chosen again after an interruption or an amendment, and the load goes back toward 925 °C if that's quicker. A soak is kept if going back would gain only one tick, which may be rounding.
 - If going to 925 °C would make a thin skin too deep, it's only heated part of the way, or straight to its quench temperature, and may never show as cooling.
 - A load can be held up, and park, during its soak. Its wait limit is rounded up to a tick. Any break starts the wait again, however short it is.
+- A load that parked before its soak stays parked as it cools through the band, unless an amendment has it judged again.
 - A load that's waiting past its limit also parks once parking would no longer leave it too deep, as after an amendment to its allowance. One that's going back toward 925 °C has no soaked time to keep it from parking.
 - When the furnace runs many ticks at once, such a load is judged after 10 furnace minutes of them, and then at gaps that double. It parks from the tick that its reason to wait ended, but a reason that ends and comes back inside one gap is missed.
 - A power cut holds a load up, so one that's still held up when the power comes back may be parked at once.
