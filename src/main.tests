@@ -2,7 +2,7 @@
 // README.md, and none of the server's own encoding.
 import tasks
 import server/scenarios {
-  checkpoint, close, move_clock, power_loss, run_command, send_sigterm, set_disk_fault, start,
+  checkpoint, close, kill, move_clock, power_loss, run_command, send_sigterm, set_disk_fault, start,
   start_command, wait, write_bytes,
 }
 
@@ -530,6 +530,20 @@ test "a restart without the option keeps the safe temperature that the furnace l
   })
 }
 
+test "a safe temperature that's refused isn't kept, and amendments go by the one that is" {
+  with_server(() => {
+    start_at(1, safe_celsius: 840)
+    expect write("before", 0, [200, 1_000, 150, 1, 8_500, 1_800, 0]) == :done
+    send_sigterm()
+    expect run_command("--listen 127.0.0.1:8090 --safe-temperature 850").exit_code == 2
+
+    start_without_safe_temperature()
+    expect input("after", 17) == 8_400
+    expect write("after", 0, [200, 1_000, 150, 4, 8_400, 1_800, 0]) == :exception(3)
+    expect write("after", 0, [200, 1_000, 150, 4, 8_401, 1_800, 0]) == :done
+  })
+}
+
 data Restart { safe_celsius: SafeCelsius?, follows_crash: Bool }
 
 test "however it's restarted, gas only flows above the safe temperature that was last given" (
@@ -613,6 +627,57 @@ test "a parked load is still parked after a restart, with the same profile and o
     total = expected_total("after")
     wait(10s)
     expect inputs("after", 0, 6) == [7, 1, 0, 0, 0, total]
+  })
+}
+
+const thin_order: List<Int> = [200, 600, 50, 1, 8_500, 7_200, 600]
+
+// Each second is then ten in the furnace. This returns at 22,000 s, with the oil low since 21,000.
+fn start_waiting_past_limit(client: Str) {
+  start_at(10)
+  expect write("starter", 0, thin_order) == :done
+  wait(2_100s)
+  expect set_coil(client, 4, true) == :done
+  wait(100s)
+  expect input(client, 0) == 5 and (input(client, 5) - 22_000).abs() <= 20
+}
+
+test "a load that's waiting past its limit can be aborted, and the next one starts afresh" {
+  with_server(() => {
+    start_waiting_past_limit("a")
+    expect write("a", 3, [2]) == :done
+    expect inputs("a", 0, 2) == [8, 4] and input("a", 20) == 900
+    expect write("a", 3, [3]) == :exception(1)
+
+    wait(90s)
+    expect write("a", 3, [3]) == :done
+    expect write("a", 0, thin_order) == :done
+    expect inputs("a", 0, 2) == [1, 1] and input("a", 12) == 0 and input("a", 24) == 7_200
+  })
+}
+
+test "a load that's waiting past its limit waits on through a quick restart, and meets its order" {
+  with_server(() => {
+    start_waiting_past_limit("before")
+    kill()
+    wait(1s)
+    start([])
+    expect input("after", 0) == 5 and input("after", 24) == 0
+    expect input("after", 12) == 1 and input("after", 20) > 0
+
+    while input("after", 5) < 23_400 {
+      expect input("after", 0) == 5
+      wait(2s)
+    }
+
+    expect set_coil("after", 4, false) == :done
+    while input("after", 0) != 7 {
+      expect input("after", 0) != 11
+      wait(2s)
+    }
+
+    expect (input("after", 5) - 24_310).abs() <= 300
+    expect (input("after", 8) - 635).abs() <= 10 and input("after", 1) == 1
   })
 }
 

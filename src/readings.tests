@@ -303,6 +303,19 @@ test "it waits on through a short power cut, but not through one that may have b
   expect controller.input(0) == phase
 }
 
+test "a load that's too deep and then has its quench spoiled is reported as spoiled" {
+  var controller = started(Order { ..gears, depth: 600, allowance: 10 })
+  controller.set_faults(Faults { oil_level: true })
+  controller.run_until(20_000)
+  controller.set_faults(Faults {})
+  _ = controller.run_to_phase(6)
+  expect controller.has_depth_of_about(695) and controller.input(1) == 2
+
+  controller.set_faults(Faults { agitator: true })
+  expect controller.finish() == [6, 7] and is_about(controller.now(), 20_910)
+  expect controller.input(1) == 3
+}
+
 test "a load that parked before its soak stays parked as it cools through the band" {
   var controller = started(Order { ..thin_gears, wait_seconds: 60 })
   _ = controller.run_to_phase(9)
@@ -489,6 +502,36 @@ test "a slip may park a load that's waiting past its limit, and putting it back 
 
   controller.set_faults(Faults {})
   expect controller.finish().last_items(2) == [6, 7] and controller.input(1) == 1
+}
+
+test "a load that's waiting past its limit parks at once if an amendment takes its soak away" {
+  var controller = running_until(20_000, Order { ..thin_gears, wait_seconds: 60 })
+  controller.set_faults(Faults { gas_supply: true })
+  controller.run_until(20_300)
+  expect controller.input(0) == 4
+  controller.amend(Amendment { ..thin_again, depth: 900 })
+  expect controller.input(0) == 11 and controller.input(24) == 7_200
+
+  controller.run_until(27_000)
+  controller.set_faults(Faults {})
+  _ = controller.finish()
+  expect is_about(controller.now(), 43_050)
+  expect 900 <= controller.input(8) <= 905 and controller.input(1) == 1
+}
+
+test "a soak that one amendment hides comes back with the next, if no tick comes between them" {
+  var controller = started(Order { ..thin_gears, allowance: 300, soak_seconds: 600 })
+  controller.set_faults(Faults { oil_level: true })
+  controller.run_until(30_000)
+  for (quench_tenths, left) in [(8_540, 0), (8_560, 7_200), (8_500, 0)] {
+    controller.amend(Amendment { ..thin_again, allowance: 300, quench_tenths })
+    expect controller.input(24) == left
+  }
+
+  controller.set_faults(Faults {})
+  _ = controller.finish()
+  expect is_about(controller.now(), 30_910)
+  expect controller.has_depth_of_about(737) and controller.input(1) == 1
 }
 
 test "a slip that takes the chamber out of the band starts the soak again" {
