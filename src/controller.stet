@@ -73,9 +73,9 @@ pub fn Controller.amend(edit self, amendment: Amendment) {
     @furnace.load?.soaked_ticks == soaked_once_amended(old @furnace, amendment)
   }
 
-  // It only starts a purge by parking a load that was spared.
+  // It only starts a purge by parking a load that was waiting past its limit.
   claim @furnace.chamber == old @furnace.chamber
-    or ((old @furnace).is_spared() and @furnace.has_parked())
+    or ((old @furnace).is_waiting_past_limit() and @furnace.has_parked())
 
   @furnace.amend(amendment)
   @replan()
@@ -155,12 +155,12 @@ fn Controller.ticks_to_review(self, most: Size) -> Size {
 fn Controller.is_spared_after(self, ticks: Size) -> Bool {
   var ahead = copy self
   _ = ahead.follow_plan(ticks)
-  ahead.furnace.is_spared()
+  ahead.furnace.is_waiting_past_limit()
 }
 
 // Whether the plan can't say how long the load should wait. With no heat, it cools either way.
 fn awaits_planner(furnace: Furnace) -> Bool {
-  furnace.is_spared() and furnace.faults != Faults {} and not furnace.faults.heater
+  furnace.is_waiting_past_limit() and furnace.faults != Faults {} and not furnace.faults.heater
 }
 
 // Accounts for a power cut that has just ended, and takes up the new setting. One whose length
@@ -237,7 +237,7 @@ fn Controller.pass_time(edit self, ticks: Size) -> Size {
       break
     }
 
-    if awaits_planner(@furnace) and not unchanged.is_spared() {
+    if awaits_planner(@furnace) and not unchanged.is_waiting_past_limit() {
       passed = done
       break
     }

@@ -323,7 +323,7 @@ test "a soaked load never parks if that scraps it while waiting wouldn't, and ot
     would_be_saved = would_be_saved and waiting.is_soaked_and_good()
     expect not would_be_saved or limited.forecast?.verdict == :meets_order
 
-    has_run_out = 10 * limited.load().held_up_ticks >= wait_seconds
+    has_run_out = 10 * limited.load().wait.ticks >= wait_seconds
     if limited.furnace.is_treating() and has_run_out and not limited.furnace.is_parked() {
       expect limited.is_soaked_and_good() and depth_after_parking(limited) > depth + allowance
     }
@@ -360,7 +360,7 @@ test "a thin skin that's spared through a week without gas still ends as forecas
 
   var controller = held_up_in_soak(order, percent: 50, :no_gas)
   controller.advance(7 * 24 * ticks_per_hour)
-  expect controller.furnace.is_spared() and controller.forecast?.verdict == :meets_order
+  expect controller.furnace.is_waiting_past_limit() and controller.forecast?.verdict == :meets_order
   expect_forecast_comes_true(controller)
 }
 
@@ -444,7 +444,7 @@ fn Controller.try_to_amend(edit self, amendment: Amendment) {
   }
 
   expect @furnace.chamber == before.furnace.chamber
-    or (before.furnace.is_spared() and @furnace.is_parked())
+    or (before.furnace.is_waiting_past_limit() and @furnace.is_parked())
   expect @load().profile == before.load().profile
   expect @load().elapsed_ticks == before.load().elapsed_ticks
   expect @load().interruptions == before.load().interruptions

@@ -171,7 +171,8 @@ pub fn apply(edit state: State, write: modbus.Write) {
       and after.elapsed_ticks == before.elapsed_ticks
       and after.interruptions == before.interruptions
       and (state.controller.furnace.chamber == old state.controller.furnace.chamber
-        or ((old state).controller.furnace.is_spared() and state.controller.furnace.has_parked()))
+        or ((old state).controller.furnace.is_waiting_past_limit()
+          and state.controller.furnace.has_parked()))
   }
 
   match write {

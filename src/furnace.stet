@@ -8,6 +8,7 @@ import ./load { Load, quench_ticks }
 import ./oil { flows_over_load, Oil }
 import ./order { Amendment, Order }
 import ./units { degree, Temperature }
+import ./wait { Decision }
 
 // Steel that's quenched from below this doesn't harden.
 const hardening_temperature = 820 * degree
@@ -88,21 +89,25 @@ pub type Furnace {
       after.soak_temperatures == (old @load?.soak_temperatures else [])
     }
   }
+  // A wait's state says truly whether its limit has run out.
+  claim if @load is some(load) and load.stage is :treating {
+    (load.wait.state is :within_limit) == not @has_run_out_of_time()
+  }
   // A parked load gets no process gas.
   claim if @has_parked() { @chamber.atmosphere is not :process_gas }
   // A command that ends a hold-up ends the wait, and so any parking, at once. No other changes it.
   claim every pub method except [tick] {
     if old @load is some(before) and @load is some(after) and after.stage is :treating {
-      after.held_up_ticks
+      after.wait.ticks
         == if (old self).is_kept_waiting() and not @is_kept_waiting() {
           0
         } else {
-          before.held_up_ticks
+          before.wait.ticks
         }
     }
   }
   // Only these spare a load or park it, while its wait goes on.
-  claim every pub method except [amend, stop_sparing, tick] {
+  claim every pub method except [amend, decide_wait, tick] {
     if @has_run_out_of_time() { @has_parked() == (old self).has_parked() }
   }
   // No command cuts a purge short.
@@ -186,11 +191,11 @@ pub spec fn Furnace.has_run_out_of_time(self) -> Bool {
   @load is some(load)
     and load.stage is :treating
     and load.order.wait_seconds is some(limit)
-    and 10 * load.held_up_ticks >= limit
+    and 10 * load.wait.ticks >= limit
 }
 
 pub spec fn Furnace.has_parked(self) -> Bool {
-  @has_run_out_of_time() and @load?.is_spared == false
+  @has_run_out_of_time() and @load?.wait.state == :parked
 }
 
 pub spec fn Furnace.has_soaked_time(self) -> Bool {
@@ -228,8 +233,8 @@ pub fn Furnace.is_treating(self) -> Bool { @load is some(load) and load.stage is
 
 pub fn Furnace.is_parked(self) -> Bool { @load is some(load) and load.is_parked() }
 
-pub fn Furnace.is_spared(self) -> Bool {
-  @load is some(load) and load.has_reached_wait_limit() and load.is_spared
+pub fn Furnace.is_waiting_past_limit(self) -> Bool {
+  @load is some(load) and load.stage is :treating and load.wait.goes_on_past_limit()
 }
 
 pub fn Furnace.is_soaking(self) -> Bool {
@@ -265,7 +270,7 @@ pub fn Furnace.start(edit self, order: Order) {
     == (old @load is none
       and old @chamber.atmosphere is :nitrogen
       and can_soak_in_gas(order, @chamber.safe_celsius))
-  claim if fails { self == old self } else { @load?.held_up_ticks == 0 }
+  claim if fails { self == old self } else { @load?.wait.ticks == 0 }
 
   if not order.allows_safe_temperature(@chamber.safe_celsius) { fail TooCoolForGas {} }
   if @load is not none or @chamber.atmosphere is not :nitrogen { fail WrongState {} }
@@ -297,10 +302,8 @@ pub fn Furnace.amend(edit self, amendment: Amendment) {
 
   was_held_up = load.is_held_up(@oil, @faults)
   load.change_order(order, @chamber.temperature)
-  if was_held_up and not load.is_held_up(@oil, @faults) { load.end_wait() }
-
-  // This may put back a slip that parked the load, so the planner has to decide again.
-  if load.has_reached_wait_limit() and load.soaked_ticks > 0 { load.is_spared = true }
+  if was_held_up and not load.is_held_up(@oil, @faults) { load.wait.end() }
+  load.wait.reopen(load.soaked_ticks)
 }
 
 // Gives up on the load, which cools under nitrogen and is never quenched.
@@ -334,17 +337,18 @@ pub fn Furnace.cool_after(edit self, ticks: Size) {
   if edit @load is some(load) { load.ticks_to_cooling = ticks }
 }
 
-pub fn Furnace.plan_to_spare(edit self, is_to_be_spared: Bool) {
-  if edit @load is some(load) { load.is_to_be_spared = is_to_be_spared }
-}
-
-// Parks a load whose wait limit has run out.
-pub fn Furnace.stop_sparing(edit self) {
-  claim @has_parked() == (old self).has_run_out_of_time()
+// Spares or parks a load that's waiting past its limit, and leaves any other as it is.
+pub fn Furnace.decide_wait(edit self, decision: Decision) {
+  claim @has_parked()
+    == ((old self).has_parked() or ((old self).has_run_out_of_time() and decision is :park))
 
   edit load = @load else return
-  load.is_spared = false
+  load.wait.decide(decision)
   if load.is_parked() { @chamber.shut_off_gas() }
+}
+
+pub fn Furnace.decide_wait_ahead(edit self, decision: Decision) {
+  if edit @load is some(load) { load.wait.decide_ahead(decision) }
 }
 
 pub fn Furnace.forget_soak(edit self) {
@@ -369,7 +373,7 @@ pub fn Furnace.set_faults(edit self, faults: Faults) {
 
   was_held_up = @is_held_up()
   @faults = faults
-  if was_held_up and not @is_held_up() and edit @load is some(load) { load.end_wait() }
+  if was_held_up and not @is_held_up() and edit @load is some(load) { load.wait.end() }
 }
 
 pub fn Furnace.set_safe_temperature(edit self, celsius: SafeCelsius) {
@@ -487,10 +491,9 @@ pub fn Furnace.tick(edit self) {
   // A wait grows by each tick that's spent held up, until its limit.
   claim if old @load is some(before) and @load is some(after) and after.stage is :treating {
     if (old self).is_kept_waiting() and @is_kept_waiting() {
-      after.held_up_ticks
-        == before.held_up_ticks + if (old self).has_run_out_of_time() { 0 } else { 1 }
+      after.wait.ticks == before.wait.ticks + if (old self).has_run_out_of_time() { 0 } else { 1 }
     } else {
-      after.held_up_ticks == 0
+      after.wait.ticks == 0
     }
   }
 
@@ -500,7 +503,9 @@ pub fn Furnace.tick(edit self) {
     @has_parked()
       == (not @has_soaked_time()
         or (old self).has_parked()
-        or not ((old self).has_run_out_of_time() or before.is_to_be_spared or @faults != Faults {}))
+        or not ((old self).has_run_out_of_time()
+          or before.wait.planned is :spare
+          or @faults != Faults {}))
   }
 
   // A parked load's chamber gets nearer to 700 degrees, and then stays there.
@@ -529,9 +534,9 @@ pub fn Furnace.tick(edit self) {
 
   load.count_tick(began_at, ended_at: @chamber.temperature)
   if was_held_up and load.is_held_up(@oil, @faults) {
-    load.count_wait(@faults)
+    load.wait.count_tick(load.order.wait_seconds, @faults, load.usable_soak_ticks() > 0)
   } else {
-    load.end_wait()
+    load.wait.end()
   }
 
   if load.is_parked() {

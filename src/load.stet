@@ -2,9 +2,11 @@
 import bytes { Bytes }
 import ./carbon { Carbon, max_carbon, Profile }
 import ./faults { Faults }
+import ./load_v1 { LoadV1 }
 import ./oil { Oil }
 import ./order { ideal_surface, is_in_any_soak_band, longest_soak_ticks, Order }
-import ./units { degree, Temperature, tick_seconds, ticks_per_minute, working_temperature }
+import ./units { degree, Temperature, ticks_per_minute, working_temperature }
+import ./wait { Wait }
 
 pub const quench_ticks = 15 * ticks_per_minute
 
@@ -27,18 +29,19 @@ pub data Load {
   interruptions: Size = 0,
   is_quench_spoiled: Bool = false,
   ticks_to_cooling: Size = 0,
-  // These count unbroken spells. Each stops at a limit, so that a load that waits becomes idle.
-  soaked_ticks: Size = 0,  // in the band that's now ordered
-  held_up_ticks: Size = 0,
+  // The unbroken time in the band that's now ordered. It stops at the longest soak, so that a load
+  // that waits becomes idle.
+  soaked_ticks: Size = 0,
   // The temperature as each tick began since a soak did, with the latest last, whatever was ordered
   // then. An amendment counts the soak again from these. Old data may lack the earliest.
   soak_temperatures: List<Temperature> = [],
-  // A load is spared if it waits on past its wait limit, because parking would scrap it.
-  is_spared: Bool = false,
-  is_to_be_spared: Bool = false,  // This is the plan for a wait that comes with no fault.
+  wait: Wait = Wait.new(),  // This means nothing once the load's treatment is over.
 }
 
-pub Load is Bytes { removed = ["keeps_soak"] }
+pub Load is Bytes {
+  version = 2
+  fn upgrade(take old: LoadV1) -> Load { old.upgraded() }
+}
 
 pub fn Load.new(order: Order) -> Load {
   Load { order, profile: Profile.uniform(order.starting_carbon) }
@@ -54,17 +57,7 @@ pub fn Load.is_held_up(self, oil: Oil, faults: Faults) -> Bool {
   faults.gas_supply or (not oil.is_ready(faults) and @order.has_depth(@profile))
 }
 
-pub fn Load.has_reached_wait_limit(self) -> Bool {
-  limit = @order.wait_seconds else return false
-  @stage is :treating and @held_up_ticks >= limit.ceil_div(tick_seconds)
-}
-
-pub fn Load.is_parked(self) -> Bool { @has_reached_wait_limit() and not @is_spared }
-
-pub fn Load.end_wait(edit self) {
-  @held_up_ticks = 0
-  @is_spared = false
-}
+pub fn Load.is_parked(self) -> Bool { @stage is :treating and @wait.state is :parked }
 
 // The carbon potential that the load wants of the gas. Once enriching has stopped, that's just
 // enough to keep the surface from going lean, however long the load has to wait for the oil.
@@ -115,17 +108,6 @@ pub fn Load.change_order(edit self, order: Order, temperature: Temperature) {
 pub fn Load.count_tick(edit self, began_at: Temperature, ended_at: Temperature) {
   @count_soak(began_at, ended_at)
   if @ticks_to_cooling > 0 { @ticks_to_cooling -= 1 }
-}
-
-// Counts a tick that was all spent held up. No plan foresees a fault that lasts, so during one a
-// load with soaked time is spared until the planner has decided.
-pub fn Load.count_wait(edit self, faults: Faults) {
-  if not @has_reached_wait_limit() {
-    @held_up_ticks += 1
-    @is_spared = @has_reached_wait_limit() and (@is_to_be_spared or faults != Faults {})
-  }
-
-  if @usable_soak_ticks() == 0 { @is_spared = false }
 }
 
 fn Load.count_soak(edit self, began_at: Temperature, ended_at: Temperature) {

@@ -7,6 +7,7 @@ import ./future
 import ./load { Load, parking_temperature, Verdict }
 import ./order { ideal_surface }
 import ./units { ticks_per_hour }
+import ./wait { Decision }
 
 // The slowest order takes under a week from cold, so only a bug could run a copy this far.
 const horizon_ticks = 30 * 24 * ticks_per_hour
@@ -50,28 +51,33 @@ pub fn plan(edit furnace: Furnace) -> Forecast? {
         ..before,
         enrich_ticks_left: after.enrich_ticks_left,
         ticks_to_cooling: after.ticks_to_cooling,
-        is_spared: after.is_spared,
-        is_to_be_spared: after.is_to_be_spared,
+        wait: after.wait,
       }
+      and after.wait.ticks == before.wait.ticks
   } else {
     furnace.load is none
   }
 
-  // It only stops the gas by parking a load that was spared.
+  // It only stops the gas by parking a load that was waiting past its limit.
   claim furnace.chamber == old furnace.chamber
     or (old furnace.chamber.atmosphere is :process_gas
-      and (old furnace).is_spared()
+      and (old furnace).is_waiting_past_limit()
       and furnace.has_parked())
 
-  // A load only waits past its limit while it has soaked time and can still meet its order.
+  // A load only waits past its limit if it's spared, which takes soaked time and a good outlook.
   claim if furnace.has_run_out_of_time() and not furnace.has_parked() {
-    furnace.has_soaked_time() and result?.verdict == :meets_order
+    furnace.load?.wait.state == :spared
+      and furnace.has_soaked_time()
+      and result?.verdict == :meets_order
   }
 
   if furnace.load is none { return none }
+
+  // A load that's past its limit is planned as spared first, to see what would come of that.
+  furnace.decide_wait(:spare)
   expected = plan_ahead(edit furnace)
-  if not furnace.is_spared() or should_spare(furnace, expected) { return expected }
-  furnace.stop_sparing()
+  if not furnace.is_waiting_past_limit() or should_spare(furnace, expected) { return expected }
+  furnace.decide_wait(:park)
   plan_ahead(edit furnace)
 }
 
@@ -80,9 +86,9 @@ fn plan_ahead(edit furnace: Furnace) -> Forecast {
   claim result.comes_true(repaired(furnace))
 
   if furnace.is_treating() {
-    furnace.plan_to_spare(false)  // so that the last plan has no say in this one
+    furnace.decide_wait_ahead(:park)  // so that the last plan has no say in this one
     follow(edit furnace, best_schedule(repaired(furnace)))
-    furnace.plan_to_spare(should_spare_later(repaired(furnace)))
+    furnace.decide_wait_ahead(decision_for_later(repaired(furnace)))
   }
 
   forecast(repaired(furnace))
@@ -95,7 +101,11 @@ pub fn repaired(take furnace: Furnace) -> Furnace {
     and result.chamber == old furnace.chamber
     and result.oil == old furnace.oil
     and if old furnace.load is some(before) {
-      result.load == before or result.load == Load { ..before, held_up_ticks: 0, is_spared: false }
+      result.load is some(after)
+        and after == Load { ..before, wait: after.wait }
+        and (after.wait == before.wait
+          or (after.wait.ticks == 0 and after.wait.state is :within_limit))
+        and after.wait.planned == before.wait.planned
     } else {
       result.load is none
     }
@@ -114,16 +124,21 @@ fn should_spare(furnace: Furnace, expected: Forecast) -> Bool {
 }
 
 // Even with no faults, a load may reach its wait limit while the oil warms up.
-fn should_spare_later(take furnace: Furnace) -> Bool {
-  furnace.plan_to_spare(true)
-  later = run_until(furnace, ahead => ahead.is_spared() or ahead.oil.is_ready(ahead.faults))
-  later.is_spared() and should_spare(later, forecast(later))
+fn decision_for_later(take furnace: Furnace) -> Decision {
+  furnace.decide_wait_ahead(:spare)
+  later =
+    run_until(furnace, ahead => ahead.is_waiting_past_limit() or ahead.oil.is_ready(ahead.faults))
+  if later.is_waiting_past_limit() and should_spare(later, forecast(later)) {
+    :spare
+  } else {
+    :park
+  }
 }
 
 // What would come of parking now, and resuming once the load has cooled all the way.
 fn forecast_after_parking(take furnace: Furnace) -> Forecast {
   furnace.set_faults(Faults { gas_supply: true, oil_level: true })  // These keep it parked.
-  furnace.stop_sparing()
+  furnace.decide_wait(:park)
   var cooled =
     repaired(run_until(furnace, ahead => ahead.chamber.temperature <= parking_temperature))
   follow(edit cooled, best_schedule(cooled))
