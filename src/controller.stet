@@ -9,10 +9,6 @@ import ./order { Amendment, Order }
 import ./planner { Forecast }
 import ./units { ticks_per_minute }
 
-// When many ticks are run at once, a spared load is judged after this many, and then ever less
-// often. Without gas a thin skin can be spared for good, and it changes ever more slowly.
-const first_review_ticks = 10 * ticks_per_minute
-
 pub type Controller {
   pub readonly furnace: Furnace = Furnace.new(),
   pub readonly forecast: Forecast? = none,
@@ -36,19 +32,6 @@ pub spec fn Controller.is_forecast_true(self) -> Bool {
   forecast.comes_true(planner.repaired(@furnace))
 }
 
-spec fn may_park_in_fault(furnace: Furnace) -> Bool {
-  furnace.faults != Faults {} and furnace.load is some(load) and load.order.wait_seconds is not none
-}
-
-spec fn has_run(first: Furnace, ticks: Int, last: Furnace) -> Bool {
-  future.after(first, ticks) is some(later)
-    and last.chamber.temperature == later.chamber.temperature
-    and (last.chamber == later.chamber or (may_park_in_fault(first) and last.has_parked()))
-    and last.oil == later.oil
-    and last.load?.profile == later.load?.profile
-    and last.load?.stage == later.load?.stage
-}
-
 spec fn soaked_once_amended(furnace: Furnace, amendment: Amendment) -> Int? {
   var next = furnace
   next.amend(amendment) catch _ { return none }
@@ -60,6 +43,10 @@ pub fn Controller.new() -> Controller {
 
   Controller {}
 }
+
+fn Controller.replan(edit self) { @forecast = planner.plan(edit @furnace) }
+
+// ## Commands
 
 pub fn Controller.start(edit self, order: Order) {
   @furnace.start(order)
@@ -98,37 +85,54 @@ pub fn Controller.set_faults(edit self, faults: Faults) {
   @replan()
 }
 
+// ## Running time
+//
+// Time is run in stretches. With no fault the plan holds, and one stretch is enough. During a fault
+// a new plan follows each stretch, and a stretch ends wherever the planner has to decide whether a
+// load that's past its wait limit is spared or parked.
+
+// Planning after every tick would be too slow, so a spared load's first stretch is this long, and
+// each later one is twice the last. Without gas a thin skin can be spared for good, and it changes
+// ever more slowly.
+const first_stretch_ticks = 10 * ticks_per_minute
+
 pub fn Controller.advance(edit self, ticks: Size) {
   // Every tick is run, with or without a fault. Planning only changes what comes next, except that
   // it may park a load partway through a fault.
   claim @ticks == old @ticks + ticks
   claim if not may_park_in_fault(old @furnace) { has_run(old @furnace, ticks, @furnace) }
 
-  var left = ticks, stride = first_review_ticks
+  var left = ticks, longest = first_stretch_ticks
   while left > 0 {
     invariant @ticks == old @ticks + ticks - left
     invariant if not may_park_in_fault(old @furnace) {
       (left == ticks and self == old self) or (left == 0 and has_run(old @furnace, ticks, @furnace))
     }
 
-    if awaits_planner(@furnace) {
-      done = @follow_plan(@ticks_to_review(min(left, stride)))
+    if @furnace.is_waiting_past_limit() and calls_for_decisions(@furnace.faults) {
+      done = @run_stretch(@ticks_to_next_decision(min(left, longest)))
       left -= done
-      stride += done
+      longest += done
     } else {
-      left -= @follow_plan(left)
+      left -= @run_stretch(left)
     }
   }
 }
 
-// Runs up to this many ticks, and returns how many it ran.
-fn Controller.follow_plan(edit self, ticks: Size) -> Size {
-  claim result <= ticks and @ticks == old @ticks + result
-  claim result == ticks or may_park_in_fault(old @furnace)
+// Whether these faults make it matter just when a load parks, in a way that no plan foresees. With
+// no heat, a load cools whether or not it's parked.
+fn calls_for_decisions(faults: Faults) -> Bool { faults != Faults {} and not faults.heater }
+
+// Runs up to `most` ticks, and returns how many it ran. That's fewer if a load reaches its wait
+// limit and needs a decision.
+fn Controller.run_stretch(edit self, most: Size) -> Size {
+  claim result <= most and @ticks == old @ticks + result
+  claim result == most or (result > 0 and may_park_in_fault(old @furnace))
   claim has_run(old @furnace, result, @furnace)
   claim if (old self).is_forecast_true() { @is_forecast_true() }
 
-  done = @pass_time(ticks)
+  done = run_until_decision(edit @furnace, most)
+  @ticks += done
   proof the_plan_holds_without_faults(old self, done)
   proof future.time_brings_no_load_or_fault(old @furnace, done)
 
@@ -137,31 +141,95 @@ fn Controller.follow_plan(edit self, ticks: Size) -> Size {
   done
 }
 
-// A spared load has to park on the tick that it stops being worth sparing. Planning after every
-// tick would be too slow, so this only looks for that tick if the whole run would go past it.
-fn Controller.ticks_to_review(self, most: Size) -> Size {
-  claim result <= most
+// A spared load has to park on the tick that it stops being worth sparing. This searches for that
+// tick if the load wouldn't be spared after `most`, and otherwise returns `most`.
+fn Controller.ticks_to_next_decision(self, most: Size) -> Size {
+  claim min(1, most) <= result <= most
 
-  if most == 1 or @is_spared_after(most) { return most }
+  if most <= 1 or @would_be_spared_after(most) { return most }
   var low = 1, high = most
   while low < high {
     middle = (low + high) / 2
-    if @is_spared_after(middle) { low = middle + 1 } else { high = middle }
+    if @would_be_spared_after(middle) { low = middle + 1 } else { high = middle }
   }
 
   high
 }
 
-fn Controller.is_spared_after(self, ticks: Size) -> Bool {
+fn Controller.would_be_spared_after(self, ticks: Size) -> Bool {
   var ahead = copy self
-  _ = ahead.follow_plan(ticks)
+  _ = ahead.run_stretch(ticks)  // If this ends early, so will the real stretch.
   ahead.furnace.is_waiting_past_limit()
 }
 
-// Whether the plan can't say how long the load should wait. With no heat, it cools either way.
-fn awaits_planner(furnace: Furnace) -> Bool {
-  furnace.is_waiting_past_limit() and furnace.faults != Faults {} and not furnace.faults.heater
+// Returns how many ticks it ran.
+fn run_until_decision(edit furnace: Furnace, most: Size) -> Size {
+  claim future.after(old furnace, result) == furnace
+  claim result == most or (0 < result < most and needs_decision(furnace))
+
+  var done = 0
+  while done < most {
+    invariant 0 <= done <= most and future.after(old furnace, done) == furnace
+
+    ticks = tick_or_skip(edit furnace, most - done)
+    proof future.ticks_add_up(old furnace, done, ticks)
+    done += ticks
+    if needs_decision(furnace) { break }
+  }
+
+  done
 }
+
+fn needs_decision(furnace: Furnace) -> Bool {
+  furnace.is_wait_undecided() and calls_for_decisions(furnace.faults)
+}
+
+fn run_all(edit furnace: Furnace, ticks: Size) {
+  claim future.after(old furnace, ticks) == furnace
+
+  var done = 0
+  while done < ticks {
+    invariant 0 <= done <= ticks and future.after(old furnace, done) == furnace
+
+    more = tick_or_skip(edit furnace, ticks - done)
+    proof future.ticks_add_up(old furnace, done, more)
+    done += more
+  }
+}
+
+// Runs one tick, or all that are `left` if the furnace is idle, and returns how many that was. Once
+// a tick has changed nothing but the time, neither will the rest. Skipping them keeps years of
+// downtime from holding up a restart.
+fn tick_or_skip(edit furnace: Furnace, left: Size) -> Size {
+  require left > 0
+
+  // Skipping idle ticks gives the same furnace as running them all.
+  claim 0 < result <= left and future.after(old furnace, result) == furnace
+
+  var if_idle = copy furnace
+  if_idle.count_time(1)
+  furnace.tick()
+  if furnace != if_idle { return 1 }
+
+  furnace.count_time(left - 1)
+  proof future.idle_stays_idle(old furnace, left)
+  left
+}
+
+spec fn may_park_in_fault(furnace: Furnace) -> Bool {
+  furnace.faults != Faults {} and furnace.load is some(load) and load.order.wait_seconds is not none
+}
+
+spec fn has_run(first: Furnace, ticks: Int, last: Furnace) -> Bool {
+  future.after(first, ticks) is some(later)
+    and last.chamber.temperature == later.chamber.temperature
+    and (last.chamber == later.chamber or (may_park_in_fault(first) and last.has_parked()))
+    and last.oil == later.oil
+    and last.load?.profile == later.load?.profile
+    and last.load?.stage == later.load?.stage
+}
+
+// ## Power cuts
 
 // Accounts for a power cut that has just ended, and takes up the new setting. One whose length
 // isn't known counts as one tick.
@@ -205,49 +273,14 @@ pub fn Controller.power_on(edit self, ticks_off: Size?, safe_celsius: SafeCelsiu
   @furnace.set_faults(faults.without_power())
   proof future.a_load_waits_out_a_power_cut(@furnace, ticks)
   proof future.still_oil_spoils_a_quench(@furnace, ticks)
-  _ = @pass_time(ticks)
+  run_all(edit @furnace, ticks)  // With no heat, a decision on parking can wait for the end.
+  @ticks += ticks
   if ticks_off is none { @furnace.forget_soak() }
 
   @furnace.set_safe_temperature(safe_celsius)
   @furnace.set_faults(faults)
   @replan()
 }
-
-// Returns how many ticks passed. That's fewer if the planner has to decide whether to park a load.
-fn Controller.pass_time(edit self, ticks: Size) -> Size {
-  // Skipping idle ticks gives the same furnace as running them all.
-  claim future.after(old @furnace, result) == @furnace
-  claim result == ticks or (0 < result < ticks and awaits_planner(@furnace))
-
-  var passed = ticks
-  for done in 1..=ticks {
-    invariant future.after(old @furnace, done - 1) == @furnace
-
-    spec previous = @furnace
-    var unchanged = copy @furnace
-    unchanged.count_time(1)
-    @furnace.tick()
-
-    // Once a tick has changed nothing but the time, neither will the rest. Skipping them keeps
-    // years of downtime from holding up a restart.
-    if @furnace == unchanged {
-      @furnace.count_time(ticks - done)
-      proof future.idle_stays_idle(previous, ticks - done + 1)
-      proof future.ticks_add_up(old @furnace, done - 1, ticks - done + 1)
-      break
-    }
-
-    if awaits_planner(@furnace) and not unchanged.is_waiting_past_limit() {
-      passed = done
-      break
-    }
-  }
-
-  @ticks += passed
-  passed
-}
-
-fn Controller.replan(edit self) { @forecast = planner.plan(edit @furnace) }
 
 // ## Lemmas
 

@@ -400,8 +400,12 @@ test "skipping the ticks that change nothing gives the same furnace" {
   var furnace = copy controller.furnace
   for _ in 0..100 * ticks_per_hour { furnace.tick() }
 
+  var skipped = copy controller.furnace
+  run_all(edit skipped, 100 * ticks_per_hour)
+  expect skipped == furnace
+
   var left = 100 * ticks_per_hour
-  while left > 0 { left -= controller.pass_time(left) }
+  while left > 0 { left -= run_until_decision(edit controller.furnace, left) }
 
   expect controller.furnace == furnace
 }

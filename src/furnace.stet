@@ -237,6 +237,10 @@ pub fn Furnace.is_waiting_past_limit(self) -> Bool {
   @load is some(load) and load.stage is :treating and load.wait.goes_on_past_limit()
 }
 
+pub fn Furnace.is_wait_undecided(self) -> Bool {
+  @load is some(load) and load.stage is :treating and load.wait.state is :undecided
+}
+
 pub fn Furnace.is_soaking(self) -> Bool {
   @load is some(load) and load.soaks_at(@chamber.temperature)
 }
