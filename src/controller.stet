@@ -97,25 +97,29 @@ pub fn Controller.set_faults(edit self, faults: Faults) {
 const first_stretch_ticks = 10 * ticks_per_minute
 
 pub fn Controller.advance(edit self, ticks: Size) {
-  // Every tick is run, with or without a fault. Planning only changes what comes next, except that
-  // it may park a load partway through a fault.
+  // Every tick is run, with or without a fault. All that comes between two of them is a new plan,
+  // which may park the load.
   claim @ticks == old @ticks + ticks
+  claim has_run_in_stretches(old @furnace, ticks, @furnace)
+
+  // Unless a load with a wait limit is in a fault, they all follow the plan that there was.
   claim if not may_park_in_fault(old @furnace) { has_run(old @furnace, ticks, @furnace) }
 
   var left = ticks, longest = first_stretch_ticks
   while left > 0 {
     invariant @ticks == old @ticks + ticks - left
+    invariant has_run_in_stretches(old @furnace, ticks - left, @furnace)
     invariant if not may_park_in_fault(old @furnace) {
       (left == ticks and self == old self) or (left == 0 and has_run(old @furnace, ticks, @furnace))
     }
 
-    if @furnace.is_waiting_past_limit() and calls_for_decisions(@furnace.faults) {
-      done = @run_stretch(@ticks_to_next_decision(min(left, longest)))
-      left -= done
-      longest += done
-    } else {
-      left -= @run_stretch(left)
-    }
+    spec midway = @furnace
+    is_spared_in_fault = @furnace.is_waiting_past_limit() and calls_for_decisions(@furnace.faults)
+    most = if is_spared_in_fault { @ticks_to_next_decision(min(left, longest)) } else { left }
+    done = @run_stretch(most)
+    proof stretches_add_up(old @furnace, ticks - left, midway, done, @furnace)
+    left -= done
+    if is_spared_in_fault { longest += done }
   }
 }
 
@@ -220,13 +224,23 @@ spec fn may_park_in_fault(furnace: Furnace) -> Bool {
   furnace.faults != Faults {} and furnace.load is some(load) and load.order.wait_seconds is not none
 }
 
+// `last` is `first` after just that many ticks, in stretches that may each end with a new plan.
+spec fn has_run_in_stretches(first: Furnace, ticks: Int, last: Furnace) -> Bool {
+  decreases max(ticks, 0)
+
+  if ticks <= 0 { return last == first }
+  any done in 0..ticks {
+    any midway: Furnace {
+      has_run_in_stretches(first, done, midway) and has_run(midway, ticks - done, last)
+    }
+  }
+}
+
+// The same, in one stretch. Only in a fault can its new plan stop the gas, by parking the load.
 spec fn has_run(first: Furnace, ticks: Int, last: Furnace) -> Bool {
   future.after(first, ticks) is some(later)
-    and last.chamber.temperature == later.chamber.temperature
+    and planner.differs_only_in_plan(later, last)
     and (last.chamber == later.chamber or (may_park_in_fault(first) and last.has_parked()))
-    and last.oil == later.oil
-    and last.load?.profile == later.load?.profile
-    and last.load?.stage == later.load?.stage
 }
 
 // ## Power cuts
@@ -283,6 +297,13 @@ pub fn Controller.power_on(edit self, ticks_off: Size?, safe_celsius: SafeCelsiu
 }
 
 // ## Lemmas
+
+proof fn stretches_add_up(first: Furnace, done: Int, midway: Furnace, more: Int, last: Furnace) {
+  require done >= 0 and has_run_in_stretches(first, done, midway)
+  require more > 0 and has_run(midway, more, last)
+
+  claim has_run_in_stretches(first, done + more, last)
+}
 
 proof fn the_plan_holds_without_faults(controller: Controller, ticks: Size) {
   claim if controller.is_forecast_true()

@@ -35,6 +35,30 @@ pub spec fn Forecast.describes(self, ended: Load) -> Bool {
       or (ended.profile.depth() == @depth and ended.profile.surface() == @surface))
 }
 
+// Only the plan differs, and the gas, if that plan has parked a load that was past its wait limit.
+pub spec fn differs_only_in_plan(before: Furnace, after: Furnace) -> Bool {
+  after.oil == before.oil
+    and after.faults == before.faults
+    and after.chamber.temperature == before.chamber.temperature
+    and after.chamber.safe_celsius == before.chamber.safe_celsius
+    and (after.chamber.atmosphere == before.chamber.atmosphere
+      or (before.chamber.atmosphere is :process_gas
+        and before.is_waiting_past_limit()
+        and after.has_parked()))
+    and if before.load is some(load) {
+      after.load is some(planned)
+        and planned.wait.ticks == load.wait.ticks
+        and planned == Load {
+          ..load,
+          enrich_ticks_left: planned.enrich_ticks_left,
+          ticks_to_cooling: planned.ticks_to_cooling,
+          wait: planned.wait,
+        }
+    } else {
+      after.load is none
+    }
+}
+
 // Sets when to stop enriching, when to start cooling and whether to park, and returns what will
 // come of that, or none if there's no load.
 pub fn plan(edit furnace: Furnace) -> Forecast? {
@@ -44,25 +68,8 @@ pub fn plan(edit furnace: Furnace) -> Forecast? {
     furnace.load is none
   }
 
-  // It changes nothing else of a load, so no plan takes soaked time away.
-  claim if old furnace.load is some(before) {
-    furnace.load is some(after)
-      and after == Load {
-        ..before,
-        enrich_ticks_left: after.enrich_ticks_left,
-        ticks_to_cooling: after.ticks_to_cooling,
-        wait: after.wait,
-      }
-      and after.wait.ticks == before.wait.ticks
-  } else {
-    furnace.load is none
-  }
-
-  // It only stops the gas by parking a load that was waiting past its limit.
-  claim furnace.chamber == old furnace.chamber
-    or (old furnace.chamber.atmosphere is :process_gas
-      and (old furnace).is_waiting_past_limit()
-      and furnace.has_parked())
+  // It changes nothing else, so no plan takes soaked time away.
+  claim differs_only_in_plan(old furnace, furnace)
 
   // A load only waits past its limit if it's spared, which takes soaked time and a good outlook.
   claim if furnace.has_run_out_of_time() and not furnace.has_parked() {
@@ -84,6 +91,9 @@ pub fn plan(edit furnace: Furnace) -> Forecast? {
 // Plans all that will follow a repair.
 fn plan_ahead(edit furnace: Furnace) -> Forecast {
   claim result.comes_true(repaired(furnace))
+  claim differs_only_in_plan(old furnace, furnace)
+  claim furnace.chamber == old furnace.chamber
+    and furnace.load?.wait.state == old furnace.load?.wait.state
 
   if furnace.is_treating() {
     furnace.decide_wait_ahead(:park)  // so that the last plan has no say in this one
