@@ -3,10 +3,11 @@
 import bytes { Bytes }
 import ./chamber { SafeCelsius }
 import ./faults { Faults }
-import ./furnace { can_soak_in_gas, Furnace, TooCoolForGas }
+import ./furnace { Furnace, TooCoolForGas }
 import ./future
 import ./order { Amendment, Order }
 import ./planner { Forecast }
+import ./stated
 import ./units { ticks_per_minute }
 
 pub type Controller {
@@ -62,7 +63,7 @@ pub fn Controller.amend(edit self, amendment: Amendment) {
 
   // It only starts a purge by parking a load that was waiting past its limit.
   claim @furnace.chamber == old @furnace.chamber
-    or ((old @furnace).is_waiting_past_limit() and @furnace.has_parked())
+    or ((old @furnace).is_waiting_past_limit() and stated.is_parked(@furnace.load))
 
   @furnace.amend(amendment)
   @replan()
@@ -240,7 +241,8 @@ spec fn has_run_in_stretches(first: Furnace, ticks: Int, last: Furnace) -> Bool 
 spec fn has_run(first: Furnace, ticks: Int, last: Furnace) -> Bool {
   future.after(first, ticks) is some(later)
     and planner.differs_only_in_plan(later, last)
-    and (last.chamber == later.chamber or (may_park_in_fault(first) and last.has_parked()))
+    and (last.chamber == later.chamber
+      or (may_park_in_fault(first) and stated.is_parked(last.load)))
 }
 
 // ## Power cuts
@@ -252,7 +254,7 @@ pub fn Controller.power_on(edit self, ticks_off: Size?, safe_celsius: SafeCelsiu
   claim fails
     == (old @furnace.load is some(load)
       and load.stage is :treating
-      and not can_soak_in_gas(load.order, safe_celsius))
+      and not stated.allows_safe_temperature(load.order, safe_celsius))
   claim if fails { self == old self }
 
   claim if succeeds {

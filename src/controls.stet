@@ -7,6 +7,7 @@ import ./order {
   Allowance, OrderForm, QuenchTenths, SoakSeconds, StartingCarbon, WaitSeconds, WantedDepth,
 }
 import ./state { State }
+import ./stated
 
 // A case's position is its address.
 type HoldingRegister =
@@ -172,7 +173,7 @@ pub fn apply(edit state: State, write: modbus.Write) {
       and after.interruptions == before.interruptions
       and (state.controller.furnace.chamber == old state.controller.furnace.chamber
         or ((old state).controller.furnace.is_waiting_past_limit()
-          and state.controller.furnace.has_parked()))
+          and stated.is_parked(state.controller.furnace.load)))
   }
 
   match write {

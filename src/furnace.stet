@@ -1,12 +1,13 @@
 // The whole machine, one tick at a time. Only this module can move a load or work the gas valves,
 // so its claims hold whatever the planner or the plant asks for.
 import bytes { Bytes }
-import ./carbon { Carbon, millipercent, Profile }
+import ./carbon { Carbon, millipercent }
 import ./chamber { Chamber, SafeCelsius }
 import ./faults { Faults }
 import ./load { Load, quench_ticks }
 import ./oil { flows_over_load, Oil }
 import ./order { Amendment, Order }
+import ./stated
 import ./units { degree, Temperature }
 import ./wait { Decision }
 
@@ -36,13 +37,13 @@ pub type Furnace {
   claim every method except [set_faults] { @faults == old @faults }
   // Gas can flow at the quench temperature of a load that's being treated.
   claim if @load is some(load) and load.stage is :treating {
-    can_soak_in_gas(load.order, @chamber.safe_celsius)
+    stated.allows_safe_temperature(load.order, @chamber.safe_celsius)
   }
   // Every load that has reached the oil has the wanted depth, and the right surface.
-  claim if @load is some(load) and load.has_reached_oil() { has_wanted_skin(load) }
+  claim if @load is some(load) and load.has_reached_oil() { stated.is_skin_complete(load) }
   // A load only moves to the quench when it's hot, and the oil is warm, stirred and deep enough.
   claim every method {
-    if @has_quenched() and not (old self).has_quenched() {
+    if stated.has_quenched(@load) and not stated.has_quenched(old @load) {
       old @chamber.temperature >= 820 * degree
         and 50 * degree <= old @oil.temperature <= 80 * degree
         and not @faults.agitator
@@ -52,12 +53,12 @@ pub type Furnace {
   // It also has to have had its whole soak, which is only counted within 5 degrees of its quench
   // temperature. Only an amendment counts it again, and no command changes a load's temperature.
   claim every method {
-    if @has_quenched() and not (old self).has_quenched() {
-      old @load is some(load) and has_whole_soak(load)
+    if stated.has_quenched(@load) and not stated.has_quenched(old @load) {
+      old @load is some(load) and stated.has_no_soak_ticks_left(load)
     }
   }
   claim if @load is some(load) and load.stage is :treating and load.soaked_ticks > 0 {
-    @is_at_quench_temperature()
+    stated.is_in_soak_band(load.order, @chamber.temperature)
   }
   claim every pub method except [tick] {
     old @load is none or @chamber.temperature == old @chamber.temperature
@@ -69,19 +70,20 @@ pub type Furnace {
   // amended, all of those are within 5 degrees of the quench temperature that it has now.
   claim if @load is some(load) {
     every at, past in load.soak_temperatures {
-      if load.soak_temperatures.size - at <= load.soaked_ticks { is_near_quench(load.order, past) }
+      if load.soak_temperatures.size - at <= load.soaked_ticks {
+        stated.is_in_soak_band(load.order, past)
+      }
     }
   }
   claim every pub method {
-    if (old self).is_soak_recorded() { @is_soak_recorded() }
+    if stated.is_soak_recorded(old @load) { stated.is_soak_recorded(@load) }
   }
   // No recorded time is left out of the soak, unless the chamber has been outside that band since.
-  claim if @load is some(load) and load.stage is :treating and @is_at_quench_temperature() {
-    load.soaked_ticks >= load.soak_temperatures.size
-      or not is_near_quench(
-        load.order,
-        load.soak_temperatures[load.soak_temperatures.size - 1 - load.soaked_ticks],
-      )
+  claim if @load is some(load) and load.stage is :treating {
+    recorded = load.soak_temperatures
+    load.soaked_ticks >= recorded.size
+      or not stated.is_in_soak_band(load.order, @chamber.temperature)
+      or not stated.is_in_soak_band(load.order, recorded[recorded.size - 1 - load.soaked_ticks])
   }
   // No other command changes the record.
   claim every pub method except [forget_soak, tick] {
@@ -91,15 +93,15 @@ pub type Furnace {
   }
   // A wait's state says truly whether its limit has run out.
   claim if @load is some(load) and load.stage is :treating {
-    (load.wait.state is :within_limit) == not @has_run_out_of_time()
+    (load.wait.state is :within_limit) == not stated.has_reached_wait_limit(@load)
   }
   // A parked load gets no process gas.
-  claim if @has_parked() { @chamber.atmosphere is not :process_gas }
+  claim if stated.is_parked(@load) { @chamber.atmosphere is not :process_gas }
   // A command that ends a hold-up ends the wait, and so any parking, at once. No other changes it.
   claim every pub method except [tick] {
     if old @load is some(before) and @load is some(after) and after.stage is :treating {
       after.wait.ticks
-        == if (old self).is_kept_waiting() and not @is_kept_waiting() {
+        == if stated.is_held_up(old self) and not stated.is_held_up(self) {
           0
         } else {
           before.wait.ticks
@@ -108,7 +110,9 @@ pub type Furnace {
   }
   // Only these spare a load or park it, while its wait goes on.
   claim every pub method except [amend, decide_wait, tick] {
-    if @has_run_out_of_time() { @has_parked() == (old self).has_parked() }
+    if stated.has_reached_wait_limit(@load) {
+      stated.is_parked(@load) == stated.is_parked(old @load)
+    }
   }
   // No command cuts a purge short.
   claim every method except [tick] {
@@ -147,7 +151,7 @@ pub proof fn good_loads_are_as_ordered(furnace: Furnace) {
   claim if furnace.load is some(load) and load.verdict() == :meets_order {
     load.stage is :finished
       and not load.is_quench_spoiled
-      and has_wanted_skin(load)
+      and stated.is_skin_complete(load)
       and load.profile.depth() <= load.order.depth + load.order.allowance
   }
 }
@@ -159,72 +163,6 @@ pub proof fn quenched_skins_are_hard(furnace: Furnace) {
       if 50 * at + 25 < load.order.depth { carbon >= 400 * millipercent }
     }
   }
-}
-
-spec fn Furnace.has_quenched(self) -> Bool { @load is some(load) and load.has_reached_oil() }
-
-pub spec fn Furnace.is_at_quench_temperature(self) -> Bool {
-  @load is some(load) and is_near_quench(load.order, @chamber.temperature)
-}
-
-spec fn is_near_quench(order: Order, temperature: Int) -> Bool {
-  order.quench_tenths is some(tenths)
-    and 100 * tenths - 5_000 <= temperature <= 100 * tenths + 5_000
-}
-
-spec fn Furnace.is_soak_recorded(self) -> Bool {
-  load = @load else return true
-  load.stage is not :treating or load.soak_temperatures.size >= load.soaked_ticks
-}
-
-// A load with a wait limit is held up, in the words of README.md.
-spec fn Furnace.is_kept_waiting(self) -> Bool {
-  load = @load else return false
-  is_oil_ready = 50 * degree <= @oil.temperature <= 80 * degree
-    and not @faults.agitator
-    and not @faults.oil_level
-  load.order.wait_seconds is not none
-    and (@faults.gas_supply or (load.profile.depth() >= load.order.depth and not is_oil_ready))
-}
-
-pub spec fn Furnace.has_run_out_of_time(self) -> Bool {
-  @load is some(load)
-    and load.stage is :treating
-    and load.order.wait_seconds is some(limit)
-    and 10 * load.wait.ticks >= limit
-}
-
-pub spec fn Furnace.has_parked(self) -> Bool {
-  @has_run_out_of_time() and @load?.wait.state == :parked
-}
-
-pub spec fn Furnace.has_soaked_time(self) -> Bool {
-  @load is some(load) and load.ticks_to_cooling == 0 and load.soaked_ticks > 0
-}
-
-spec fn has_wanted_skin(load: Load) -> Bool {
-  load.profile.depth() >= load.order.depth
-    and 700 * millipercent <= load.profile.layers[0] <= 900 * millipercent
-}
-
-spec fn has_begun_soak(load: Load) -> Bool {
-  load.soaked_ticks > 0 or load.soak_temperatures.size > 0
-}
-
-spec fn has_whole_soak(load: Load) -> Bool {
-  load.order.quench_tenths is none
-    or (load.ticks_to_cooling == 0 and 10 * load.soaked_ticks >= load.order.soak_seconds)
-}
-
-pub spec fn can_soak_in_gas(order: Order, safe_celsius: Int) -> Bool {
-  tenths = order.quench_tenths else return true
-  tenths > 10 * safe_celsius
-}
-
-spec fn diffused(profile: Profile, temperature: Temperature, potential: Carbon?) -> Profile {
-  var next = profile
-  next.diffuse(temperature, potential)
-  next
 }
 
 pub fn Furnace.new() -> Furnace { Furnace {} }
@@ -273,7 +211,7 @@ pub fn Furnace.start(edit self, order: Order) {
   claim succeeds
     == (old @load is none
       and old @chamber.atmosphere is :nitrogen
-      and can_soak_in_gas(order, @chamber.safe_celsius))
+      and stated.allows_safe_temperature(order, @chamber.safe_celsius))
   claim if fails { self == old self } else { @load?.wait.ticks == 0 }
 
   if not order.allows_safe_temperature(@chamber.safe_celsius) { fail TooCoolForGas {} }
@@ -343,8 +281,9 @@ pub fn Furnace.cool_after(edit self, ticks: Size) {
 
 // Spares or parks a load that's waiting past its limit, and leaves any other as it is.
 pub fn Furnace.decide_wait(edit self, decision: Decision) {
-  claim @has_parked()
-    == ((old self).has_parked() or ((old self).has_run_out_of_time() and decision is :park))
+  claim stated.is_parked(@load)
+    == (stated.is_parked(old @load)
+      or (stated.has_reached_wait_limit(old @load) and decision is :park))
 
   edit load = @load else return
   load.wait.decide(decision)
@@ -398,13 +337,13 @@ pub fn Furnace.tick(edit self) {
   // A load whose skin and soak are complete is never kept from oil that's ready.
   claim if old @load is some(load)
       and load.stage is :treating
-      and has_wanted_skin(load)
-      and has_whole_soak(load)
+      and stated.is_skin_complete(load)
+      and stated.has_no_soak_ticks_left(load)
       and old @chamber.temperature >= 820 * degree
       and 50 * degree <= old @oil.temperature <= 80 * degree
       and not @faults.agitator
       and not @faults.oil_level {
-    @has_quenched()
+    stated.has_quenched(@load)
   }
 
   // A purge only runs down by one tick at a time.
@@ -416,9 +355,9 @@ pub fn Furnace.tick(edit self) {
   // first of the purge's 90, and a load parks as its tick ends.
   claim if old @chamber.atmosphere is :process_gas {
     @chamber.atmosphere
-      == if @has_quenched() {
+      == if stated.has_quenched(@load) {
         :purging(89)
-      } else if @has_parked() {
+      } else if stated.is_parked(@load) {
         :purging(90)
       } else {
         :process_gas
@@ -429,7 +368,7 @@ pub fn Furnace.tick(edit self) {
   claim if old @chamber.atmosphere is :nitrogen | :purging(1) {
     (@chamber.atmosphere is :process_gas)
       == (@is_treating()
-        and not @has_parked()
+        and not stated.is_parked(@load)
         and @chamber.temperature > @chamber.safe_celsius * degree
         and not @faults.heater
         and not @faults.gas_supply)
@@ -439,10 +378,10 @@ pub fn Furnace.tick(edit self) {
   claim if old @load is some(before) {
     @load is some(after)
       and after.profile
-        == if @has_quenched() {
+        == if stated.has_quenched(@load) {
           before.profile
         } else {
-          diffused(before.profile, old @chamber.temperature, (old self).potential())
+          stated.diffused(before.profile, old @chamber.temperature, (old self).potential())
         }
   }
 
@@ -472,9 +411,9 @@ pub fn Furnace.tick(edit self) {
   // A soak begins once it's time to cool. It grows by each tick that's spent at the quench
   // temperature, up to the longest that can be ordered, and any other tick starts it again.
   claim if old @load is some(before) and @load is some(after) and after.stage is :treating {
-    if (before.ticks_to_cooling == 0 or has_begun_soak(before))
-        and (old self).is_at_quench_temperature()
-        and @is_at_quench_temperature() {
+    if (before.ticks_to_cooling == 0 or stated.has_begun_soak(before))
+        and stated.is_chamber_in_soak_band(old self)
+        and stated.is_chamber_in_soak_band(self) {
       after.soaked_ticks == min(before.soaked_ticks + 1, 720)
     } else {
       after.soaked_ticks == 0
@@ -483,7 +422,7 @@ pub fn Furnace.tick(edit self) {
 
   // From then on the chamber's temperatures are recorded, until it's outside every possible band.
   claim if old @load is some(before) and @load is some(after) and after.stage is :treating {
-    if (has_begun_soak(before) or after.soaked_ticks > 0)
+    if (stated.has_begun_soak(before) or after.soaked_ticks > 0)
         and 825 * degree <= @chamber.temperature <= 905 * degree {
       after.soak_temperatures
         == (before.soak_temperatures + [old @chamber.temperature]).last_items(720)
@@ -494,8 +433,9 @@ pub fn Furnace.tick(edit self) {
 
   // A wait grows by each tick that's spent held up, until its limit.
   claim if old @load is some(before) and @load is some(after) and after.stage is :treating {
-    if (old self).is_kept_waiting() and @is_kept_waiting() {
-      after.wait.ticks == before.wait.ticks + if (old self).has_run_out_of_time() { 0 } else { 1 }
+    if stated.is_held_up(old self) and stated.is_held_up(self) {
+      after.wait.ticks
+        == before.wait.ticks + if stated.has_reached_wait_limit(old @load) { 0 } else { 1 }
     } else {
       after.wait.ticks == 0
     }
@@ -503,17 +443,17 @@ pub fn Furnace.tick(edit self) {
 
   // From then on a load is parked, unless it has soaked time and is spared. Time alone never
   // spares a parked load, and during a fault it never parks one that has soaked time.
-  claim if @has_run_out_of_time() and old @load is some(before) {
-    @has_parked()
-      == (not @has_soaked_time()
-        or (old self).has_parked()
-        or not ((old self).has_run_out_of_time()
+  claim if stated.has_reached_wait_limit(@load) and old @load is some(before) {
+    stated.is_parked(@load)
+      == (not stated.has_usable_soak_ticks(@load)
+        or stated.is_parked(old @load)
+        or not (stated.has_reached_wait_limit(old @load)
           or before.wait.planned is :spare
           or @faults != Faults {}))
   }
 
   // A parked load's chamber gets nearer to 700 degrees, and then stays there.
-  claim if (old self).has_parked() and @is_treating() {
+  claim if stated.is_parked(old @load) and @is_treating() {
     if old @chamber.temperature > 700 * degree {
       @chamber.temperature < old @chamber.temperature
     } else {

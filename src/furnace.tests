@@ -1,3 +1,4 @@
+import ./carbon { Profile }
 import ./order { SoakSeconds, WaitSeconds }
 import ./planner
 import ./units { ticks_per_hour, ticks_per_minute }

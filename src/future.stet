@@ -1,6 +1,7 @@
 // What a furnace does when it's left alone, one plain tick after another. Only claims use this.
 // Where a result is optional, it's none if the call would panic, as when a count overflows.
 import ./furnace { Furnace }
+import ./stated
 
 pub spec fn after(furnace: Furnace, ticks: Int) -> Furnace? {
   if ticks <= 0 { return furnace }
@@ -90,7 +91,7 @@ pub proof fn a_quench_follows_an_unbroken_soak(furnace: Furnace, ticks: Size, ag
       and ticked(last) is some(next)
       and not next.is_treating()
       and 10 * ago <= load.order.soak_seconds.round_up(10) {
-    after(furnace, ticks - ago) is some(earlier) and earlier.is_at_quench_temperature()
+    after(furnace, ticks - ago) is some(earlier) and stated.is_chamber_in_soak_band(earlier)
   }
 
   soaked_ticks_were_spent_soaking(furnace, ticks, ago)
@@ -103,7 +104,7 @@ proof fn soaked_ticks_were_spent_soaking(furnace: Furnace, ticks: Size, ago: Siz
       and later.load is some(load)
       and load.stage is :treating
       and load.soaked_ticks >= max(ago, 1) {
-    after(furnace, ticks - ago) is some(earlier) and earlier.is_at_quench_temperature()
+    after(furnace, ticks - ago) is some(earlier) and stated.is_chamber_in_soak_band(earlier)
   }
 
   if ago > 1 { soaked_ticks_were_spent_soaking(furnace, ticks - 1, ago - 1) }
@@ -111,7 +112,7 @@ proof fn soaked_ticks_were_spent_soaking(furnace: Furnace, ticks: Size, ago: Siz
 
 pub spec fn stays_parked(furnace: Furnace, ticks: Int) -> Bool {
   after(furnace, ticks) is some(later)
-    and later.has_parked()
+    and stated.is_parked(later.load)
     and (ticks <= 0 or stays_parked(furnace, ticks - 1))
 }
 

@@ -6,6 +6,7 @@ import ./furnace { Furnace }
 import ./future
 import ./load { Load, parking_temperature, Verdict }
 import ./order { ideal_surface }
+import ./stated
 import ./units { ticks_per_hour }
 import ./wait { Decision }
 
@@ -44,7 +45,7 @@ pub spec fn differs_only_in_plan(before: Furnace, after: Furnace) -> Bool {
     and (after.chamber.atmosphere == before.chamber.atmosphere
       or (before.chamber.atmosphere is :process_gas
         and before.is_waiting_past_limit()
-        and after.has_parked()))
+        and stated.is_parked(after.load)))
     and if before.load is some(load) {
       after.load is some(planned)
         and planned.wait.ticks == load.wait.ticks
@@ -72,9 +73,9 @@ pub fn plan(edit furnace: Furnace) -> Forecast? {
   claim differs_only_in_plan(old furnace, furnace)
 
   // A load only waits past its limit if it's spared, which takes soaked time and a good outlook.
-  claim if furnace.has_run_out_of_time() and not furnace.has_parked() {
+  claim if stated.has_reached_wait_limit(furnace.load) and not stated.is_parked(furnace.load) {
     furnace.load?.wait.state == :spared
-      and furnace.has_soaked_time()
+      and stated.has_usable_soak_ticks(furnace.load)
       and result?.verdict == :meets_order
   }
 

@@ -4,6 +4,7 @@ part of readings
 
 import ./future
 import ./planner
+import ./stated
 
 // This is -1 if there's no such register.
 spec fn register(controller: Controller, address: Size) -> Int {
@@ -49,7 +50,7 @@ pub proof fn the_phase_is_shown(controller: Controller) {
   spec furnace = controller.furnace
   claim if furnace.load is some(load) {
     input_register(controller, 0) == match load.stage {
-      :treating if furnace.has_parked() => 11
+      :treating if stated.is_parked(furnace.load) => 11
       :treating if furnace.faults.heater or furnace.faults.gas_supply => 4
       :treating
         if load.order.is_skin_complete(load.profile)
