@@ -124,6 +124,9 @@ pub fn apply(edit state: State, write: modbus.Write) {
       and succeeds == every offset, value in values { is_in_range(first + offset, value) }
   }
 
+  // Nor does a write to the form that spans the command, and gives none.
+  claim if gives_command(write, 0) { state.controller == old state.controller }
+
   // The form holds what was last written to it.
   claim if succeeds and write is :registers(first, values) {
     every at in 0..7 {
@@ -148,16 +151,14 @@ pub fn apply(edit state: State, write: modbus.Write) {
       and load.profile.layers.all(carbon => carbon == load.order.starting_carbon * millipercent)
   }
 
-  // Nor does a write to the form that spans the command, and gives none.
-  claim if gives_command(write, 0) { state.controller == old state.controller }
-
   // Only command 4 changes the order of a load that has started, and no write changes its steel.
   claim if old state.controller.furnace.load is some(before)
       and state.controller.furnace.load is some(after) {
     after.profile == before.profile and (after.order == before.order or gives_command(write, 4))
   }
 
-  // It takes four values from the form once the rest has been written, and keeps what was done.
+  // Command 4 takes four values from the form once the rest has been written, and keeps what was
+  // done.
   claim if succeeds and gives_command(write, 4) {
     old state.controller.furnace.load is some(before)
       and before.stage is :treating

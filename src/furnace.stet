@@ -26,21 +26,62 @@ pub type Furnace {
   pub readonly faults: Faults = Faults {},
   pub readonly load: Load? = none,
 }
-  // Process gas never flows while the heat is lost, or without a load that's being treated.
-  claim if @chamber.atmosphere is :process_gas {
-    not @faults.heater and @load is some(load) and load.stage is :treating
-  }
+  // ### Gas
   // The interlocks go by the safe temperature that was configured, and the faults that were set.
   claim every method except [set_safe_temperature] {
     @chamber.safe_celsius == old @chamber.safe_celsius
   }
   claim every method except [set_faults] { @faults == old @faults }
+
+  // Process gas never flows while the heat is lost, or without a load that's being treated.
+  claim if @chamber.atmosphere is :process_gas {
+    not @faults.heater and @load is some(load) and load.stage is :treating
+  }
+
   // Gas can flow at the quench temperature of a load that's being treated.
   claim if @load is some(load) and load.stage is :treating {
     stated.allows_safe_temperature(load.order, @chamber.safe_celsius)
   }
-  // Every load that has reached the oil has the wanted depth, and the right surface.
-  claim if @load is some(load) and load.has_reached_oil() { stated.is_skin_complete(load) }
+
+  // A command that stops the gas starts a purge of 15 minutes.
+  claim every method except [tick] {
+    if old @chamber.atmosphere is :process_gas {
+      @chamber.atmosphere is :process_gas or @chamber.atmosphere == :purging(90)
+    }
+  }
+
+  // No command cuts a purge short.
+  claim every method except [tick] {
+    if old @chamber.atmosphere is :purging(_) { @chamber.atmosphere == old @chamber.atmosphere }
+  }
+
+  // ### The load and its steel
+
+  // Only these move a load.
+  claim every pub method except [start, abort, unload, tick] { @load?.stage == old @load?.stage }
+
+  // A load keeps its order until it's amended.
+  claim every method except [amend] {
+    if old @load is some(before) and @load is some(after) { after.order == before.order }
+  }
+
+  // Its total carbon only changes while process gas flows.
+  claim every method {
+    if old @load is some(before) and @load is some(after) {
+      old @chamber.atmosphere is :process_gas
+        or after.profile.layers.sum() == before.profile.layers.sum()
+    }
+  }
+
+  // No command changes a load's steel, or undoes a spoiled quench.
+  claim every pub method except [tick] {
+    if old @load is some(before) and @load is some(after) {
+      after.profile == before.profile and after.is_quench_spoiled == before.is_quench_spoiled
+    }
+  }
+
+  // ### The quench
+
   // A load only moves to the quench when it's hot, and the oil is warm, stirred and deep enough.
   claim every method {
     if stated.has_quenched(@load) and not stated.has_quenched(old @load) {
@@ -50,22 +91,32 @@ pub type Furnace {
         and not @faults.oil_level
     }
   }
-  // It also has to have had its whole soak, which is only counted within 5 degrees of its quench
-  // temperature. Only an amendment counts it again, and no command changes a load's temperature.
+
+  // It only moves there once it has had its whole soak.
   claim every method {
     if stated.has_quenched(@load) and not stated.has_quenched(old @load) {
       old @load is some(load) and stated.has_no_soak_ticks_left(load)
     }
   }
+
+  // Every load that has reached the oil has the wanted depth, and the right surface.
+  claim if @load is some(load) and load.has_reached_oil() { stated.is_skin_complete(load) }
+
+  // ### The soak
+
+  // A soak is only counted within 5 degrees of the load's quench temperature.
   claim if @load is some(load) and load.stage is :treating and load.soaked_ticks > 0 {
     stated.is_in_soak_band(load.order, @chamber.temperature)
   }
+
+  // No command changes a load's temperature, and only an amendment counts its soak again.
   claim every pub method except [tick] {
     old @load is none or @chamber.temperature == old @chamber.temperature
   }
   claim every pub method except [amend, forget_soak, tick] {
     if @load is some(after) { after.soaked_ticks == (old @load?.soaked_ticks else 0) }
   }
+
   // Each soaked tick has its temperature recorded, unless it's from old data. However the order is
   // amended, all of those are within 5 degrees of the quench temperature that it has now.
   claim if @load is some(load) {
@@ -78,6 +129,7 @@ pub type Furnace {
   claim every pub method {
     if stated.is_soak_recorded(old @load) { stated.is_soak_recorded(@load) }
   }
+
   // No recorded time is left out of the soak, unless the chamber has been outside that band since.
   claim if @load is some(load) and load.stage is :treating {
     recorded = load.soak_temperatures
@@ -85,18 +137,21 @@ pub type Furnace {
       or not stated.is_in_soak_band(load.order, @chamber.temperature)
       or not stated.is_in_soak_band(load.order, recorded[recorded.size - 1 - load.soaked_ticks])
   }
-  // No other command changes the record.
+
+  // Only time changes that record, unless the whole soak is forgotten.
   claim every pub method except [forget_soak, tick] {
     if @load is some(after) {
       after.soak_temperatures == (old @load?.soak_temperatures else [])
     }
   }
+
+  // ### Waiting and parking
+
   // A wait's state says truly whether its limit has run out.
   claim if @load is some(load) and load.stage is :treating {
     (load.wait.state is :within_limit) == not stated.has_reached_wait_limit(@load)
   }
-  // A parked load gets no process gas.
-  claim if stated.is_parked(@load) { @chamber.atmosphere is not :process_gas }
+
   // A command that ends a hold-up ends the wait, and so any parking, at once. No other changes it.
   claim every pub method except [tick] {
     if old @load is some(before) and @load is some(after) and after.stage is :treating {
@@ -108,41 +163,16 @@ pub type Furnace {
         }
     }
   }
+
   // Only these spare a load or park it, while its wait goes on.
   claim every pub method except [amend, decide_wait, tick] {
     if stated.has_reached_wait_limit(@load) {
       stated.is_parked(@load) == stated.is_parked(old @load)
     }
   }
-  // No command cuts a purge short.
-  claim every method except [tick] {
-    if old @chamber.atmosphere is :purging(_) { @chamber.atmosphere == old @chamber.atmosphere }
-  }
-  // A command that stops the gas starts a purge of 15 minutes.
-  claim every method except [tick] {
-    if old @chamber.atmosphere is :process_gas {
-      @chamber.atmosphere is :process_gas or @chamber.atmosphere == :purging(90)
-    }
-  }
-  // A load keeps its order until it's amended.
-  claim every method except [amend] {
-    if old @load is some(before) and @load is some(after) { after.order == before.order }
-  }
-  // Its total carbon only changes while process gas flows.
-  claim every method {
-    if old @load is some(before) and @load is some(after) {
-      old @chamber.atmosphere is :process_gas
-        or after.profile.layers.sum() == before.profile.layers.sum()
-    }
-  }
-  // No command changes a load's steel, or undoes a spoiled quench.
-  claim every pub method except [tick] {
-    if old @load is some(before) and @load is some(after) {
-      after.profile == before.profile and after.is_quench_spoiled == before.is_quench_spoiled
-    }
-  }
-  // Only these move a load.
-  claim every pub method except [start, abort, unload, tick] { @load?.stage == old @load?.stage }
+
+  // A parked load gets no process gas.
+  claim if stated.is_parked(@load) { @chamber.atmosphere is not :process_gas }
 
 pub Furnace is Bytes
 
@@ -166,6 +196,8 @@ pub proof fn quenched_skins_are_hard(furnace: Furnace) {
 }
 
 pub fn Furnace.new() -> Furnace { Furnace {} }
+
+// ## Questions
 
 pub fn Furnace.is_treating(self) -> Bool { @load is some(load) and load.stage is :treating }
 
@@ -270,6 +302,8 @@ pub fn Furnace.unload(edit self) {
   @load = none
 }
 
+// ## The planner's settings
+
 pub fn Furnace.enrich_for(edit self, ticks: Size) {
   if edit @load is some(load) { load.enrich_ticks_left = ticks }
 }
@@ -293,6 +327,8 @@ pub fn Furnace.decide_wait(edit self, decision: Decision) {
 pub fn Furnace.decide_wait_ahead(edit self, decision: Decision) {
   if edit @load is some(load) { load.wait.decide_ahead(decision) }
 }
+
+// ## Faults and restarts
 
 pub fn Furnace.forget_soak(edit self) {
   claim if @load is some(load) { load.soaked_ticks == 0 and load.soak_temperatures.is_empty() }
@@ -334,21 +370,16 @@ pub fn Furnace.count_time(edit self, ticks: Size) {
 }
 
 pub fn Furnace.tick(edit self) {
-  // A load whose skin and soak are complete is never kept from oil that's ready.
-  claim if old @load is some(load)
-      and load.stage is :treating
-      and stated.is_skin_complete(load)
-      and stated.has_no_soak_ticks_left(load)
-      and old @chamber.temperature >= 820 * degree
-      and 50 * degree <= old @oil.temperature <= 80 * degree
-      and not @faults.agitator
-      and not @faults.oil_level {
-    stated.has_quenched(@load)
-  }
+  // ### Gas
 
-  // A purge only runs down by one tick at a time.
-  claim if old @chamber.atmosphere is :purging(left) and left > 1 {
-    @chamber.atmosphere == :purging(left - 1)
+  // Gas is admitted as soon as it's safe and there's a supply, unless the load is parked.
+  claim if old @chamber.atmosphere is :nitrogen | :purging(1) {
+    (@chamber.atmosphere is :process_gas)
+      == (@is_treating()
+        and not stated.is_parked(@load)
+        and @chamber.temperature > @chamber.safe_celsius * degree
+        and not @faults.heater
+        and not @faults.gas_supply)
   }
 
   // Only a quench or parking makes a tick stop the gas, so cooling doesn't. A quench's tick is the
@@ -364,15 +395,12 @@ pub fn Furnace.tick(edit self) {
       }
   }
 
-  // Gas is admitted as soon as it's safe and there's a supply, unless the load is parked.
-  claim if old @chamber.atmosphere is :nitrogen | :purging(1) {
-    (@chamber.atmosphere is :process_gas)
-      == (@is_treating()
-        and not stated.is_parked(@load)
-        and @chamber.temperature > @chamber.safe_celsius * degree
-        and not @faults.heater
-        and not @faults.gas_supply)
+  // A purge only runs down by one tick at a time.
+  claim if old @chamber.atmosphere is :purging(left) and left > 1 {
+    @chamber.atmosphere == :purging(left - 1)
   }
+
+  // ### The load and its steel
 
   // Until the quench, every tick works on the profile, with the heat and gas that there really are.
   claim if old @load is some(before) {
@@ -391,6 +419,20 @@ pub fn Furnace.tick(edit self) {
       == before.elapsed_ticks + if before.stage is :finished | :aborted { 0 } else { 1 }
   }
 
+  // ### The quench
+
+  // A load whose skin and soak are complete is never kept from oil that's ready.
+  claim if old @load is some(load)
+      and load.stage is :treating
+      and stated.is_skin_complete(load)
+      and stated.has_no_soak_ticks_left(load)
+      and old @chamber.temperature >= 820 * degree
+      and 50 * degree <= old @oil.temperature <= 80 * degree
+      and not @faults.agitator
+      and not @faults.oil_level {
+    stated.has_quenched(@load)
+  }
+
   // A quench takes 15 minutes, and an aborted load never gets one.
   claim if old @load is some(before) and @load is some(after) {
     match before.stage {
@@ -407,6 +449,8 @@ pub fn Furnace.tick(edit self) {
       == (before.is_quench_spoiled
         or (before.stage is :quenching(_) and (@faults.agitator or @faults.oil_level)))
   }
+
+  // ### The soak
 
   // A soak begins once it's time to cool. It grows by each tick that's spent at the quench
   // temperature, up to the longest that can be ordered, and any other tick starts it again.
@@ -430,6 +474,8 @@ pub fn Furnace.tick(edit self) {
       after.soak_temperatures.is_empty()
     }
   }
+
+  // ### Waiting and parking
 
   // A wait grows by each tick that's spent held up, until its limit.
   claim if old @load is some(before) and @load is some(after) and after.stage is :treating {
@@ -462,6 +508,8 @@ pub fn Furnace.tick(edit self) {
       and (@faults.heater
         or @chamber.temperature >= min(old @chamber.temperature + 1, 700 * degree))
   }
+
+  // ### The tick itself
 
   began_at = @chamber.temperature
   was_held_up = @is_held_up()
