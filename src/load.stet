@@ -28,7 +28,7 @@ pub data Load {
   elapsed_ticks: Size = 0,
   interruptions: Size = 0,
   is_quench_spoiled: Bool = false,
-  ticks_to_cooling: Size = 0,
+  ticks_to_cooling: Size = 0,  // Until this runs out, it's heading for heat.
   // The unbroken time in the band that's now ordered. It stops at the longest soak, so that a load
   // that waits becomes idle.
   soaked_ticks: Size = 0,
@@ -67,21 +67,24 @@ pub fn Load.wanted_potential(self) -> Carbon {
   min(ideal_surface + surface_gain * shortfall, max_carbon)
 }
 
+// Whether the plan still sends the load toward the working temperature, before it cools to soak.
+fn Load.is_heading_for_heat(self) -> Bool { @ticks_to_cooling > 0 }
+
 pub fn Load.wanted_temperature(self) -> Temperature {
   if @is_parked() { return parking_temperature }
-  if @ticks_to_cooling > 0 { return working_temperature }
+  if @is_heading_for_heat() { return working_temperature }
   @order.quench_temperature() else working_temperature
 }
 
 // A load isn't soaking as it passes its quench temperature on the way up.
 pub fn Load.soaks_at(self, temperature: Temperature) -> Bool {
-  @ticks_to_cooling == 0 and @order.is_in_soak_band(temperature)
+  not @is_heading_for_heat() and @order.is_in_soak_band(temperature)
 }
 
 // A load that's going back toward the working temperature has its whole soak to come. The time that
 // it has soaked isn't lost until it leaves the band, since the plan may change before then.
 pub fn Load.usable_soak_ticks(self) -> Size {
-  if @ticks_to_cooling > 0 { 0 } else { @soaked_ticks }
+  if @is_heading_for_heat() { 0 } else { @soaked_ticks }
 }
 
 pub fn Load.soak_ticks_left(self) -> Size { max(@order.soak_ticks() - @usable_soak_ticks(), 0) }

@@ -156,7 +156,7 @@ fn forecast_after_parking(take furnace: Furnace) -> Forecast {
   forecast(cooled)
 }
 
-// ## Enriching and cooling
+// ## The schedule, and whether it keeps a soak
 
 // How much longer to enrich, and to head for the working temperature.
 data Schedule { enrich_ticks: Size, cool_ticks: Size }
@@ -166,15 +166,24 @@ fn follow(edit furnace: Furnace, schedule: Schedule) {
   furnace.cool_after(schedule.cool_ticks)
 }
 
-// A load only gives up its soak if that finishes it sooner. A gain of one tick may just be
-// rounding, which mustn't cost the soak of a load whose order is as it was.
+// This alone decides whether a load gives up its soak to go back toward the working temperature. It
+// only does if that takes it out of the band, and finishes it sooner.
 fn best_schedule(furnace: Furnace) -> Schedule {
-  best = search(furnace, may_reheat: true)
-  if best.cool_ticks == 0 or load_in(furnace).soaked_ticks == 0 { return best }
-  finish = total_ticks(furnace, best)
-  if not could_have_depth_by(furnace, finish) { return best }
-  kept = search(furnace, may_reheat: false)
-  if finish + 1 < total_ticks(furnace, kept) { best } else { kept }
+  // Heating that doesn't even leave the band would only make a soak look lost for a moment. That's
+  // ruled out within the search, so that the time to enrich suits the cooling that's really chosen.
+  reheating = search(furnace, candidate => {
+    latest = latest_cooling(candidate)
+    if latest.soaks_meanwhile() { cooling_after(candidate, 0) } else { latest }
+  })
+
+  if reheating.cool_ticks == 0 or load_in(furnace).soaked_ticks == 0 { return reheating }
+  finish = total_ticks(furnace, reheating)
+  if not could_have_depth_by(furnace, finish) { return reheating }
+
+  // A gain of one tick may just be rounding, which mustn't cost the soak of a load whose order is
+  // as it was.
+  keeping = search(furnace, candidate => cooling_after(candidate, 0))
+  if finish + 1 < total_ticks(furnace, keeping) { reheating } else { keeping }
 }
 
 // This stays at the quench temperature, and enriches all the way. It saves a search through days
@@ -189,24 +198,39 @@ fn total_ticks(take furnace: Furnace, schedule: Schedule) -> Size {
   forecast(furnace).total_ticks
 }
 
-fn search(take furnace: Furnace, may_reheat: Bool) -> Schedule {
-  enrich_ticks = best_enrich_ticks(furnace, may_reheat)
-  furnace.enrich_for(enrich_ticks)
-  Schedule { enrich_ticks, cool_ticks: best_cooling(furnace, may_reheat).after_ticks }
+// ## Enriching and cooling
+
+// `choose_cooling` is given the furnace with each time to enrich that's tried.
+fn search(furnace: Furnace, choose_cooling: fn(Furnace) -> Cooling) -> Schedule {
+  enrich_ticks = best_enrich_ticks(ticks => {
+    run_until(choose_cooling(enriching_for(furnace, ticks)).furnace, has_enough_carbon)
+  })
+
+  Schedule {
+    enrich_ticks,
+    cool_ticks: choose_cooling(enriching_for(furnace, enrich_ticks)).after_ticks,
+  }
+}
+
+fn enriching_for(take furnace: Furnace, ticks: Size) -> Furnace {
+  furnace.enrich_for(ticks)
+  furnace
 }
 
 // Enriching is the quickest way to gain depth, but it leaves the surface too rich. The time to stop
 // is when the surface will have fallen to its ideal just as the wanted depth is reached. But stop
 // sooner if that depth would come before the load can be quenched, since it deepens while it waits.
 // A later stop always gives a richer surface and an earlier depth, so bisection finds the time.
-fn best_enrich_ticks(furnace: Furnace, may_reheat: Bool) -> Size {
+//
+// Given a time to enrich, `trial` returns the furnace as its load first has enough carbon.
+fn best_enrich_ticks(trial: fn(Size) -> Furnace) -> Size {
   // A shallow skin may be ready before its surface is ideal, and is then enriched to the end.
-  most_needed = horizon_ticks - load_in(trial(furnace, horizon_ticks, may_reheat)).enrich_ticks_left
+  most_needed = horizon_ticks - load_in(trial(horizon_ticks)).enrich_ticks_left
 
   var low = 0, high = most_needed
   while low < high {
     middle = (low + high) / 2
-    at_depth = trial(furnace, middle, may_reheat)
+    at_depth = trial(middle)
     is_enough = load_in(at_depth).profile.surface() >= ideal_surface or not at_depth.may_quench()
     if is_enough { high = middle } else { low = middle + 1 }
   }
@@ -214,25 +238,18 @@ fn best_enrich_ticks(furnace: Furnace, may_reheat: Bool) -> Size {
   low
 }
 
-// Returns the furnace as it would be when its load first has enough carbon.
-fn trial(furnace: Furnace, enrich_ticks: Size, may_reheat: Bool) -> Furnace {
-  var candidate = copy furnace
-  candidate.enrich_for(enrich_ticks)
-  run_until(best_cooling(candidate, may_reheat).furnace, ahead => {
-    load = load_in(ahead)
-    load.order.has_enough_carbon(load.profile)
-  })
-}
-
 // A time to start cooling, and the furnace as it would be then.
 data Cooling { after_ticks: Size, furnace: Furnace }
+
+// Whether the load stays in its soak's band until then.
+fn Cooling.soaks_meanwhile(self) -> Bool { load_in(@furnace).soaked_ticks >= @after_ticks }
 
 // Finds the latest time that leaves the load short of its depth until it may be quenched, or now if
 // there's none. The depth then comes moments after the soak ends, and isn't overshot. A hotter load
 // always deepens faster, so no earlier time would finish sooner.
-fn best_cooling(furnace: Furnace, may_reheat: Bool) -> Cooling {
+fn latest_cooling(furnace: Furnace) -> Cooling {
   var best = cooling_after(furnace, 0)
-  has_choice = may_reheat and load_in(furnace).order.quench_tenths is not none
+  has_choice = load_in(furnace).order.quench_tenths is not none
   if not has_choice or not ends_soak_short(best.furnace) { return best }
 
   var stride = first_stride_ticks
@@ -244,9 +261,6 @@ fn best_cooling(furnace: Furnace, may_reheat: Bool) -> Cooling {
       stride /= 2
     }
   }
-
-  // Heating that doesn't even leave the band would only make a soak look lost for a moment.
-  if load_in(best.furnace).soaked_ticks >= best.after_ticks { return cooling_after(furnace, 0) }
 
   best
 }
@@ -266,6 +280,11 @@ fn ends_soak_short(furnace: Furnace) -> Bool {
 fn has_depth(furnace: Furnace) -> Bool {
   load = load_in(furnace)
   load.order.has_depth(load.profile)
+}
+
+fn has_enough_carbon(furnace: Furnace) -> Bool {
+  load = load_in(furnace)
+  load.order.has_enough_carbon(load.profile)
 }
 
 // ## Running ahead
