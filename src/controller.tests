@@ -1,9 +1,8 @@
 import ./carbon { millipercent }
 import ./load { Load, quench_ticks }
 import ./order { Allowance, QuenchTenths, SoakSeconds, StartingCarbon }
+import ./samples { gears, running_for, started }
 import ./units { ticks_per_hour, ticks_per_minute }
-
-const gears = Order { starting_carbon: 200, depth: 1_000, allowance: 150 }
 
 // A shallow order's cycle is short, so it can be given more events than the others.
 type ShallowDepth = Int where 200 <= it <= 700
@@ -70,13 +69,6 @@ fn Controller.run_until_left(edit self, percent_left: Count) {
   @advance(left * (100 - percent_left) / 100)
 }
 
-fn running_for(hours: Size, order: Order = gears) -> Controller {
-  var controller = Controller()
-  controller.start(order)
-  controller.advance(hours * ticks_per_hour)
-  controller
-}
-
 // Repairs any faults, and checks that the cycle ends just as was forecast before the repair.
 fn expect_forecast_comes_true(take controller: Controller) {
   forecast = controller.forecast else panic("a load has a forecast")
@@ -104,7 +96,7 @@ test "after any interruptions, the forecast comes true" (
   events: [Event; 5],
 ) {
   set_time_limit(120s)
-  var controller = running_for(2, Order { starting_carbon, depth, allowance })
+  var controller = running_for(2h, Order { starting_carbon, depth, allowance })
   for event in events {
     controller.undergo(event)
     expect_forecast_comes_true(controller)
@@ -116,7 +108,7 @@ test "an order of any depth ends as forecast, wherever and however long it's int
   interruptions: [Interruption; 2],
 ) {
   set_time_limit(120s)
-  var controller = running_for(0, order)
+  var controller = started(order)
   for interruption in interruptions {
     controller.interrupt(interruption)
     expect_forecast_comes_true(controller)
@@ -125,7 +117,7 @@ test "an order of any depth ends as forecast, wherever and however long it's int
 
 test "the slowest order still ends as forecast, after a fault that lasts a year" {
   set_time_limit(120s)
-  var controller = running_for(each(3, 50), Order { ..gears, starting_carbon: 50, depth: 3_000 })
+  var controller = running_for(each(3h, 50h), Order { ..gears, starting_carbon: 50, depth: 3_000 })
   controller.set_faults(
     each(Faults { heater: true }, Faults { gas_supply: true }, Faults { oil_heater: true })
   )
@@ -395,7 +387,7 @@ test "a load that's ahead of oil that's warming up stops enriching early, and me
 
 test "skipping the ticks that change nothing gives the same furnace" {
   var controller =
-    running_for(5, each(gears, Order { ..gears, quench_tenths: 8_500, wait_seconds: 36_000 }))
+    running_for(5h, each(gears, Order { ..gears, quench_tenths: 8_500, wait_seconds: 36_000 }))
   controller.set_faults(each(Faults {}, Faults { oil_level: true }, Faults {}.without_power()))
   var furnace = copy controller.furnace
   for _ in 0..100 * ticks_per_hour { furnace.tick() }
@@ -411,7 +403,7 @@ test "skipping the ticks that change nothing gives the same furnace" {
 }
 
 test "a power cut is one interruption, and leaves other faults as they were" {
-  var controller = running_for(5)
+  var controller = running_for(5h, gears)
   controller.set_faults(Faults { oil_level: true })
   controller.power_on(1_000_000_000_000, 800)
   expect controller.load().interruptions == 1
@@ -420,7 +412,7 @@ test "a power cut is one interruption, and leaves other faults as they were" {
 }
 
 test "an hour without power cools the chamber and the oil" {
-  var controller = running_for(5)
+  var controller = running_for(5h, gears)
   controller.power_on(ticks_per_hour, 760)
   expect controller.furnace.chamber.temperature / 1_000 == 724
   expect controller.furnace.oil.temperature / 1_000 == 55
@@ -428,7 +420,7 @@ test "an hour without power cools the chamber and the oil" {
 
 test "a power cut holds a load up, but it's only parked afterward if something else still does" {
   gas_supply = each(false, true)
-  var controller = running_for(5, Order { ..gears, quench_tenths: 8_500, wait_seconds: 600 })
+  var controller = running_for(5h, Order { ..gears, quench_tenths: 8_500, wait_seconds: 600 })
   controller.set_faults(Faults { gas_supply })
   controller.power_on(each(60, 1_000_000_000_000), 760)
   expect controller.furnace.is_parked() == gas_supply
@@ -459,7 +451,7 @@ test "an order of any depth ends as forecast, however it's interrupted and amend
   steps: [(Interruption, Count, Amendment); 2],
 ) {
   set_time_limit(120s)
-  var controller = running_for(0, order)
+  var controller = started(order)
   for (interruption, percent_left, amendment) in steps {
     controller.interrupt(interruption)
     controller.run_until_left(percent_left)
@@ -482,7 +474,7 @@ test "no other plan would finish an amended load much sooner, or save one that's
 ) {
   set_time_limit(120s)
   var controller =
-    running_for(0, Order { starting_carbon, depth, allowance: 10, quench_tenths: first_tenths })
+    started(Order { starting_carbon, depth, allowance: 10, quench_tenths: first_tenths })
   controller.run_until_left(percent_left)
   wanted = max(controller.load().profile.depth() + to_go, 200)
   controller.amend(Amendment { depth: wanted, allowance: 10, quench_tenths, soak_seconds })
@@ -497,7 +489,7 @@ test "no other plan would finish an amended load much sooner, or save one that's
 
 // This stops once the load has had that share of its soak, and at least a tick.
 fn soaking(order: Order, percent: Count) -> Controller {
-  var controller = running_for(0, order)
+  var controller = started(order)
   while controller.load().soaked_ticks == 0 { controller.advance(1) }
   controller.advance((order.soak_ticks() - 1) * percent / 100)
   controller
@@ -546,7 +538,7 @@ test "a soaking load that's amended soaks again if that's quicker, and otherwise
 
 test "amending a load to the order that it has changes neither its plan nor its soak" {
   quench_tenths: QuenchTenths? = each(none, 8_500)
-  var controller = running_for(0, Order { ..gears, depth: 600, quench_tenths })
+  var controller = started(Order { ..gears, depth: 600, quench_tenths })
   while controller.furnace.is_treating() {
     var amended = copy controller
     amended.amend(Amendment { depth: 600, allowance: 150, quench_tenths, soak_seconds: 1_800 })
@@ -615,7 +607,7 @@ test "a soak counts back to when the chamber was last outside the band that's no
     soak_seconds: 600,
   }
 
-  var watch = SoakWatch { controller: running_for(0, order) }
+  var watch = SoakWatch { controller: started(order) }
   watch.controller.advance(watch.controller.load().ticks_to_cooling)
   while watch.temperatures.size <= percent / 2 { watch.run(1) }
 

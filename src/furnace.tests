@@ -1,71 +1,71 @@
 import ./carbon { Profile }
 import ./order { SoakSeconds, WaitSeconds }
 import ./planner
-import ./units { ticks_per_hour, ticks_per_minute }
+import ./samples { shallow_gears, ticks_in }
+import ./units { ticks_per_hour }
 
-const gears = Order { starting_carbon: 200, depth: 600, allowance: 150 }
-
-fn Furnace.run(edit self, minutes: Int) {
-  for _ in 0..minutes * ticks_per_minute { @tick() }
+fn Furnace.run_for(edit self, time: Duration) {
+  for _ in 0..ticks_in(time) { @tick() }
 }
 
-fn running_for(minutes: Int, faults: Faults = Faults {}) -> Furnace {
+// No plan is made, so the load isn't enriched unless a test says so.
+fn unplanned_for(time: Duration, faults: Faults = Faults {}) -> Furnace {
   var furnace = Furnace()
-  furnace.start(gears)
+  furnace.start(shallow_gears)
   furnace.set_faults(faults)
-  furnace.run(minutes)
+  furnace.run_for(time)
   furnace
 }
 
 test "a load is carburized, quenched and unloaded" {
-  var furnace = running_for(180)
+  var furnace = unplanned_for(3h)
   expect furnace.chamber.atmosphere is :process_gas
-  expect furnace.start(gears) fails WrongState {}
+  expect furnace.start(shallow_gears) fails WrongState {}
   expect furnace.unload() fails WrongState {}
 
-  furnace.run(600)
+  furnace.run_for(10h)
   expect furnace.load?.verdict() == :meets_order
   expect furnace.abort() fails WrongState {}
   furnace.unload()
-  furnace.start(gears)
+  furnace.start(shallow_gears)
 }
 
 test "a load waits for the oil, even while it goes too deep" {
   fault = each(Faults { agitator: true }, Faults { oil_level: true }, Faults { oil_heater: true })
-  var furnace = running_for(900, fault)
+  var furnace = unplanned_for(15h, fault)
   expect furnace.is_treating()
 
   furnace.set_faults(Faults {})
-  furnace.run(90)
+  furnace.run_for(90m)
   expect furnace.load?.verdict() == :too_deep
 }
 
 test "a complete skin isn't quenched while the steel is too cool to harden" {
-  var furnace = running_for(540, Faults { agitator: true })
+  var furnace = unplanned_for(9h, Faults { agitator: true })
   furnace.chamber = Chamber()
   furnace.set_faults(Faults {})
-  furnace.run(133)
+  furnace.run_for(133m)
   expect furnace.is_treating()
 
-  furnace.run(1)
+  furnace.run_for(1m)
   expect furnace.load?.stage is some(:quenching(_))
 }
 
 test "a quench is spoiled if the oil stops flowing during it" {
-  var furnace = running_for(0)
+  var furnace = unplanned_for(0m)
   while furnace.is_treating() { furnace.tick() }
   furnace.set_faults(each(Faults { agitator: true }, Faults { oil_level: true }))
   furnace.tick()
   furnace.set_faults(Faults {})
-  furnace.run(15)
+  furnace.run_for(15m)
   expect furnace.load?.verdict() == :quench_spoiled
 }
 
 test "carbon goes on spreading while the gas is off, but no more comes in" {
-  var furnace = running_for(240)
+  var furnace = unplanned_for(4h)
   before = furnace.load else panic("it was started")
   furnace.set_faults(each(Faults { heater: true }, Faults { gas_supply: true }))
-  furnace.run(20)
+  furnace.run_for(20m)
 
   after = furnace.load else panic("it was started")
   expect after.profile.layers.sum() == before.profile.layers.sum()
@@ -74,52 +74,52 @@ test "carbon goes on spreading while the gas is off, but no more comes in" {
 }
 
 test "an aborted load can't be unloaded until the purge has ended" {
-  var furnace = running_for(180)
+  var furnace = unplanned_for(3h)
   furnace.abort()
-  furnace.run(14)
+  furnace.run_for(14m)
   expect furnace.unload() fails WrongState {}
 
-  furnace.run(1)
+  furnace.run_for(1m)
   expect furnace.load?.verdict() == :aborted
   furnace.unload()
 }
 
 test "a quench warms the oil, and the chamber cools until the next load takes half of its heat" {
-  var furnace = running_for(0)
+  var furnace = unplanned_for(0m)
   while furnace.is_treating() { furnace.tick() }
   expect furnace.oil.temperature == 94_900  // The tank's cooler has had one tick.
 
-  furnace.run(60)
+  furnace.run_for(1h)
   furnace.unload()
   expect furnace.chamber.temperature / degree == 724
-  furnace.start(gears)
+  furnace.start(shallow_gears)
   expect furnace.chamber.temperature / degree == 372
 }
 
 test "the oil goes cold without its heater, even while the furnace is empty" {
   var furnace = Furnace()
   furnace.set_faults(Faults { oil_heater: true })
-  furnace.run(180)
+  furnace.run_for(3h)
   expect not furnace.oil.is_ready(Faults {})
 }
 
 test "the gas is only made richer than 0.80% to enrich, or for a lean surface" {
-  var furnace = running_for(0)
-  furnace.enrich_for(120 * ticks_per_minute)
-  furnace.run(240)
+  var furnace = unplanned_for(0m)
+  furnace.enrich_for(ticks_in(2h))
+  furnace.run_for(4h)
   expect furnace.potential() == 1_150 * millipercent
 
-  furnace.run(4)
+  furnace.run_for(4m)
   expect furnace.load?.profile.surface() is some(surface) and surface > 800 * millipercent
   expect furnace.potential() == 800 * millipercent
 
-  furnace.run(30)
+  furnace.run_for(30m)
   expect furnace.load?.profile.surface() is some(surface) and surface < 800 * millipercent
   expect furnace.potential() is some(level) and level > 800 * millipercent
 }
 
 test "faults that overlap are one interruption, and only a load that's being treated counts them" {
-  var furnace = running_for(180)
+  var furnace = unplanned_for(3h)
   for faults in [Faults { heater: true }, Faults { gas_supply: true }, Faults { agitator: true }] {
     furnace.set_faults(faults)
     expect furnace.load?.interruptions == 1
@@ -135,9 +135,9 @@ test "faults that overlap are one interruption, and only a load that's being tre
 // This has had its skin for hours, so it only has to cool from 925 degrees and soak.
 fn about_to_cool(soak_seconds: SoakSeconds) -> Furnace {
   var furnace = Furnace()
-  furnace.start(Order { ..gears, quench_tenths: 8_500, soak_seconds })
-  furnace.cool_after(540 * ticks_per_minute)
-  furnace.run(540)
+  furnace.start(Order { ..shallow_gears, quench_tenths: 8_500, soak_seconds })
+  furnace.cool_after(ticks_in(9h))
+  furnace.run_for(9h)
   furnace
 }
 
@@ -156,7 +156,7 @@ test "a load cools with the gas on, and soaks for its time rounded up to a tick"
 test "a load stays at its quench temperature while it waits for the oil" {
   var furnace = about_to_cool(600)
   furnace.set_faults(Faults { agitator: true })
-  furnace.run(600)
+  furnace.run_for(10h)
   expect furnace.is_treating() and furnace.chamber.temperature == 850 * degree
 
   furnace.set_faults(Faults {})
@@ -264,16 +264,16 @@ test "a soak from old data, which has no temperatures, only counts at its own qu
   expect furnace.load?.soaked_ticks == kept
 }
 
-fn with_wait_limit(wait_seconds: WaitSeconds, minutes: Int) -> Furnace {
+fn with_wait_limit(wait_seconds: WaitSeconds, time: Duration) -> Furnace {
   var furnace = Furnace()
-  furnace.start(Order { ..gears, wait_seconds })
-  furnace.run(minutes)
+  furnace.start(Order { ..shallow_gears, wait_seconds })
+  furnace.run_for(time)
   furnace
 }
 
 test "a load parks after its wait limit, rounded up to a tick, and any break starts that again" {
   (wait_seconds, ticks) = each((60, 6), (61, 7), (36_000, 3_600))
-  var furnace = with_wait_limit(wait_seconds, minutes: 180)
+  var furnace = with_wait_limit(wait_seconds, 3h)
   for _ in 0..2 {
     furnace.set_faults(Faults { gas_supply: true })
     for _ in 0..ticks {
@@ -287,28 +287,28 @@ test "a load parks after its wait limit, rounded up to a tick, and any break sta
 }
 
 test "a failed heater doesn't hold a load up, and nor does the oil before it has its depth" {
-  var furnace = with_wait_limit(60, minutes: 180)
+  var furnace = with_wait_limit(60, 3h)
   furnace.set_faults(each(Faults { heater: true }, Faults { agitator: true, oil_level: true }))
-  furnace.run(60)
+  furnace.run_for(1h)
   expect not furnace.is_parked()
 }
 
 test "a cold load parks at 700 degrees too, and can be aborted there" {
-  var furnace = with_wait_limit(60, minutes: 0)
+  var furnace = with_wait_limit(60, 0m)
   furnace.set_faults(Faults { gas_supply: true })
-  furnace.run(600)
+  furnace.run_for(10h)
   expect furnace.is_parked() and furnace.chamber.temperature == 700 * degree
 
   furnace.abort()
-  furnace.run(1)
+  furnace.run_for(1m)
   expect not furnace.is_parked() and furnace.chamber.temperature < 700 * degree
   furnace.unload()
 }
 
 test "a load stays parked until the oil is warm, and then resumes by itself" {
-  var furnace = with_wait_limit(60, minutes: 0)
+  var furnace = with_wait_limit(60, 0m)
   furnace.set_faults(Faults { oil_heater: true })
-  furnace.run(48 * 60)
+  furnace.run_for(48h)
   furnace.set_faults(Faults {})
   while not furnace.oil.is_ready(Faults {}) {
     expect furnace.is_parked() and furnace.chamber.temperature == 700 * degree
@@ -316,19 +316,19 @@ test "a load stays parked until the oil is warm, and then resumes by itself" {
   }
 
   expect not furnace.is_parked()
-  furnace.run(90)
+  furnace.run_for(90m)
   expect furnace.load?.verdict() == :meets_order
 }
 
 test "a load that parked for want of gas is quenched if its skin comes while it's still hot" {
-  var furnace = with_wait_limit(60, minutes: 0)
+  var furnace = with_wait_limit(60, 0m)
   _ = planner.plan(edit furnace)
   while furnace.load?.profile.depth() != 595 { furnace.tick() }
   furnace.set_faults(Faults { gas_supply: true })
-  furnace.run(1)
+  furnace.run_for(1m)
   expect furnace.is_parked()
 
-  furnace.run(30)
+  furnace.run_for(30m)
   expect furnace.load?.verdict() == :meets_order
 }
 

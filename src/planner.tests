@@ -3,22 +3,13 @@ import ./chamber { SafeCelsius }
 import ./furnace { TooCoolForGas }
 import ./load { quench_ticks }
 import ./order { Order }
-
-const gears = Order { starting_carbon: 200, depth: 1_000, allowance: 150 }
-const soaked_gears = Order { ..gears, quench_tenths: 8_500 }
+import ./samples { gears, soaked_gears, started, ticks_in }
 
 fn planned(edit furnace: Furnace) -> Forecast { plan(edit furnace) else panic("it has a load") }
 
-fn started(order: Order) -> Furnace {
-  var furnace = Furnace()
-  furnace.start(order)
-  _ = plan(edit furnace)
-  furnace
-}
-
-fn run(edit furnace: Furnace, hours: Int, faults: Faults = Faults {}) {
+fn run_for(edit furnace: Furnace, time: Duration, faults: Faults = Faults {}) {
   furnace.set_faults(faults)
-  for _ in 0..hours * ticks_per_hour { furnace.tick() }
+  for _ in 0..ticks_in(time) { furnace.tick() }
 }
 
 fn forecast_with(take furnace: Furnace, enrich_ticks: Size, cool_ticks: Size) -> Forecast {
@@ -29,7 +20,7 @@ fn forecast_with(take furnace: Furnace, enrich_ticks: Size, cool_ticks: Size) ->
 
 test "an undisturbed load ends at the wanted depth, with close to the ideal surface" {
   depth = each(200, 300, 1_000, 3_000)
-  var furnace = started(Order { starting_carbon: each(50, 300), depth, allowance: 10 })
+  var furnace = started(Order { starting_carbon: each(50, 300), depth, allowance: 10 }).furnace
   expected = planned(edit furnace)
   expect expected.verdict is :meets_order
   expect depth <= expected.depth <= depth + 1
@@ -58,26 +49,26 @@ test "any order is met if nothing goes wrong, unless the soak alone makes it too
 }
 
 test "a plan finishes sooner than holding the surface steady" {
-  var furnace = started(gears)
+  var furnace = started(gears).furnace
   expected = planned(edit furnace)
   furnace.enrich_for(0)
   expect expected.total_ticks + ticks_per_hour < forecast(furnace).total_ticks
 }
 
 test "planning again changes nothing if nothing went wrong" {
-  var furnace = started(each(gears, soaked_gears))
+  var furnace = started(each(gears, soaked_gears)).furnace
   first = planned(edit furnace)
   for _ in 0..9 {
-    run(edit furnace, 1)
+    run_for(edit furnace, 1h)
     expect planned(edit furnace) == first
   }
 }
 
 test "an hour without gas costs less than an hour, since carbon goes on spreading" {
-  var furnace = started(gears)
+  var furnace = started(gears).furnace
   first = planned(edit furnace)
-  run(edit furnace, 6)
-  run(edit furnace, 1, Faults { gas_supply: true })
+  run_for(edit furnace, 6h)
+  run_for(edit furnace, 1h, Faults { gas_supply: true })
 
   second = planned(edit furnace)
   expect 0 < second.total_ticks - first.total_ticks < ticks_per_hour / 2
@@ -85,19 +76,19 @@ test "an hour without gas costs less than an hour, since carbon goes on spreadin
 }
 
 test "a load is enriched again if its surface went lean while it was diffusing" {
-  var furnace = started(Order { ..gears, depth: 2_000 })
-  run(edit furnace, 20)
+  var furnace = started(Order { ..gears, depth: 2_000 }).furnace
+  run_for(edit furnace, 20h)
   expect furnace.load?.enrich_ticks_left == 0
 
-  run(edit furnace, 240, Faults { gas_supply: true, agitator: true })
+  run_for(edit furnace, 240h, Faults { gas_supply: true, agitator: true })
   expect planned(edit furnace).surface >= 700 * millipercent
   expect furnace.load?.enrich_ticks_left != 0
 }
 
 test "a long interruption is seen to lose the order before the cycle has ended" {
-  var furnace = started(Order { ..gears, allowance: 50 })
-  run(edit furnace, 6)
-  run(edit furnace, 6, Faults { gas_supply: true })
+  var furnace = started(Order { ..gears, allowance: 50 }).furnace
+  run_for(edit furnace, 6h)
+  run_for(edit furnace, 6h, Faults { gas_supply: true })
   expect furnace.is_treating()
   expect planned(edit furnace).verdict is :too_deep
 }
@@ -105,7 +96,7 @@ test "a long interruption is seen to lose the order before the cycle has ended" 
 test "an order with no quench temperature ends just as it did before there were soaks" {
   (starting_carbon, depth, total_ticks, surface) =
     each((200, 1_000, 3_012, 8_001_338), (300, 200, 993, 7_856_809), (50, 3_000, 24_260, 8_000_001))
-  var furnace = started(Order { starting_carbon, depth, allowance: 10 })
+  var furnace = started(Order { starting_carbon, depth, allowance: 10 }).furnace
   expect planned(edit furnace) == Forecast { total_ticks, depth, surface, verdict: :meets_order }
 }
 
@@ -119,7 +110,7 @@ test "the wanted depth comes as the soak ends, with close to the ideal surface" 
     soak_seconds: each(600, 7_200),
   }
 
-  soaked = run_until(started(order), ahead => ahead.may_quench())
+  soaked = run_until(started(order).furnace, ahead => ahead.may_quench())
   expected = forecast(soaked)
   expect expected.total_ticks - quench_ticks - load_in(soaked).elapsed_ticks <= 12
   expect expected.depth == order.depth
@@ -128,10 +119,10 @@ test "the wanted depth comes as the soak ends, with close to the ideal surface" 
 
 test "a thin skin is saved by not heating it to 925 degrees" {
   order = Order { starting_carbon: 300, depth: 300, allowance: 10, quench_tenths: 8_500 }
-  var furnace = started(order)
+  var furnace = started(order).furnace
   expect planned(edit furnace).verdict is :meets_order
 
-  at_heat = run_until(started(Order { ..order, quench_tenths: none }), ahead => {
+  at_heat = run_until(started(Order { ..order, quench_tenths: none }).furnace, ahead => {
     ahead.chamber.temperature == 925_000
   })
 
@@ -140,11 +131,11 @@ test "a thin skin is saved by not heating it to 925 degrees" {
 
 test "after losing heat, a load only goes back toward 925 degrees if that's quicker" {
   (ticks_to_cooling, goes_back) = each((ticks_per_hour, true), (0, false))
-  var furnace = run_until(started(soaked_gears), ahead => {
+  var furnace = run_until(started(soaked_gears).furnace, ahead => {
     load_in(ahead).ticks_to_cooling == ticks_to_cooling
   })
 
-  run(edit furnace, 2, Faults { heater: true })
+  run_for(edit furnace, 2h, Faults { heater: true })
   furnace.set_faults(Faults {})
 
   expected = planned(edit furnace)
