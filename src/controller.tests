@@ -4,8 +4,11 @@ import ./order { Allowance, QuenchTenths, SoakSeconds, StartingCarbon }
 import ./samples { gears, running_for, started }
 import ./units { ticks_per_hour, ticks_per_minute }
 
+// ## Starting and disturbing a cycle
+
 // A shallow order's cycle is short, so it can be given more events than the others.
 type ShallowDepth = Int where 200 <= it <= 700
+type ShortWait = Int where 60 <= it <= 3_600
 type Minutes = Int where 0 <= it <= 240
 type Event = run(Minutes) | fault(Faults, Minutes) | power_cut(Minutes, SafeCelsius)
 
@@ -25,6 +28,21 @@ fn Length.in_ticks(self) -> Size {
 }
 
 fn Controller.load(self) -> Load { @furnace.load else panic("a load was started") }
+
+fn Controller.expected(self) -> Forecast { @forecast else panic("a load has a forecast") }
+
+fn Controller.ticks_left(self) -> Size { @expected().total_ticks - @load().elapsed_ticks }
+
+type Tank = warm | cold
+
+// The furnace has stood empty for two days. Cold oil's heater has failed, and isn't repaired here.
+fn started_with_oil(tank: Tank, order: Order) -> Controller {
+  var controller = Controller()
+  controller.set_faults(Faults { oil_heater: tank is :cold })
+  controller.advance(48 * ticks_per_hour)
+  controller.start(order)
+  controller
+}
 
 // If the safe temperature is refused, this starts again with the one that it had.
 fn Controller.restart(edit self, ticks_off: Size, safe_celsius: SafeCelsius) {
@@ -48,9 +66,9 @@ fn Controller.undergo(edit self, event: Event) {
 }
 
 fn Controller.interrupt(edit self, interruption: Interruption) {
-  forecast = @forecast else panic("a load has a forecast")
+  left = @ticks_left()
   @set_faults(Faults {})
-  @advance((forecast.total_ticks - @load().elapsed_ticks) * interruption.after_percent / 100)
+  @advance(left * interruption.after_percent / 100)
 
   ticks = interruption.length.in_ticks()
   match interruption.cause {
@@ -64,14 +82,24 @@ fn Controller.interrupt(edit self, interruption: Interruption) {
 
 // This counts back from the quench, since drawn numbers lean toward 0.
 fn Controller.run_until_left(edit self, percent_left: Count) {
-  forecast = @forecast else panic("a load has a forecast")
-  left = max(forecast.total_ticks - @load().elapsed_ticks - quench_ticks - 1, 0)
+  left = max(@ticks_left() - quench_ticks - 1, 0)
   @advance(left * (100 - percent_left) / 100)
 }
 
+fn Order.as_amendment(self) -> Amendment {
+  Amendment {
+    depth: @depth,
+    allowance: @allowance,
+    quench_tenths: @quench_tenths,
+    soak_seconds: @soak_seconds,
+  }
+}
+
+// ## The forecast
+
 // Repairs any faults, and checks that the cycle ends just as was forecast before the repair.
 fn expect_forecast_comes_true(take controller: Controller) {
-  forecast = controller.forecast else panic("a load has a forecast")
+  forecast = controller.expected()
   controller.set_faults(Faults {})
   if controller.load().is_running() {
     controller.advance(forecast.total_ticks - controller.load().elapsed_ticks - 1)
@@ -125,46 +153,51 @@ test "the slowest order still ends as forecast, after a fault that lasts a year"
   expect_forecast_comes_true(controller)
 }
 
-// The depth at which the load would reach the oil, if it were enriched for just this much longer.
-fn Controller.depth_if_enriched_for(self, ticks: Size) -> Int {
-  var furnace = planner.repaired(@furnace)
-  furnace.enrich_for(ticks)
-  while furnace.is_treating() { furnace.tick() }
+// ## Running time and power cuts
 
-  furnace.load?.profile.depth() else panic("a load was started")
+test "skipping the ticks that change nothing gives the same furnace" {
+  var controller =
+    running_for(5h, each(gears, Order { ..gears, quench_tenths: 8_500, wait_seconds: 36_000 }))
+  controller.set_faults(each(Faults {}, Faults { oil_level: true }, Faults {}.without_power()))
+  var furnace = copy controller.furnace
+  for _ in 0..100 * ticks_per_hour { furnace.tick() }
+
+  var skipped = copy controller.furnace
+  run_all(edit skipped, 100 * ticks_per_hour)
+  expect skipped == furnace
+
+  var left = 100 * ticks_per_hour
+  while left > 0 { left -= run_until_decision(edit controller.furnace, left) }
+
+  expect controller.furnace == furnace
 }
 
-// The plan doesn't depend on the allowance, so this covers every one from the least, which is 10.
-fn expect_no_plan_is_better(controller: Controller) {
-  forecast = controller.forecast else panic("a load has a forecast")
-  left = forecast.total_ticks - controller.load().elapsed_ticks
-  always_allowed = controller.load().order.depth + 10
-  for tenths in 0..=10 {
-    expect forecast.depth <= always_allowed
-      or forecast.depth <= controller.depth_if_enriched_for(left * tenths / 10)
-  }
+test "a power cut is one interruption, and leaves other faults as they were" {
+  var controller = running_for(5h, gears)
+  controller.set_faults(Faults { oil_level: true })
+  controller.power_on(1_000_000_000_000, 800)
+  expect controller.load().interruptions == 1
+  expect controller.furnace.faults == Faults { oil_level: true }
+  expect controller.forecast?.verdict == :meets_order
 }
 
-test "a load is only given up if no other time to stop enriching would save it" (
-  starting_carbon: StartingCarbon,
-  depth: ShallowDepth,
-  event: Event,
-) {
-  set_time_limit(120s)
-  var controller = Controller()
-  controller.set_faults(Faults { oil_heater: each(false, true) })
-  controller.advance(48 * ticks_per_hour)
-  controller.start(Order { starting_carbon, depth, allowance: 10 })
-
-  // The event is tried at every stage of the cycle.
-  while controller.load().profile.depth() < depth {
-    expect_no_plan_is_better(controller)
-    var disturbed = copy controller
-    disturbed.undergo(event)
-    expect_no_plan_is_better(disturbed)
-    controller.advance(20 * ticks_per_minute)
-  }
+test "an hour without power cools the chamber and the oil" {
+  var controller = running_for(5h, gears)
+  controller.power_on(ticks_per_hour, 760)
+  expect controller.furnace.chamber.temperature / 1_000 == 724
+  expect controller.furnace.oil.temperature / 1_000 == 55
 }
+
+test "a power cut holds a load up, but it's only parked afterward if something else still does" {
+  gas_supply = each(false, true)
+  var controller = running_for(5h, Order { ..gears, quench_tenths: 8_500, wait_seconds: 600 })
+  controller.set_faults(Faults { gas_supply })
+  controller.power_on(each(60, 1_000_000_000_000), 760)
+  expect controller.furnace.is_parked() == gas_supply
+  expect_forecast_comes_true(controller)
+}
+
+// ## When to stop enriching and start cooling
 
 // The load as it would reach the oil, under another plan.
 fn Controller.quenched_with(self, enrich_ticks: Size, cool_ticks: Size) -> Load {
@@ -183,10 +216,23 @@ fn Controller.will_park(self) -> Bool {
   furnace.is_parked()
 }
 
-fn expect_no_cooling_is_better(controller: Controller) {
-  forecast = controller.forecast else panic("a load has a forecast")
+// The plan doesn't depend on the allowance, so this covers every one from the least, which is 10.
+fn expect_no_plan_is_better(controller: Controller) {
+  forecast = controller.expected()
   load = controller.load()
-  left = forecast.total_ticks - load.elapsed_ticks
+  always_allowed = load.order.depth + 10
+  for tenths in 0..=10 {
+    enrich_ticks = controller.ticks_left() * tenths / 10
+    expect forecast.depth <= always_allowed
+      or forecast.depth
+        <= controller.quenched_with(enrich_ticks, load.ticks_to_cooling).profile.depth()
+  }
+}
+
+fn expect_no_cooling_is_better(controller: Controller) {
+  forecast = controller.expected()
+  load = controller.load()
+  left = controller.ticks_left()
   is_given_up = forecast.verdict is :too_deep
 
   // As NOTES.md says, no plan heats a load to spread its skin out, or to make it park sooner.
@@ -206,7 +252,23 @@ fn expect_no_cooling_is_better(controller: Controller) {
   }
 }
 
-type ShortWait = Int where 60 <= it <= 3_600
+test "a load is only given up if no other time to stop enriching would save it" (
+  starting_carbon: StartingCarbon,
+  depth: ShallowDepth,
+  event: Event,
+) {
+  set_time_limit(120s)
+  var controller = started_with_oil(each(Tank.all), Order { starting_carbon, depth, allowance: 10 })
+
+  // The event is tried at every stage of the cycle.
+  while controller.load().profile.depth() < depth {
+    expect_no_plan_is_better(controller)
+    var disturbed = copy controller
+    disturbed.undergo(event)
+    expect_no_plan_is_better(disturbed)
+    controller.advance(20 * ticks_per_minute)
+  }
+}
 
 test "no other time to start cooling would finish a load much sooner, or save one that's given up" (
   starting_carbon: StartingCarbon,
@@ -214,15 +276,12 @@ test "no other time to start cooling would finish a load much sooner, or save on
   quench_tenths: QuenchTenths,
   soak_seconds: SoakSeconds,
   wait_seconds: ShortWait?,
-  is_oil_cold: Bool,
+  tank: Tank,
   percent_left: Count,
   event: Event,
 ) {
   set_time_limit(120s)
-  var controller = Controller()
-  controller.set_faults(Faults { oil_heater: is_oil_cold })
-  controller.advance(48 * ticks_per_hour)
-  controller.start(Order {
+  var controller = started_with_oil(tank, Order {
     starting_carbon,
     depth,
     allowance: 10,
@@ -239,11 +298,34 @@ test "no other time to start cooling would finish a load much sooner, or save on
   expect_forecast_comes_true(controller)
 }
 
+// ## Oil that's still warming up
+
+test "a load that's ahead of oil that's warming up stops enriching early, and meets its order" {
+  var controller =
+    started_with_oil(:cold, Order { starting_carbon: 300, depth: 500, allowance: 20 })
+  controller.advance(162 * ticks_per_minute)
+  expect controller.forecast?.verdict == :meets_order
+  expect_forecast_comes_true(controller)
+}
+
+test "a soaked load that's ahead of oil that's warming up cools early, and doesn't park" {
+  var controller = started_with_oil(:cold, Order {
+    starting_carbon: 300,
+    depth: 500,
+    allowance: 10,
+    quench_tenths: 8_500,
+    soak_seconds: 600,
+    wait_seconds: 60,
+  })
+
+  for _ in 0..18 { controller.advance(10 * ticks_per_minute) }
+
+  expect controller.forecast?.verdict == :meets_order and not controller.will_park()
+  expect_forecast_comes_true(controller)
+}
+
 test "a load that can't help parking for cold oil loses its soak, and its outlook allows for that" {
-  var controller = Controller()
-  controller.set_faults(Faults { oil_heater: true })
-  controller.advance(48 * ticks_per_hour)
-  controller.start(Order {
+  var controller = started_with_oil(:cold, Order {
     starting_carbon: 50,
     depth: 200,
     allowance: 10,
@@ -259,15 +341,15 @@ test "a load that can't help parking for cold oil loses its soak, and its outloo
   expect_forecast_comes_true(controller)
 }
 
+// ## Waiting past the limit
+
 type TightAllowance = Int where 10 <= it <= 200
 type HoldUp = low_oil | no_gas | cold_oil | cold_oil_and_no_gas
 
 // The oil is cold from the start if it's to be, and warms up once the soak has got this far.
 fn held_up_in_soak(order: Order, percent: Count, hold_up: HoldUp) -> Controller {
-  var controller = Controller()
-  controller.set_faults(Faults { oil_heater: hold_up is :cold_oil | :cold_oil_and_no_gas })
-  controller.advance(48 * ticks_per_hour)
-  controller.start(order)
+  tank: Tank = if hold_up is :cold_oil | :cold_oil_and_no_gas { :cold } else { :warm }
+  var controller = started_with_oil(tank, order)
 
   var ahead = copy controller.furnace
   while not ahead.is_soaking() { ahead.tick() }
@@ -291,7 +373,7 @@ fn depth_after_parking(take controller: Controller) -> Int {
   expect controller.furnace.is_parked()
   controller.set_faults(Faults { gas_supply: true, oil_level: true })
   controller.advance(2 * ticks_per_hour)
-  controller.forecast?.depth else panic("a load has a forecast")
+  controller.expected().depth
 }
 
 test "a soaked load never parks if that scraps it while waiting wouldn't, and otherwise does" (
@@ -356,77 +438,6 @@ test "a thin skin that's spared through a week without gas still ends as forecas
   expect_forecast_comes_true(controller)
 }
 
-test "a soaked load that's ahead of oil that's warming up cools early, and doesn't park" {
-  var controller = Controller()
-  controller.set_faults(Faults { oil_heater: true })
-  controller.advance(48 * ticks_per_hour)
-  controller.start(Order {
-    starting_carbon: 300,
-    depth: 500,
-    allowance: 10,
-    quench_tenths: 8_500,
-    soak_seconds: 600,
-    wait_seconds: 60,
-  })
-
-  for _ in 0..18 { controller.advance(10 * ticks_per_minute) }
-
-  expect controller.forecast?.verdict == :meets_order and not controller.will_park()
-  expect_forecast_comes_true(controller)
-}
-
-test "a load that's ahead of oil that's warming up stops enriching early, and meets its order" {
-  var controller = Controller()
-  controller.set_faults(Faults { oil_heater: true })
-  controller.advance(48 * ticks_per_hour)
-  controller.start(Order { starting_carbon: 300, depth: 500, allowance: 20 })
-  controller.advance(162 * ticks_per_minute)
-  expect controller.forecast?.verdict == :meets_order
-  expect_forecast_comes_true(controller)
-}
-
-test "skipping the ticks that change nothing gives the same furnace" {
-  var controller =
-    running_for(5h, each(gears, Order { ..gears, quench_tenths: 8_500, wait_seconds: 36_000 }))
-  controller.set_faults(each(Faults {}, Faults { oil_level: true }, Faults {}.without_power()))
-  var furnace = copy controller.furnace
-  for _ in 0..100 * ticks_per_hour { furnace.tick() }
-
-  var skipped = copy controller.furnace
-  run_all(edit skipped, 100 * ticks_per_hour)
-  expect skipped == furnace
-
-  var left = 100 * ticks_per_hour
-  while left > 0 { left -= run_until_decision(edit controller.furnace, left) }
-
-  expect controller.furnace == furnace
-}
-
-test "a power cut is one interruption, and leaves other faults as they were" {
-  var controller = running_for(5h, gears)
-  controller.set_faults(Faults { oil_level: true })
-  controller.power_on(1_000_000_000_000, 800)
-  expect controller.load().interruptions == 1
-  expect controller.furnace.faults == Faults { oil_level: true }
-  expect controller.forecast?.verdict == :meets_order
-}
-
-test "an hour without power cools the chamber and the oil" {
-  var controller = running_for(5h, gears)
-  controller.power_on(ticks_per_hour, 760)
-  expect controller.furnace.chamber.temperature / 1_000 == 724
-  expect controller.furnace.oil.temperature / 1_000 == 55
-}
-
-test "a power cut holds a load up, but it's only parked afterward if something else still does" {
-  gas_supply = each(false, true)
-  var controller = running_for(5h, Order { ..gears, quench_tenths: 8_500, wait_seconds: 600 })
-  controller.set_faults(Faults { gas_supply })
-  controller.power_on(each(60, 1_000_000_000_000), 760)
-  expect controller.furnace.is_parked() == gas_supply
-  expect_forecast_comes_true(controller)
-}
-
 // ## Amendments
 
 // Checks that the amendment loses nothing, or that it was right to be refused.
@@ -487,6 +498,20 @@ test "no other plan would finish an amended load much sooner, or save one that's
   expect_forecast_comes_true(controller)
 }
 
+test "amending a load to the order that it has changes neither its plan nor its soak" {
+  quench_tenths: QuenchTenths? = each(none, 8_500)
+  var controller = started(Order { ..gears, depth: 600, quench_tenths })
+  while controller.furnace.is_treating() {
+    var amended = copy controller
+    amended.amend(Amendment { depth: 600, allowance: 150, quench_tenths, soak_seconds: 1_800 })
+    expect amended.forecast == controller.forecast
+    expect amended.load() == controller.load()
+    controller.advance(5 * ticks_per_minute)
+  }
+}
+
+// ## Amending a soak
+
 // This stops once the load has had that share of its soak, and at least a tick.
 fn soaking(order: Order, percent: Count) -> Controller {
   var controller = started(order)
@@ -533,18 +558,6 @@ test "a soaking load that's amended soaks again if that's quicker, and otherwise
   if unplanned.load().soaked_ticks > 0 and controller.load().ticks_to_cooling > 0 {
     kept = unplanned.quenched_with(controller.load().enrich_ticks_left, cool_ticks: 0)
     expect controller.forecast is some(it) and it.total_ticks < kept.elapsed_ticks + quench_ticks
-  }
-}
-
-test "amending a load to the order that it has changes neither its plan nor its soak" {
-  quench_tenths: QuenchTenths? = each(none, 8_500)
-  var controller = started(Order { ..gears, depth: 600, quench_tenths })
-  while controller.furnace.is_treating() {
-    var amended = copy controller
-    amended.amend(Amendment { depth: 600, allowance: 150, quench_tenths, soak_seconds: 1_800 })
-    expect amended.forecast == controller.forecast
-    expect amended.load() == controller.load()
-    controller.advance(5 * ticks_per_minute)
   }
 }
 
@@ -624,15 +637,6 @@ test "a soak counts back to when the chamber was last outside the band that's no
         watch.run(ticks)
       }
     }
-  }
-}
-
-fn Order.as_amendment(self) -> Amendment {
-  Amendment {
-    depth: @depth,
-    allowance: @allowance,
-    quench_tenths: @quench_tenths,
-    soak_seconds: @soak_seconds,
   }
 }
 
