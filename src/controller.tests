@@ -2,6 +2,7 @@ import ./carbon { millipercent }
 import ./load { Load, quench_ticks }
 import ./order { Allowance, QuenchTenths, SoakSeconds, StartingCarbon }
 import ./samples { gears, running_for, started }
+import ./soak_watch { Blip, ShortSoak, SoakWatch, TenthsBeyondBand }
 import ./units { ticks_per_hour, ticks_per_minute }
 
 // ## Starting and disturbing a cycle
@@ -561,51 +562,26 @@ test "a soaking load that's amended soaks again if that's quicker, and otherwise
   }
 }
 
-// What a plant could work out from the chamber's temperature, with no help from the load's record.
-type SoakWatch { controller: Controller, temperatures: List<Int> = [] }
-
-fn SoakWatch.temperature(self) -> Int { @controller.furnace.chamber.temperature }
-
-fn SoakWatch.is_in_band(self, temperature: Int) -> Bool {
-  tenths = @controller.load().order.quench_tenths else return false
-  (temperature - 100 * tenths).abs() <= 5_000
-}
-
-fn SoakWatch.run(edit self, ticks: Size) {
+fn Controller.run_watched(edit self, ticks: Size, edit watch: SoakWatch) {
   for _ in 0..ticks {
-    began_at = @temperature()
-    may_begin = @controller.load().ticks_to_cooling == 0 and @is_in_band(began_at)
-    @controller.advance(1)
-    if not @temperatures.is_empty() or (may_begin and @is_in_band(@temperature())) {
-      @temperatures.push(began_at)
-    }
-
-    if not 825_000 <= @temperature() <= 905_000 { @temperatures.clear() }
-    @expect_soak_is_counted()
+    before = copy @furnace
+    @advance(1)
+    watch.see_tick(before, @furnace)
+    @expect_soak_is_counted(watch)
   }
 }
 
-fn SoakWatch.expect_soak_is_counted(self) {
-  load = @controller.load()
-  history = @temperatures + [@temperature()]
-  var soaked = 0
-  while soaked < @temperatures.size and history.last_items(soaked + 2).all(it => @is_in_band(it)) {
-    soaked += 1
-  }
-
+fn Controller.expect_soak_is_counted(self, watch: SoakWatch) {
   // A load that's going back toward 925 degrees has its whole soak to come.
-  counted = if load.ticks_to_cooling > 0 { 0 } else { soaked }
+  load = @load()
+  counted = if load.ticks_to_cooling > 0 { 0 } else { watch.soaked_ticks(@furnace) }
   expect load.soak_ticks_left() == max(load.order.soak_ticks() - counted, 0)
 }
-
-type NearbyTenths = Int where 8_380 <= it <= 8_620
-type ShortSoak = Int where 600 <= it <= 1_200
-type Blip = Int where 0 <= it <= 12
 
 type SoakStep =
   | run(Count)
   | lose_heat(Blip)
-  | amend(is_deeper: Bool, NearbyTenths?, ShortSoak, then_run: Blip)
+  | amend(is_deeper: Bool, TenthsBeyondBand?, ShortSoak, then_run: Blip)
 
 test "a soak counts back to when the chamber was last outside the band that's now ordered" (
   percent: Count,
@@ -620,21 +596,21 @@ test "a soak counts back to when the chamber was last outside the band that's no
     soak_seconds: 600,
   }
 
-  var watch = SoakWatch { controller: started(order) }
-  watch.controller.advance(watch.controller.load().ticks_to_cooling)
-  while watch.temperatures.size <= percent / 2 { watch.run(1) }
+  var controller = started(order), watch = SoakWatch()
+  controller.advance(controller.load().ticks_to_cooling)
+  while watch.ticks_since_soak_began <= percent / 2 { controller.run_watched(1, edit watch) }
 
   // The oil is low, so that a whole soak can be amended too.
   for step in steps {
-    watch.controller.set_faults(Faults { oil_level: true, heater: step is :lose_heat(_) })
+    controller.set_faults(Faults { oil_level: true, heater: step is :lose_heat(_) })
     match step {
-      :run(ticks) => watch.run(ticks)
-      :lose_heat(ticks) => watch.run(ticks)
+      :run(ticks) => controller.run_watched(ticks, edit watch)
+      :lose_heat(ticks) => controller.run_watched(ticks, edit watch)
       :amend(is_deeper, quench_tenths, soak_seconds, ticks) => {
         depth = if is_deeper { 470 } else { 400 }
-        watch.controller.amend(Amendment { depth, allowance: 150, quench_tenths, soak_seconds })
-        watch.expect_soak_is_counted()
-        watch.run(ticks)
+        controller.amend(Amendment { depth, allowance: 150, quench_tenths, soak_seconds })
+        controller.expect_soak_is_counted(watch)
+        controller.run_watched(ticks, edit watch)
       }
     }
   }

@@ -2,6 +2,7 @@ import ./carbon { Profile }
 import ./order { SoakSeconds, WaitSeconds }
 import ./planner
 import ./samples { shallow_gears, ticks_in }
+import ./soak_watch { Blip, ShortSoak, SoakWatch, TenthsAroundBand }
 import ./units { ticks_per_hour }
 
 fn Furnace.run_for(edit self, time: Duration) {
@@ -17,6 +18,8 @@ fn unplanned_for(time: Duration, faults: Faults = Faults {}) -> Furnace {
   furnace
 }
 
+// ## A whole cycle
+
 test "a load is carburized, quenched and unloaded" {
   var furnace = unplanned_for(3h)
   expect furnace.chamber.atmosphere is :process_gas
@@ -29,6 +32,62 @@ test "a load is carburized, quenched and unloaded" {
   furnace.unload()
   furnace.start(shallow_gears)
 }
+
+test "an aborted load can't be unloaded until the purge has ended" {
+  var furnace = unplanned_for(3h)
+  furnace.abort()
+  furnace.run_for(14m)
+  expect furnace.unload() fails WrongState {}
+
+  furnace.run_for(1m)
+  expect furnace.load?.verdict() == :aborted
+  furnace.unload()
+}
+
+// ## Gas
+
+test "carbon goes on spreading while the gas is off, but no more comes in" {
+  var furnace = unplanned_for(4h)
+  before = furnace.load else panic("it was started")
+  furnace.set_faults(each(Faults { heater: true }, Faults { gas_supply: true }))
+  furnace.run_for(20m)
+
+  after = furnace.load else panic("it was started")
+  expect after.profile.layers.sum() == before.profile.layers.sum()
+  expect after.profile.depth() > before.profile.depth()
+  expect after.profile.surface() < before.profile.surface()
+}
+
+test "the gas is only made richer than 0.80% to enrich, or for a lean surface" {
+  var furnace = unplanned_for(0m)
+  furnace.enrich_for(ticks_in(2h))
+  furnace.run_for(4h)
+  expect furnace.potential() == 1_150 * millipercent
+
+  furnace.run_for(4m)
+  expect furnace.load?.profile.surface() is some(surface) and surface > 800 * millipercent
+  expect furnace.potential() == 800 * millipercent
+
+  furnace.run_for(30m)
+  expect furnace.load?.profile.surface() is some(surface) and surface < 800 * millipercent
+  expect furnace.potential() is some(level) and level > 800 * millipercent
+}
+
+test "faults that overlap are one interruption, and only a load that's being treated counts them" {
+  var furnace = unplanned_for(3h)
+  for faults in [Faults { heater: true }, Faults { gas_supply: true }, Faults { agitator: true }] {
+    furnace.set_faults(faults)
+    expect furnace.load?.interruptions == 1
+  }
+
+  furnace.set_faults(Faults { gas_supply: true })
+  furnace.set_faults(Faults {})
+  furnace.abort()
+  furnace.set_faults(Faults { heater: true })
+  expect furnace.load?.interruptions == 2
+}
+
+// ## The quench
 
 test "a load waits for the oil, even while it goes too deep" {
   fault = each(Faults { agitator: true }, Faults { oil_level: true }, Faults { oil_heater: true })
@@ -61,29 +120,6 @@ test "a quench is spoiled if the oil stops flowing during it" {
   expect furnace.load?.verdict() == :quench_spoiled
 }
 
-test "carbon goes on spreading while the gas is off, but no more comes in" {
-  var furnace = unplanned_for(4h)
-  before = furnace.load else panic("it was started")
-  furnace.set_faults(each(Faults { heater: true }, Faults { gas_supply: true }))
-  furnace.run_for(20m)
-
-  after = furnace.load else panic("it was started")
-  expect after.profile.layers.sum() == before.profile.layers.sum()
-  expect after.profile.depth() > before.profile.depth()
-  expect after.profile.surface() < before.profile.surface()
-}
-
-test "an aborted load can't be unloaded until the purge has ended" {
-  var furnace = unplanned_for(3h)
-  furnace.abort()
-  furnace.run_for(14m)
-  expect furnace.unload() fails WrongState {}
-
-  furnace.run_for(1m)
-  expect furnace.load?.verdict() == :aborted
-  furnace.unload()
-}
-
 test "a quench warms the oil, and the chamber cools until the next load takes half of its heat" {
   var furnace = unplanned_for(0m)
   while furnace.is_treating() { furnace.tick() }
@@ -103,34 +139,7 @@ test "the oil goes cold without its heater, even while the furnace is empty" {
   expect not furnace.oil.is_ready(Faults {})
 }
 
-test "the gas is only made richer than 0.80% to enrich, or for a lean surface" {
-  var furnace = unplanned_for(0m)
-  furnace.enrich_for(ticks_in(2h))
-  furnace.run_for(4h)
-  expect furnace.potential() == 1_150 * millipercent
-
-  furnace.run_for(4m)
-  expect furnace.load?.profile.surface() is some(surface) and surface > 800 * millipercent
-  expect furnace.potential() == 800 * millipercent
-
-  furnace.run_for(30m)
-  expect furnace.load?.profile.surface() is some(surface) and surface < 800 * millipercent
-  expect furnace.potential() is some(level) and level > 800 * millipercent
-}
-
-test "faults that overlap are one interruption, and only a load that's being treated counts them" {
-  var furnace = unplanned_for(3h)
-  for faults in [Faults { heater: true }, Faults { gas_supply: true }, Faults { agitator: true }] {
-    furnace.set_faults(faults)
-    expect furnace.load?.interruptions == 1
-  }
-
-  furnace.set_faults(Faults { gas_supply: true })
-  furnace.set_faults(Faults {})
-  furnace.abort()
-  furnace.set_faults(Faults { heater: true })
-  expect furnace.load?.interruptions == 2
-}
+// ## The soak
 
 // This has had its skin for hours, so it only has to cool from 925 degrees and soak.
 fn about_to_cool(soak_seconds: SoakSeconds) -> Furnace {
@@ -167,12 +176,13 @@ test "a load stays at its quench temperature while it waits for the oil" {
 type Ticks = Int where 0 <= it <= 90
 type Step = run(Ticks) | lose_heat(Ticks) | fault(Faults, Ticks) | reheat(Ticks)
 
-// This goes by the temperatures alone, and not by the furnace's own count.
-fn Furnace.watch_soak(edit self, ticks: Int, edit temperatures: List<Int>) {
+// This stops once the load has reached the oil.
+fn Furnace.run_watched(edit self, ticks: Int, edit watch: SoakWatch) {
   for _ in 0..ticks {
     if not @is_treating() { return }
-    temperatures.push(@chamber.temperature)
+    before = copy self
     @tick()
+    watch.see_tick(before, self)
   }
 }
 
@@ -180,8 +190,8 @@ test "whatever happens, a load only reaches the oil from a whole, unbroken soak"
   steps: List<Step>,
 ) {
   var furnace = about_to_cool(600)
-  var temperatures = List<Int>()
-  furnace.watch_soak(110, edit temperatures)
+  var watch = SoakWatch()
+  furnace.run_watched(110, edit watch)
   for step in steps + List.filled(15, Step.run(90)) {
     (faults, cool_ticks, ticks) = match step {
       :run(ticks) => (Faults {}, 0, ticks)
@@ -192,52 +202,31 @@ test "whatever happens, a load only reaches the oil from a whole, unbroken soak"
 
     furnace.set_faults(faults)
     furnace.cool_after(cool_ticks)
-    furnace.watch_soak(ticks, edit temperatures)
+    furnace.run_watched(ticks, edit watch)
   }
 
   expect not furnace.is_treating()
-  expect temperatures.last_items(61).all(it => 845 * degree <= it <= 855 * degree)
+  expect watch.temperatures.last_items(61).all(it => 845 * degree <= it <= 855 * degree)
 }
 
-type NearbyTenths = Int where 8_440 <= it <= 8_560
-type ShortSoak = Int where 600 <= it <= 900
-type SoakStep = run(Ticks) | lose_heat(Blip) | amend(NearbyTenths, ShortSoak)
-type Blip = Int where 0 <= it <= 9
+// ## Amending a soak
 
-// This keeps the temperatures since a soak began. One that has cooled below every band is over.
-fn Furnace.watch_since_soak(edit self, ticks: Int, edit temperatures: List<Int>) {
-  tenths = @load?.order.quench_tenths else panic("it has a quench temperature")
-  for _ in 0..ticks {
-    began_at = @chamber.temperature
-    @tick()
-    is_in_band = [began_at, @chamber.temperature].all(it => (it - 100 * tenths).abs() <= 5_000)
-    if is_in_band or not temperatures.is_empty() { temperatures.push(began_at) }
-    if @chamber.temperature < 825 * degree { temperatures.clear() }
-  }
-}
+type SoakStep = run(Ticks) | lose_heat(Blip) | amend(TenthsAroundBand, ShortSoak)
 
 fn expect_amendments_count_the_soak(steps: [SoakStep]) {
   var furnace = about_to_cool(600)
-  var temperatures = List<Int>()
-  furnace.watch_since_soak(140, edit temperatures)
+  var watch = SoakWatch()
+  furnace.run_watched(140, edit watch)
 
   // The oil is low, so that a whole soak can be amended too.
   for step in steps {
     furnace.set_faults(Faults { oil_level: true, heater: step is :lose_heat(_) })
     match step {
-      :run(ticks) => furnace.watch_since_soak(ticks, edit temperatures)
-      :lose_heat(ticks) => furnace.watch_since_soak(ticks, edit temperatures)
+      :run(ticks) => furnace.run_watched(ticks, edit watch)
+      :lose_heat(ticks) => furnace.run_watched(ticks, edit watch)
       :amend(quench_tenths, soak_seconds) => {
         furnace.amend(Amendment { depth: 600, allowance: 150, quench_tenths, soak_seconds })
-
-        var kept = min(temperatures.size, 720)
-        history = temperatures + [furnace.chamber.temperature]
-        while kept > 0
-            and history.last_items(kept + 1).any(it => (it - 100 * quench_tenths).abs() > 5_000) {
-          kept -= 1
-        }
-
-        expect furnace.load?.soaked_ticks == kept
+        expect furnace.load?.soaked_ticks == watch.soaked_ticks(furnace)
       }
     }
   }
@@ -263,6 +252,8 @@ test "a soak from old data, which has no temperatures, only counts at its own qu
   furnace.amend(Amendment { depth: 600, allowance: 150, quench_tenths, soak_seconds: 900 })
   expect furnace.load?.soaked_ticks == kept
 }
+
+// ## Waiting and parking
 
 fn with_wait_limit(wait_seconds: WaitSeconds, time: Duration) -> Furnace {
   var furnace = Furnace()
@@ -331,6 +322,8 @@ test "a load that parked for want of gas is quenched if its skin comes while it'
   furnace.run_for(30m)
   expect furnace.load?.verdict() == :meets_order
 }
+
+// ## Every cycle ends
 
 // The planner panics if a copy runs for 30 days. These tests are here because only this module can
 // put a furnace in any state.

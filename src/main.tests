@@ -5,6 +5,7 @@ import server/scenarios {
   checkpoint, close, kill, move_clock, power_loss, run_command, send_sigterm, set_disk_fault, start,
   start_command, wait, write_bytes,
 }
+import ./soak_watch { TenthsInBand }
 
 with scenarios
 
@@ -719,7 +720,6 @@ test "a soak starts again if the machine comes back with an earlier date" {
 
 type SoakMillis = Int where 0 <= it <= 5_000
 type MinutesBack = Int where 1 <= it <= 1_000_000
-type NearbyTenths = Int where 8_460 <= it <= 8_540
 
 // The oil is low, so the outage can come after the whole soak too. A slip hides the soak meanwhile.
 test "after an outage of unknown length, no amendment gets a load to the oil without a new soak" (
@@ -727,7 +727,7 @@ test "after an outage of unknown length, no amendment gets a load to the oil wit
   has_slipped: Bool,
   ends_cleanly: Bool,
   minutes_back: MinutesBack,
-  tenths: [NearbyTenths; 2],
+  tenths: [TenthsInBand; 2],
 ) {
   set_time_limit(120s)
   with_server(() => {
