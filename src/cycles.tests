@@ -1,7 +1,11 @@
 // Whole cycles as the plant reads them, with exact timing. Times are the cycle's.
+import ./controller { Controller }
 import ./faults { Faults }
 import ./order { Amendment, Order }
+import ./readings { input_register }
 import ./samples { gears, running_for, soaked_gears, started, thin_gears, ticks_in }
+
+// ## Reading and running a cycle
 
 fn Controller.input(self, address: Size) -> Int {
   Int(input_register(self, address) else panic("no such register"))
@@ -50,12 +54,41 @@ fn is_about(time: Duration, expected: Duration) -> Bool { expected - 5m <= time 
 
 fn Controller.has_depth_of_about(self, expected: Int) -> Bool { (@input(8) - expected).abs() <= 10 }
 
+// ## With no soak
+
 test "an order with the first values isn't cooled or soaked" {
   var controller = started(gears)
   expect controller.inputs(21, 6) == [0, 1_800, 0, 0, 0, 0]
   expect controller.finish() == [1, 2, 3, 6, 7]
   expect controller.now() == 30_120s
 }
+
+test "a load with no wait limit stays at heat, and goes too deep" {
+  var controller = started(gears)
+  controller.run_until(7.5h)
+  controller.set_faults(Faults { agitator: true })
+  controller.run_until(31.5h)
+  expect controller.input(0) == 5 and controller.input(16) == 9_250
+
+  controller.set_faults(Faults {})
+  _ = controller.finish()
+  expect controller.has_depth_of_about(1_939) and controller.input(1) == 2
+}
+
+test "a load that's too deep and then has its quench spoiled is reported as spoiled" {
+  var controller = started(Order { ..gears, depth: 600, allowance: 10 })
+  controller.set_faults(Faults { oil_level: true })
+  controller.run_until(20_000s)
+  controller.set_faults(Faults {})
+  _ = controller.run_to_phase(6)
+  expect controller.has_depth_of_about(695) and controller.input(1) == 2
+
+  controller.set_faults(Faults { agitator: true })
+  expect controller.finish() == [6, 7] and is_about(controller.now(), 20_910s)
+  expect controller.input(1) == 3
+}
+
+// ## Cooling and soaking
 
 test "the countdowns to cooling and through the soak are exact, and the gas never stops" {
   var controller = started(soaked_gears)
@@ -152,6 +185,8 @@ test "an aborted load shows no soak or cooling to come" {
   expect controller.inputs(21, 6) == [8_500, 1_800, 0, 0, 0, 0]
 }
 
+// ## Parking
+
 // The load has just been held up, and has a wait limit of 600 s.
 fn Controller.expect_to_park_after_phase(edit self, phase: Int) {
   expect @input(0) == phase
@@ -184,18 +219,6 @@ test "a load that waits for the oil parks, and is saved" {
   expect controller.input(12) == 0 and controller.input(1) == 1
 }
 
-test "a load with no wait limit stays at heat, and goes too deep" {
-  var controller = started(gears)
-  controller.run_until(7.5h)
-  controller.set_faults(Faults { agitator: true })
-  controller.run_until(31.5h)
-  expect controller.input(0) == 5 and controller.input(16) == 9_250
-
-  controller.set_faults(Faults {})
-  _ = controller.finish()
-  expect controller.has_depth_of_about(1_939) and controller.input(1) == 2
-}
-
 test "a load that waits for the gas parks, and then goes back to 925 degrees" {
   var controller = started(Order { ..soaked_gears, wait_seconds: 600 })
   controller.run_until(6h)
@@ -215,6 +238,7 @@ test "a load that waits for the gas parks, and then goes back to 925 degrees" {
 }
 
 test "a load that parks after its soak gets the whole soak again" {
+  set_time_limit(120s)
   var controller = started(Order { ..soaked_gears, depth: 600, allowance: 100, wait_seconds: 600 })
   controller.run_until(4h)
   controller.set_faults(Faults { oil_level: true })
@@ -230,6 +254,19 @@ test "a load that parks after its soak gets the whole soak again" {
   expect controller.finish() == [10, 6, 7] and controller.now() == soak + 1_810s + 900s
   expect controller.has_depth_of_about(656) and controller.input(1) == 1
 }
+
+test "a load that parked before its soak stays parked as it cools through the band" {
+  var controller = started(Order { ..thin_gears, wait_seconds: 60 })
+  _ = controller.run_to_phase(9)
+  controller.set_faults(Faults { gas_supply: true })
+  expect controller.run_to_phase(11) == [4, 11]
+  while controller.input(16) > 8_400 {
+    controller.run_for(60s)
+    expect controller.input(0) == 11
+  }
+}
+
+// ## Waiting past the limit
 
 test "a load doesn't park late in its soak if that would scrap it, and a repair saves it" {
   (wait_seconds, faults, from, to, finish, depth) = each(
@@ -295,31 +332,7 @@ test "it waits on through a short power cut, but not through one that may have b
   expect controller.input(0) == phase
 }
 
-test "a load that's too deep and then has its quench spoiled is reported as spoiled" {
-  var controller = started(Order { ..gears, depth: 600, allowance: 10 })
-  controller.set_faults(Faults { oil_level: true })
-  controller.run_until(20_000s)
-  controller.set_faults(Faults {})
-  _ = controller.run_to_phase(6)
-  expect controller.has_depth_of_about(695) and controller.input(1) == 2
-
-  controller.set_faults(Faults { agitator: true })
-  expect controller.finish() == [6, 7] and is_about(controller.now(), 20_910s)
-  expect controller.input(1) == 3
-}
-
-test "a load that parked before its soak stays parked as it cools through the band" {
-  var controller = started(Order { ..thin_gears, wait_seconds: 60 })
-  _ = controller.run_to_phase(9)
-  controller.set_faults(Faults { gas_supply: true })
-  expect controller.run_to_phase(11) == [4, 11]
-  while controller.input(16) > 8_400 {
-    controller.run_for(60s)
-    expect controller.input(0) == 11
-  }
-}
-
-// ## Amendments
+// ## Amending an order
 
 const unchanged = Amendment {
   depth: 1_000,
@@ -379,6 +392,21 @@ test "an amendment can add the cooling and the soak" {
   controller.amend(unchanged)
   expect controller.finish() == [2, 3, 9, 10, 6, 7] and is_about(controller.now(), 31_560s)
 }
+
+test "an interrupted load can be amended, and that isn't another interruption" {
+  var controller = running_for(5h, soaked_gears)
+  controller.set_faults(each(Faults { heater: true }, Faults { gas_supply: true }))
+  controller.run_for(300s)
+  controller.amend(Amendment { ..unchanged, depth: 1_200 })
+  expect controller.input(0) == 4 and controller.input(12) == 1 and controller.input(20) == 600
+
+  finish = controller.expected_finish()
+  controller.set_faults(Faults {})
+  expect controller.finish() == [4, 2, 3, 9, 10, 6, 7] and controller.now() == finish
+  expect controller.input(8) == 1_200 and controller.input(12) == 1
+}
+
+// ## Amending a soak's time
 
 test "time that has been soaked counts toward a longer soak" {
   var controller = with_soak_left(600)
@@ -440,6 +468,64 @@ test "a whole soak stays whole however its time is amended, if it has been that 
   expect controller.input(0) == 10 and controller.input(24) == 2_400
 }
 
+test "time in the band beyond the soak time counts toward a longer soak" {
+  var controller = running_for(4h, soaked_gears)
+  controller.set_faults(Faults { oil_level: true })
+  controller.run_until(10h)
+  controller.amend(Amendment { ..unchanged, soak_seconds: 3_600 })
+  expect controller.input(24) == 0 and controller.input(0) == 5
+
+  controller.set_faults(Faults {})
+  expect controller.finish().last_items(2) == [6, 7] and is_about(controller.now(), 36_910s)
+  expect controller.has_depth_of_about(1_050) and controller.input(1) == 1
+}
+
+test "a soaking load that's amended to be much deeper goes back to 925 degrees, and soaks again" {
+  var controller = with_soak_left(600)
+  controller.amend(Amendment { ..unchanged, depth: 1_500 })
+  expect controller.input(24) == 1_800
+  expect controller.run_to_phase(9) == [2, 3, 9] and controller.input(16) == 9_250
+  expect controller.finish() == [9, 10, 6, 7]
+  expect controller.input(8) == 1_500 and controller.input(1) == 1
+}
+
+// ## Amending a soak's temperature
+
+test "even a whole soak starts again at a quench temperature that the load isn't near" {
+  (quench_tenths, phase) = each((8_300, 9), (8_449, 9), (8_551, 3), (9_000, 3))
+  var controller = with_soak_left(600)
+  controller.set_faults(Faults { oil_level: true })
+  controller.run_for(1h)
+  controller.amend(Amendment { ..unchanged, quench_tenths })
+  controller.set_faults(Faults {})
+  expect controller.input(24) == 1_800 and controller.run_to_phase(10) == [phase, 10]
+
+  soak = controller.now()
+  expect controller.finish() == [10, 6, 7] and controller.now() == soak + 1_810s + 900s
+}
+
+test "soaked time counts at a nearby quench temperature, from when it was within 5 degrees of it" {
+  // The load took 90 s to cool from 855 to 850 degrees.
+  (quench_tenths, left) = each((8_550, 600), (8_501, 600), (8_480, 640), (8_450, 690))
+  var controller = with_soak_left(600)
+  controller.amend(Amendment { ..unchanged, quench_tenths })
+  expect controller.input(0) == 10 and controller.input(24) == left
+  expect controller.finish() == [10, 6, 7] and controller.input(1) == 1
+}
+
+test "small amendments can't carry a soak to a temperature that it wasn't spent near" {
+  var controller = with_soak_left(600)
+  for quench_tenths in [8_540, 8_580] {
+    controller.amend(Amendment { ..unchanged, quench_tenths })
+    controller.run_for(100s)
+  }
+
+  // It has been at 853 degrees or more since 30 s after the first of them.
+  expect controller.input(0) == 10 and controller.input(24) == 1_800 - 170
+}
+
+// ## Slips that are put back
+
 const thin_again = Amendment { ..unchanged, depth: 600, allowance: 50, soak_seconds: 7_200 }
 
 // Returns the load once the slip has been put back, and the soak time that was left before it.
@@ -467,6 +553,45 @@ test "a slip that's put back before the chamber leaves the band costs nothing" {
   expect left == 570 and controller.input(24) == left - time.seconds()
   expect controller.finish() == [10, 6, 7] and is_about(controller.now(), 22_020s)
   expect 600 <= controller.input(8) <= 605 and controller.input(1) == 1
+}
+
+test "a slip that takes the chamber out of the band starts the soak again" {
+  var controller = after_slip(Amendment { ..thin_again, quench_tenths: 8_600 }, 300s).0
+  expect controller.input(16) == 8_600 and controller.input(24) == 7_200
+  expect controller.finish() == [9, 10, 6, 7] and is_about(controller.now(), 29_020s)
+  expect controller.has_depth_of_about(689) and controller.input(1) == 2
+}
+
+test "a soak that one amendment hides comes back with the next, if no tick comes between them" {
+  var controller = started(Order { ..thin_gears, allowance: 300, soak_seconds: 600 })
+  controller.set_faults(Faults { oil_level: true })
+  controller.run_until(30_000s)
+  for (quench_tenths, left) in [(8_540, 0), (8_560, 7_200), (8_500, 0)] {
+    controller.amend(Amendment { ..thin_again, allowance: 300, quench_tenths })
+    expect controller.input(24) == left
+  }
+
+  controller.set_faults(Faults {})
+  _ = controller.finish()
+  expect is_about(controller.now(), 30_910s)
+  expect controller.has_depth_of_about(737) and controller.input(1) == 1
+}
+
+// ## Amending a load that's held up
+
+test "an amendment that holds a load up starts its wait, and another doesn't start it again" {
+  var controller = running_for(6h, Order { ..soaked_gears, wait_seconds: 600 })
+  controller.set_faults(Faults { oil_level: true })
+  controller.run_for(30m)
+  for depth in [700, 600] {
+    controller.amend(Amendment { ..unchanged, depth })
+    controller.run_for(290s)
+  }
+
+  controller.run_for(10s)
+  expect controller.input(0) == 9
+  controller.run_for(10s)
+  expect controller.input(0) == 11
 }
 
 test "a slip may park a load that's waiting past its limit, and putting it back saves the soak" {
@@ -505,82 +630,6 @@ test "a load that's waiting past its limit parks at once if an amendment takes i
   expect 900 <= controller.input(8) <= 905 and controller.input(1) == 1
 }
 
-test "a soak that one amendment hides comes back with the next, if no tick comes between them" {
-  var controller = started(Order { ..thin_gears, allowance: 300, soak_seconds: 600 })
-  controller.set_faults(Faults { oil_level: true })
-  controller.run_until(30_000s)
-  for (quench_tenths, left) in [(8_540, 0), (8_560, 7_200), (8_500, 0)] {
-    controller.amend(Amendment { ..thin_again, allowance: 300, quench_tenths })
-    expect controller.input(24) == left
-  }
-
-  controller.set_faults(Faults {})
-  _ = controller.finish()
-  expect is_about(controller.now(), 30_910s)
-  expect controller.has_depth_of_about(737) and controller.input(1) == 1
-}
-
-test "a slip that takes the chamber out of the band starts the soak again" {
-  var controller = after_slip(Amendment { ..thin_again, quench_tenths: 8_600 }, 300s).0
-  expect controller.input(16) == 8_600 and controller.input(24) == 7_200
-  expect controller.finish() == [9, 10, 6, 7] and is_about(controller.now(), 29_020s)
-  expect controller.has_depth_of_about(689) and controller.input(1) == 2
-}
-
-test "time in the band beyond the soak time counts toward a longer soak" {
-  var controller = running_for(4h, soaked_gears)
-  controller.set_faults(Faults { oil_level: true })
-  controller.run_until(10h)
-  controller.amend(Amendment { ..unchanged, soak_seconds: 3_600 })
-  expect controller.input(24) == 0 and controller.input(0) == 5
-
-  controller.set_faults(Faults {})
-  expect controller.finish().last_items(2) == [6, 7] and is_about(controller.now(), 36_910s)
-  expect controller.has_depth_of_about(1_050) and controller.input(1) == 1
-}
-
-test "even a whole soak starts again at a quench temperature that the load isn't near" {
-  (quench_tenths, phase) = each((8_300, 9), (8_449, 9), (8_551, 3), (9_000, 3))
-  var controller = with_soak_left(600)
-  controller.set_faults(Faults { oil_level: true })
-  controller.run_for(1h)
-  controller.amend(Amendment { ..unchanged, quench_tenths })
-  controller.set_faults(Faults {})
-  expect controller.input(24) == 1_800 and controller.run_to_phase(10) == [phase, 10]
-
-  soak = controller.now()
-  expect controller.finish() == [10, 6, 7] and controller.now() == soak + 1_810s + 900s
-}
-
-test "soaked time counts at a nearby quench temperature, from when it was within 5 degrees of it" {
-  // The load took 90 s to cool from 855 to 850 degrees.
-  (quench_tenths, left) = each((8_550, 600), (8_501, 600), (8_480, 640), (8_450, 690))
-  var controller = with_soak_left(600)
-  controller.amend(Amendment { ..unchanged, quench_tenths })
-  expect controller.input(0) == 10 and controller.input(24) == left
-  expect controller.finish() == [10, 6, 7] and controller.input(1) == 1
-}
-
-test "small amendments can't carry a soak to a temperature that it wasn't spent near" {
-  var controller = with_soak_left(600)
-  for quench_tenths in [8_540, 8_580] {
-    controller.amend(Amendment { ..unchanged, quench_tenths })
-    controller.run_for(100s)
-  }
-
-  // It has been at 853 degrees or more since 30 s after the first of them.
-  expect controller.input(0) == 10 and controller.input(24) == 1_800 - 170
-}
-
-test "a soaking load that's amended to be much deeper goes back to 925 degrees, and soaks again" {
-  var controller = with_soak_left(600)
-  controller.amend(Amendment { ..unchanged, depth: 1_500 })
-  expect controller.input(24) == 1_800
-  expect controller.run_to_phase(9) == [2, 3, 9] and controller.input(16) == 9_250
-  expect controller.finish() == [9, 10, 6, 7]
-  expect controller.input(8) == 1_500 and controller.input(1) == 1
-}
-
 fn parked_for_low_oil() -> Controller {
   order = Order { ..soaked_gears, depth: 600, allowance: 100, wait_seconds: 600 }
   var controller = running_for(4h, order)
@@ -612,32 +661,4 @@ test "a parked load stays parked if it's still held up after an amendment" {
 
   controller.run_for(1h)
   expect controller.input(0) == 11 and controller.profile() == profile
-}
-
-test "an amendment that holds a load up starts its wait, and another doesn't start it again" {
-  var controller = running_for(6h, Order { ..soaked_gears, wait_seconds: 600 })
-  controller.set_faults(Faults { oil_level: true })
-  controller.run_for(30m)
-  for depth in [700, 600] {
-    controller.amend(Amendment { ..unchanged, depth })
-    controller.run_for(290s)
-  }
-
-  controller.run_for(10s)
-  expect controller.input(0) == 9
-  controller.run_for(10s)
-  expect controller.input(0) == 11
-}
-
-test "an interrupted load can be amended, and that isn't another interruption" {
-  var controller = running_for(5h, soaked_gears)
-  controller.set_faults(each(Faults { heater: true }, Faults { gas_supply: true }))
-  controller.run_for(300s)
-  controller.amend(Amendment { ..unchanged, depth: 1_200 })
-  expect controller.input(0) == 4 and controller.input(12) == 1 and controller.input(20) == 600
-
-  finish = controller.expected_finish()
-  controller.set_faults(Faults {})
-  expect controller.finish() == [4, 2, 3, 9, 10, 6, 7] and controller.now() == finish
-  expect controller.input(8) == 1_200 and controller.input(12) == 1
 }
