@@ -9,7 +9,7 @@ import ./soak_watch { TenthsInBand }
 
 with scenarios
 
-type Reply = done | values(List<Int>) | exception(u8) | silence
+// ## Starting the server, and talking to it
 
 // Each second is ten minutes in the furnace.
 fn with_server(scenario: fn()) {
@@ -19,6 +19,21 @@ fn with_server(scenario: fn()) {
     scenario,
   )
 }
+
+fn start_at(speed: Int, safe_celsius: Int = 800) {
+  start([
+    "--listen",
+    "127.0.0.1:8090",
+    "--speed",
+    "{speed}",
+    "--safe-temperature",
+    "{safe_celsius}",
+  ])
+}
+
+fn start_without_safe_temperature() { start(["--listen", "127.0.0.1:8090", "--speed", "600"]) }
+
+type Reply = done | values(List<Int>) | exception(u8) | silence
 
 fn words(values: [Int]) -> List<u8> {
   var bytes = List<u8>()
@@ -59,26 +74,37 @@ fn set_coil(client: Str, address: Int, is_on: Bool) -> Reply {
   call(client, 5, words([address, if is_on { 0xFF00 } else { 0 }]))
 }
 
-test "clients share the order form, which survives a power failure" {
-  with_server(() => {
-    expect holding("a", 0, 3) == :values([0, 0, 150])
-    expect write("a", 0, [0, 0, 150]) == :done
-    expect write("a", 0, [200, 800]) == :done
-    expect call("b", 6, words([2, 100])) == :done
-
-    power_loss()
-    start([])
-    expect holding("c", 0, 3) == :values([200, 800, 100])
-  })
+// The length of the whole cycle in seconds, as it's now expected.
+fn expected_total(client: Str) -> Int {
+  times = inputs(client, 2, 4)
+  (times[0] + times[2]) * 65_536 + times[1] + times[3]
 }
 
-test "a write that's refused partway changes nothing" {
-  with_server(() => {
-    expect write("a", 0, [200, 3_001]) == :exception(3)
-    expect write("a", 0, [200, 800, 100, 0, 0, 600, 0, 0]) == :exception(2)
-    expect holding("a", 0, 3) == :values([0, 0, 150])
-  })
+fn order_of_load(client: Str) -> List<Int> { inputs(client, 13, 3) + inputs(client, 21, 3) }
+
+// Starts a load, and waits until it has been enriching for over an hour.
+fn start_enriching(client: Str) {
+  expect write(client, 0, [200, 600, 150, 1]) == :done
+  wait(20s)
+  expect input(client, 0) == 2
 }
+
+// Starts a load, and returns within two minutes of its reaching the oil.
+fn start_quenching(client: Str) {
+  start_enriching(client)
+  while input(client, 0) != 6 {}
+}
+
+// Each step of a scene takes a little time too, so this checks that the cycle has run for
+// `seconds` more, and for less than `margin` beyond that.
+fn expect_time_passes(seconds: Int, margin: Int, step: fn()) {
+  before = input("timer", 5)
+  close("timer")
+  step()
+  expect seconds <= input("timer", 5) - before < seconds + margin
+}
+
+// ## Requests and connections
 
 test "an unknown function or address gets an exception" {
   with_server(() => {
@@ -135,6 +161,29 @@ test "a shutdown doesn't wait for an idle client" {
     send_sigterm()
     expect since.exit_codes() == [0]
     expect checkpoint().at - since.at < 1000
+  })
+}
+
+// ## The form and the commands
+
+test "clients share the order form, which survives a power failure" {
+  with_server(() => {
+    expect holding("a", 0, 3) == :values([0, 0, 150])
+    expect write("a", 0, [0, 0, 150]) == :done
+    expect write("a", 0, [200, 800]) == :done
+    expect call("b", 6, words([2, 100])) == :done
+
+    power_loss()
+    start([])
+    expect holding("c", 0, 3) == :values([200, 800, 100])
+  })
+}
+
+test "a write that's refused partway changes nothing" {
+  with_server(() => {
+    expect write("a", 0, [200, 3_001]) == :exception(3)
+    expect write("a", 0, [200, 800, 100, 0, 0, 600, 0, 0]) == :exception(2)
+    expect holding("a", 0, 3) == :values([0, 0, 150])
   })
 }
 
@@ -202,30 +251,7 @@ test "when clients start loads at once, one succeeds, and the load has its order
   })
 }
 
-test "coils set and clear faults" {
-  with_server(() => {
-    expect call("a", 15, [0, 1, 0, 3, 1, 0b101]) == :done
-    expect call("a", 1, words([0, 5])) == :values([0b01010])
-    expect call("a", 1, words([1, 3])) == :values([0b101])
-    expect status_bits("a") == :values([0])
-    expect set_coil("a", 3, false) == :done
-    expect call("a", 1, words([0, 5])) == :values([0b00010])
-    expect status_bits("a") == :values([0b10000])
-  })
-}
-
-// The length of the whole cycle in seconds, as it's now expected.
-fn expected_total(client: Str) -> Int {
-  times = inputs(client, 2, 4)
-  (times[0] + times[2]) * 65_536 + times[1] + times[3]
-}
-
-// Starts a load, and waits until it has been enriching for over an hour.
-fn start_enriching(client: Str) {
-  expect write(client, 0, [200, 600, 150, 1]) == :done
-  wait(20s)
-  expect input(client, 0) == 2
-}
+// ## A whole cycle
 
 test "a cycle goes through its phases, and ends when it was expected to" {
   with_server(() => {
@@ -267,27 +293,6 @@ test "a load with a quench temperature cools and soaks, and ends when it was exp
   })
 }
 
-test "losing heat starts a purge at once, and puts back the finish" {
-  with_server(() => {
-    start_enriching("a")
-    undisturbed = expected_total("a")
-    expect status_bits("a") == :values([0b11011])
-    expect set_coil("a", 0, true) == :done
-    expect status_bits("a") == :values([0b11101])
-    expect input("a", 0) == 4 and input("a", 19) == 0 and input("a", 20) > 0
-
-    wait(12s)
-    expect set_coil("a", 0, false) == :done
-    expect status_bits("a") == :values([0b10001])
-    total = expected_total("a")
-    expect total > undisturbed + 7_200
-
-    wait(30s)
-    expect inputs("a", 0, 6) == [7, 1, 0, 0, 0, total]
-    expect input("a", 8) == 600 and input("a", 12) == 1
-  })
-}
-
 // Checks that a register counts down in step with the cycle's time, and that `phase` ends with it.
 fn expect_countdown(client: Str, address: Int, phase: Int) {
   var status = inputs(client, 0, 21)
@@ -318,19 +323,17 @@ test "the purge time that's left runs out when the gas comes back" {
   })
 }
 
-test "a load waits for the oil, and the registers show when it can no longer meet its order" {
-  with_server(() => {
-    start_enriching("a")
-    expect set_coil("a", 3, true) == :done
-    wait(10s)
-    expect inputs("a", 0, 2) == [5, 1]
+// ## Faults
 
-    wait(20s)
-    expect inputs("a", 0, 2) == [5, 2]
-    expect status_bits("a") == :values([0b01010])
+test "coils set and clear faults" {
+  with_server(() => {
+    expect call("a", 15, [0, 1, 0, 3, 1, 0b101]) == :done
+    expect call("a", 1, words([0, 5])) == :values([0b01010])
+    expect call("a", 1, words([1, 3])) == :values([0b101])
+    expect status_bits("a") == :values([0])
     expect set_coil("a", 3, false) == :done
-    wait(2s)
-    expect inputs("a", 0, 2) == [7, 2]
+    expect call("a", 1, words([0, 5])) == :values([0b00010])
+    expect status_bits("a") == :values([0b10000])
   })
 }
 
@@ -353,6 +356,43 @@ test "each coil stages the fault that it's listed for" {
   })
 }
 
+test "losing heat starts a purge at once, and puts back the finish" {
+  with_server(() => {
+    start_enriching("a")
+    undisturbed = expected_total("a")
+    expect status_bits("a") == :values([0b11011])
+    expect set_coil("a", 0, true) == :done
+    expect status_bits("a") == :values([0b11101])
+    expect input("a", 0) == 4 and input("a", 19) == 0 and input("a", 20) > 0
+
+    wait(12s)
+    expect set_coil("a", 0, false) == :done
+    expect status_bits("a") == :values([0b10001])
+    total = expected_total("a")
+    expect total > undisturbed + 7_200
+
+    wait(30s)
+    expect inputs("a", 0, 6) == [7, 1, 0, 0, 0, total]
+    expect input("a", 8) == 600 and input("a", 12) == 1
+  })
+}
+
+test "a load waits for the oil, and the registers show when it can no longer meet its order" {
+  with_server(() => {
+    start_enriching("a")
+    expect set_coil("a", 3, true) == :done
+    wait(10s)
+    expect inputs("a", 0, 2) == [5, 1]
+
+    wait(20s)
+    expect inputs("a", 0, 2) == [5, 2]
+    expect status_bits("a") == :values([0b01010])
+    expect set_coil("a", 3, false) == :done
+    wait(2s)
+    expect inputs("a", 0, 2) == [7, 2]
+  })
+}
+
 test "no load is quenched while the plant reports still or low oil" {
   with_server(() => {
     address = each(3, 4)
@@ -367,126 +407,21 @@ test "no load is quenched while the plant reports still or low oil" {
   })
 }
 
-test "downtime is a power cut, and the load still meets its order" {
+test "a quench that the oil's faults spoil is reported as spoiled, from then on" {
   with_server(() => {
-    start_enriching("before")
-    depth = input("before", 8)
-    if each(true, false) { power_loss() } else { send_sigterm() }
-    wait(12s)
-    start([])
-    expect input("after", 16) < 8_000 and input("after", 19) == 0
-    expect input("after", 8) > depth and input("after", 12) == 1
+    address = each(3, 4)
+    start_quenching("a")
+    expect set_coil("a", address, true) == :done
+    expect set_coil("a", address, false) == :done
+    expect inputs("a", 0, 2) == [6, 3]
 
-    wait(30s)
-    expect inputs("after", 0, 2) == [7, 1] and input("after", 8) == 600
+    wait(2s)
+    expect inputs("a", 0, 2) == [7, 3]
+    expect call("a", 2, words([0, 1])) == :values([0])
   })
 }
 
-fn start_at(speed: Int, safe_celsius: Int = 800) {
-  start([
-    "--listen",
-    "127.0.0.1:8090",
-    "--speed",
-    "{speed}",
-    "--safe-temperature",
-    "{safe_celsius}",
-  ])
-}
-
-// Each step of a scene takes a little time too, so this checks that the cycle has run for
-// `seconds` more, and for less than `margin` beyond that.
-fn expect_time_passes(seconds: Int, margin: Int, step: fn()) {
-  before = input("timer", 5)
-  close("timer")
-  step()
-  expect seconds <= input("timer", 5) - before < seconds + margin
-}
-
-test "downtime passes at the speed that the furnace last ran at" {
-  with_server(() => {
-    start_enriching("a")
-    expect_time_passes(6_000, 300, () => {
-      power_loss()
-      wait(10s)
-      start_at(1)
-    })
-
-    // This run is too short for a tick, so only its start can have saved its speed.
-    expect_time_passes(100, 20, () => {
-      power_loss()
-      wait(100s)
-      start_at(30)
-    })
-
-    expect_time_passes(1_200, 50, () => {
-      wait(20s)
-      power_loss()
-      wait(20s)
-      start_at(1)
-    })
-  })
-}
-
-// At these speeds a tick takes seconds, so a run or an outage can be shorter than one.
-type SlowSpeed = Int where 1 <= it <= 5
-type Millis = Int where 0 <= it <= 15_000
-data Run { speed: SlowSpeed, up: Millis, down: Millis, ends_cleanly: Bool }
-
-test "every second reaches the furnace once, however its time is cut up by restarts" (
-  runs: [Run; 10],
-) {
-  set_time_limit(120s)
-  with_server(() => {
-    start_at(1)
-    expect write("before", 0, [200, 600, 150, 1]) == :done
-    var expected_ms = 0
-    for run in runs {
-      began = checkpoint().at
-      start_at(run.speed)
-      wait(Duration.from_ms(run.up))
-      if run.ends_cleanly { send_sigterm() } else { power_loss() }
-      wait(Duration.from_ms(run.down))
-      expected_ms += (checkpoint().at - began) * run.speed
-    }
-
-    // The register moves by ticks of 10 s, and the other 2 s are for the scene's own steps.
-    start_at(1)
-    expect (input("after", 5) * 1_000 - expected_ms).abs() < 12_000
-  })
-}
-
-test "downtime counts as one tick if the date was set back" {
-  with_server(() => {
-    start_enriching("a")
-    expect_time_passes(10, 290, () => {
-      power_loss()
-      move_clock(-1h)
-      wait(10s)
-      start_at(1)
-    })
-
-    // The gas stopped, and the purge has run for that tick.
-    expect inputs("timer", 19, 2) == [0, 890]
-  })
-}
-
-test "a start that can't listen doesn't change the downtime's speed, or count as an interruption" {
-  with_server(() => {
-    start_at(1)
-    expect write("a", 0, [200, 600, 150, 1]) == :done
-    expect_time_passes(100, 20, () => {
-      send_sigterm()
-      other = start_command("--listen 127.0.0.1:8091 --data other")
-      wait(1s)
-      expect run_command("--listen 127.0.0.1:8091 --speed 100000").exit_code == 1
-      other.signal(:term)
-      wait(100s)
-      start_at(1)
-    })
-
-    expect input("timer", 12) == 1
-  })
-}
+// ## Options, and the safe temperature
 
 test "by default it runs in real time with 760 degrees as safe, and each folder is its own furnace" {
   with_server(() => {
@@ -511,8 +446,6 @@ test "a restart takes up a new safe temperature" {
     expect 9_000 < temperatures[0] < 9_250 and temperatures[1] == 9_000
   })
 }
-
-fn start_without_safe_temperature() { start(["--listen", "127.0.0.1:8090", "--speed", "600"]) }
 
 test "a restart without the option keeps the safe temperature that the furnace last ran with" {
   with_server(() => {
@@ -607,6 +540,121 @@ test "the server won't start with a safe temperature that would keep gas from a 
   })
 }
 
+// ## The clock, and downtime
+
+test "downtime is a power cut, and the load still meets its order" {
+  with_server(() => {
+    start_enriching("before")
+    depth = input("before", 8)
+    if each(true, false) { power_loss() } else { send_sigterm() }
+    wait(12s)
+    start([])
+    expect input("after", 16) < 8_000 and input("after", 19) == 0
+    expect input("after", 8) > depth and input("after", 12) == 1
+
+    wait(30s)
+    expect inputs("after", 0, 2) == [7, 1] and input("after", 8) == 600
+  })
+}
+
+test "downtime passes at the speed that the furnace last ran at" {
+  with_server(() => {
+    start_enriching("a")
+    expect_time_passes(6_000, 300, () => {
+      power_loss()
+      wait(10s)
+      start_at(1)
+    })
+
+    // This run is too short for a tick, so only its start can have saved its speed.
+    expect_time_passes(100, 20, () => {
+      power_loss()
+      wait(100s)
+      start_at(30)
+    })
+
+    expect_time_passes(1_200, 50, () => {
+      wait(20s)
+      power_loss()
+      wait(20s)
+      start_at(1)
+    })
+  })
+}
+
+// At these speeds a tick takes seconds, so a run or an outage can be shorter than one.
+type SlowSpeed = Int where 1 <= it <= 5
+type Millis = Int where 0 <= it <= 15_000
+data Run { speed: SlowSpeed, up: Millis, down: Millis, ends_cleanly: Bool }
+
+test "every second reaches the furnace once, however its time is cut up by restarts" (
+  runs: [Run; 10],
+) {
+  set_time_limit(120s)
+  with_server(() => {
+    start_at(1)
+    expect write("before", 0, [200, 600, 150, 1]) == :done
+    var expected_ms = 0
+    for run in runs {
+      began = checkpoint().at
+      start_at(run.speed)
+      wait(Duration.from_ms(run.up))
+      if run.ends_cleanly { send_sigterm() } else { power_loss() }
+      wait(Duration.from_ms(run.down))
+      expected_ms += (checkpoint().at - began) * run.speed
+    }
+
+    // The register moves by ticks of 10 s, and the other 2 s are for the scene's own steps.
+    start_at(1)
+    expect (input("after", 5) * 1_000 - expected_ms).abs() < 12_000
+  })
+}
+
+test "downtime counts as one tick if the date was set back" {
+  with_server(() => {
+    start_enriching("a")
+    expect_time_passes(10, 290, () => {
+      power_loss()
+      move_clock(-1h)
+      wait(10s)
+      start_at(1)
+    })
+
+    // The gas stopped, and the purge has run for that tick.
+    expect inputs("timer", 19, 2) == [0, 890]
+  })
+}
+
+test "a start that can't listen doesn't change the downtime's speed, or count as an interruption" {
+  with_server(() => {
+    start_at(1)
+    expect write("a", 0, [200, 600, 150, 1]) == :done
+    expect_time_passes(100, 20, () => {
+      send_sigterm()
+      other = start_command("--listen 127.0.0.1:8091 --data other")
+      wait(1s)
+      expect run_command("--listen 127.0.0.1:8091 --speed 100000").exit_code == 1
+      other.signal(:term)
+      wait(100s)
+      start_at(1)
+    })
+
+    expect input("timer", 12) == 1
+  })
+}
+
+test "setting the date doesn't move a running furnace" {
+  with_server(() => {
+    start_enriching("a")
+    elapsed = input("a", 5)
+    move_clock(each(-1h, 1h))
+    wait(1s)
+    expect 480 <= input("a", 5) - elapsed <= 840
+  })
+}
+
+// ## Parking, and waiting past the limit
+
 test "a parked load is still parked after a restart, with the same profile and order" {
   with_server(() => {
     expect write("before", 0, [200, 600, 100, 1, 8_500, 1_800, 600]) == :done
@@ -682,6 +730,8 @@ test "a load that's waiting past its limit waits on through a quick restart, and
   })
 }
 
+// ## Restarts during a soak or a quench
+
 test "a soak goes on through a restart that's too short to cool it" {
   with_server(() => {
     expect write("before", 0, [200, 600, 100, 1, 8_500, 7_200, 0]) == :done
@@ -753,26 +803,6 @@ test "after an outage of unknown length, no amendment gets a load to the oil wit
   })
 }
 
-// Starts a load, and returns within two minutes of its reaching the oil.
-fn start_quenching(client: Str) {
-  start_enriching(client)
-  while input(client, 0) != 6 {}
-}
-
-test "a quench that the oil's faults spoil is reported as spoiled, from then on" {
-  with_server(() => {
-    address = each(3, 4)
-    start_quenching("a")
-    expect set_coil("a", address, true) == :done
-    expect set_coil("a", address, false) == :done
-    expect inputs("a", 0, 2) == [6, 3]
-
-    wait(2s)
-    expect inputs("a", 0, 2) == [7, 3]
-    expect call("a", 2, words([0, 1])) == :values([0])
-  })
-}
-
 test "a restart during a quench spoils it" {
   with_server(() => {
     start_quenching("before")
@@ -818,15 +848,7 @@ test "a minute without power spoils a quench, even if the server keeps coming ba
   })
 }
 
-test "setting the date doesn't move a running furnace" {
-  with_server(() => {
-    start_enriching("a")
-    elapsed = input("a", 5)
-    move_clock(each(-1h, 1h))
-    wait(1s)
-    expect 480 <= input("a", 5) - elapsed <= 840
-  })
-}
+// ## When saving fails
 
 test "while the disk is full, old readings aren't served, and afterward the time is made up" {
   with_server(() => {
@@ -910,8 +932,6 @@ test "a start whose connection is reset during a slow save still lands whole" {
 // ## Amendments
 
 const first_order: List<Int> = [200, 1_000, 150, 1, 8_500, 1_800, 0]
-
-fn order_of_load(client: Str) -> List<Int> { inputs(client, 13, 3) + inputs(client, 21, 3) }
 
 test "the form only reaches a load with command 4, and the load then ends as expected" {
   with_server(() => {
