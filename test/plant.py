@@ -12,6 +12,9 @@ PROGRAM = os.environ["PROGRAM"]
 PORT = int(os.environ["PORT"])
 COMMAND = [PROGRAM, "--listen", f"127.0.0.1:{PORT}"]
 
+# The coils that stage these faults.
+HEATER, GAS_SUPPLY, OIL_LEVEL = 0, 1, 4
+
 
 class Client:
     def __init__(self):
@@ -58,6 +61,16 @@ def server(*options):
         process.kill()
 
 
+def repair_and_finish(plant, coil, depth):
+    """Clears a fault, and checks that the load then meets its order just when it was expected to."""
+    plant.set_coil(coil, False)
+    left_high, left_low, done_high, done_low = plant.read(4, 2, 4)
+    total = ((left_high + done_high) << 16) + left_low + done_low
+
+    plant.wait_for_phase(7)
+    assert plant.read(4, 1, 8) == [1, 0, 0, *divmod(total, 1 << 16), 0, 0, depth]
+
+
 def an_order_survives_a_restart():
     with server("--data", "restart"):
         Client().write(0, [200, 800, 100])
@@ -71,15 +84,10 @@ def the_slowest_order_is_met_after_losing_heat():
         plant = Client()
         plant.write(0, [50, 3000, 10, 1])
         plant.wait_for_phase(2)
-        plant.set_coil(0, True)
+        plant.set_coil(HEATER, True)
         assert plant.read(4, 19, 1) == [0]
         time.sleep(1)
-        plant.set_coil(0, False)
-        left_high, left_low, done_high, done_low = plant.read(4, 2, 4)
-        total = ((left_high + done_high) << 16) + left_low + done_low
-
-        plant.wait_for_phase(7)
-        assert plant.read(4, 1, 8) == [1, 0, 0, *divmod(total, 1 << 16), 0, 0, 3000]
+        repair_and_finish(plant, HEATER, depth=3000)
         profile = plant.read(4, 100, 120)
         assert profile == sorted(profile, reverse=True) and profile[59] > 400 > profile[60]
 
@@ -89,7 +97,7 @@ def the_slowest_soaked_order_is_met_after_parking():
         plant = Client()
         plant.write(0, [50, 3000, 10, 1, 8300, 7200, 36000])
         plant.wait_for_phase(2)
-        plant.set_coil(1, True)
+        plant.set_coil(GAS_SUPPLY, True)
         plant.wait_for_phase(11)
 
     refused = subprocess.run(
@@ -100,18 +108,13 @@ def the_slowest_soaked_order_is_met_after_parking():
     with server("--data", "soaked", "--speed", "50000", "--safe-temperature", "829"):
         plant = Client()
         assert plant.read(4, 0, 1) == [11] and plant.read(4, 21, 4) == [8300, 7200, 36000, 7200]
-        plant.set_coil(1, False)
-        left_high, left_low, done_high, done_low = plant.read(4, 2, 4)
-        total = ((left_high + done_high) << 16) + left_low + done_low
-
-        plant.wait_for_phase(7)
-        assert plant.read(4, 1, 8) == [1, 0, 0, *divmod(total, 1 << 16), 0, 0, 3000]
+        repair_and_finish(plant, GAS_SUPPLY, depth=3000)
 
 
 def the_slowest_order_is_met_when_it_comes_as_an_amendment():
     with server("--data", "amended", "--speed", "50000"):
         plant = Client()
-        plant.set_coil(4, True)
+        plant.set_coil(OIL_LEVEL, True)
         plant.write(0, [50, 200, 10, 1, 9000, 7200, 36000])
         plant.wait_for_phase(11)
         plant.write(0, [0, 3000, 10, 4, 8300, 7200, 0])
@@ -120,18 +123,13 @@ def the_slowest_order_is_met_when_it_comes_as_an_amendment():
     with server("--data", "amended", "--speed", "50000"):
         plant = Client()
         assert plant.read(4, 13, 3) + plant.read(4, 21, 3) == [50, 3000, 10, 8300, 7200, 36000]
-        plant.set_coil(4, False)
-        left_high, left_low, done_high, done_low = plant.read(4, 2, 4)
-        total = ((left_high + done_high) << 16) + left_low + done_low
-
-        plant.wait_for_phase(7)
-        assert plant.read(4, 1, 8) == [1, 0, 0, *divmod(total, 1 << 16), 0, 0, 3000]
+        repair_and_finish(plant, OIL_LEVEL, depth=3000)
 
 
 def the_slowest_order_waits_past_its_limit_until_it_is_too_deep():
     with server("--data", "spared", "--speed", "100000", "--safe-temperature", "829"):
         plant = Client()
-        plant.set_coil(4, True)
+        plant.set_coil(OIL_LEVEL, True)
         plant.write(0, [50, 3000, 10, 1, 8300, 7200, 60])
         plant.wait_for_phase(11)
         assert plant.read(4, 8, 1)[0] > 3010
