@@ -108,8 +108,9 @@ pub fn Controller.advance(edit self, ticks: Size) {
 
   var left = ticks, longest = first_stretch_ticks
   while left > 0 {
-    invariant @ticks == old @ticks + ticks - left
+    // The stretches so far account for every tick that the clock has moved.
     invariant has_run_in_stretches(old @furnace, ticks - left, @furnace)
+    invariant @ticks == old @ticks + ticks - left
     invariant if not may_park_in_fault(old @furnace) {
       (left == ticks and self == old self) or (left == 0 and has_run(old @furnace, ticks, @furnace))
     }
